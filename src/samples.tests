@@ -1,0 +1,11 @@
+// Sample values that several modules' tests share.
+import ./style { Style }
+
+pub const english = Style {
+  max_characters_per_second: 12,
+  max_line_length: 20,
+  min_gap_frames: 2,
+  cut_margin_frames: 6,
+  max_shift_frames: 5,
+  no_break_after: ["a", "the", "to", "Mr."],
+}
