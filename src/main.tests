@@ -28,6 +28,36 @@ test "an admin stores a style, and a translator can't" with scenarios {
   })
 }
 
+test "a lead keeps their own language's style, until they're dismissed" with scenarios {
+  with_server(() => {
+    (admin, lea, ann) = (log_in("boss"), sign_up("lea"), sign_up("ann"))
+    expect lea.put("/leads/pt-BR/lea", "").status() == 403
+    expect admin.put("/leads/pt-BR/nobody", "").status() == 404
+    expect admin.put("/leads/pt-BR/lea", "").status() == 204
+    expect admin.get("/leads").text_at("leads.0.name") == "lea"
+
+    expect lea.put("/languages/PT-br", english_json).status() == 200
+    expect lea.put("/languages/fr", english_json).status() == 403
+    expect ann.get("/languages").json_at("languages") == `["pt-br"]`
+    expect ann.get("/languages/pt-BR").body == english_json
+    expect ann.get("/languages/fr").status() == 404
+
+    expect admin.delete("/leads/pt-BR/lea").status() == 204
+    expect admin.delete("/leads/pt-BR/lea").status() == 404
+    expect lea.put("/languages/pt-BR", english_json).status() == 403
+  })
+}
+
+test "someone who takes the name of a lead who has left isn't a lead" with scenarios {
+  with_server(() => {
+    (admin, lea) = (log_in("boss"), sign_up("lea"))
+    expect admin.put("/leads/en/lea", "").status() == 204
+    expect lea.delete("/me").status() == 204
+    expect admin.get("/leads").int_at("leads.size") == 0
+    expect sign_up("lea").put("/languages/en", english_json).status() == 403
+  })
+}
+
 test "a style that makes no sense is refused, and the reply names the field" with scenarios {
   (good, bad, field) = each(
     (`second":12`, `second":0`, "max_characters_per_second"),
@@ -42,16 +72,22 @@ test "a style that makes no sense is refused, and the reply names the field" wit
   })
 }
 
-// A customer is one translator.
+// A customer is one translator, who also leads English.
 fn set_up_customer(name: Str) -> Customer {
-  (owner, admin) = (sign_up(name), log_in("boss"))
-  _ = admin.put("/languages/en", english_json)
-  Customer { people: [owner], staff: [admin], staff_only: ["/languages/*"] }
+  (owner, spare, admin) = (sign_up(name), log_in(name), log_in("boss"))
+  _ = admin.put("/leads/en/{name}", "")
+  _ = owner.put("/languages/en", english_json)
+  Customer {
+    people: [owner],
+    staff: [admin],
+    staff_only: ["/leads/*"],
+    leavers: [(spare, spare.new_request("POST", "/logout", ""))],
+  }
 }
 
 test "each route keeps translators apart" with scenarios {
   set_time_limit(5m)
-  access_test.run(with_server, set_up_customer)
+  access_test.run(with_server, set_up_customer, [:shared("/languages/*")])
 }
 
 test "no sequence of requests breaks a rule" (seed: request_search.Seed) with scenarios {
