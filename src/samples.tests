@@ -1,5 +1,6 @@
 // Sample values that several modules' tests share.
 import ./style { Style }
+import ./subtitles { Subtitle }
 
 pub const english = Style {
   max_characters_per_second: 12,
@@ -9,3 +10,5 @@ pub const english = Style {
   max_shift_frames: 5,
   no_break_after: ["a", "the", "to", "Mr."],
 }
+
+pub fn shown(start: Int, end: Int, text: Str) -> Subtitle { Subtitle { start, end, text } }

@@ -1,0 +1,32 @@
+// The frames where the picture cuts, and whether a subtitle straddles one awkwardly.
+
+// A cut's frame is the first of the new shot. A subtitle that runs across it has to be on screen
+// for at least `margin` frames on each side.
+pub type Cuts { pub readonly frames: List<Int>, pub readonly margin: Int }
+  claim every j in 0..@frames.size {
+    every i in 0..j { @frames[i] <= @frames[j] }
+  }
+
+pub fn Cuts.new(frames: [Int], margin: Int) -> Cuts { Cuts { frames: frames.sorted(), margin } }
+
+// The first cut after `start`, if it's within the margin. A subtitle that starts there is awkward
+// unless it has ended by that cut.
+pub fn Cuts.just_after(self, start: Int) -> Int? {
+  cut = try @frames.get(@frames.partition_point(frame => frame <= start))
+  if cut - start < @margin { cut } else { none }
+}
+
+// The last cut before `end`, if it's within the margin. A subtitle that ends there is awkward
+// unless it starts on that cut or later.
+pub fn Cuts.just_before(self, end: Int) -> Int? {
+  cut = try @frames.get(@frames.partition_point(frame => frame < end) - 1)
+  if end - cut < @margin { cut } else { none }
+}
+
+test "the nearest cut is found, whatever order the cuts came in" {
+  cuts = Cuts([102, 50, 100, 100], 6)
+  expect cuts.just_after(97) == 100 and cuts.just_after(100) == 102
+  expect cuts.just_before(105) == 102 and cuts.just_before(102) == 100
+  expect cuts.just_after(each(94, 102)) is none
+  expect cuts.just_before(each(50, 108)) is none
+}

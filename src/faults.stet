@@ -1,0 +1,52 @@
+// Checking subtitles against a style.
+import ./cuts { Cuts }
+import ./reading
+import ./style { Style }
+import ./subtitles { FrameRate, Subtitle }
+
+// An overlap or a small gap is a fault of the earlier of the two subtitles.
+pub type Fault =
+  | too_fast
+  | too_brief
+  | overlaps_next
+  | gap_too_small
+  | starts_just_before_cut
+  | ends_just_after_cut
+
+// A style, as it applies to one film.
+pub type Checker {
+  pub readonly style: Style,
+  pub readonly frame_rate: FrameRate,
+  pub readonly cuts: Cuts,
+}
+
+pub fn Checker.new(style: Style, frame_rate: FrameRate, cuts: [Int]) -> Checker {
+  Checker { style, frame_rate, cuts: Cuts(cuts, style.cut_margin_frames) }
+}
+
+pub fn Checker.frames_to_read(self, text: Str) -> Int {
+  characters = reading.character_count(text)
+  reading.frames_to_read(characters, @frame_rate, @style.max_characters_per_second)
+}
+
+// Lists what's wrong with the subtitle at `index`.
+pub fn Checker.faults(self, subtitles: [Subtitle], index: Size) -> List<Fault> {
+  require index < subtitles.size
+
+  subtitle = subtitles[index]
+  gap = subtitles.get(index + 1).map(next => next.start - subtitle.end)
+  Fault.all.filter(fault => @finds(fault, subtitle, gap))
+}
+
+// `gap` is the frames until the next subtitle, if there is one.
+fn Checker.finds(self, fault: Fault, subtitle: Subtitle, gap: Int?) -> Bool {
+  span = subtitle.span()
+  match fault {
+    :too_fast => span.end - span.start < @frames_to_read(subtitle.text)
+    :too_brief => span.end - span.start < @style.min_duration_frames
+    :overlaps_next => gap is some(frames) and frames < 0
+    :gap_too_small => gap is some(frames) and 0 <= frames < @style.min_gap_frames
+    :starts_just_before_cut => span.straddles(@cuts.just_after(span.start))
+    :ends_just_after_cut => span.straddles(@cuts.just_before(span.end))
+  }
+}

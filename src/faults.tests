@@ -1,0 +1,35 @@
+import ./samples { english, shown }
+
+// The first subtitle's faults. At 24 frames a second, English needs two frames for each character.
+fn faults_of(subtitles: [Subtitle], cuts: [Int] = [], style: Style = english) -> List<Fault> {
+  Checker(style, 24, cuts).faults(subtitles, 0)
+}
+
+test "a subtitle has to stay up long enough to read" {
+  expect faults_of([shown(0, 10, "Hello")]) == []
+  expect faults_of([shown(0, 9, "Hello")]) == [:too_fast]
+}
+
+test "even a short one has to last the minimum duration" {
+  style = Style { ..english, min_duration_frames: 20 }
+  expect faults_of([shown(0, 20, "No")], style: style) == []
+  expect faults_of([shown(0, 19, "No")], style: style) == [:too_brief]
+}
+
+test "neighbors have to leave a gap" {
+  first = shown(0, 10, "Hi")
+  expect faults_of([first, shown(12, 30, "Hi")]) == []
+  expect faults_of([first, shown(each(10, 11), 30, "Hi")]) == [:gap_too_small]
+  expect faults_of([first, shown(each(0, 9), 30, "Hi")]) == [:overlaps_next]
+}
+
+test "a subtitle may touch a cut, or run well across it" {
+  subtitles = [shown(100, 120, "Hi")]
+  expect faults_of(subtitles, [99, 100, 106, 114, 120, 121]) == []
+  expect faults_of(subtitles, [each(101, 105)]) == [:starts_just_before_cut]
+  expect faults_of(subtitles, [each(115, 119)]) == [:ends_just_after_cut]
+}
+
+test "a subtitle that has ended by a nearby cut doesn't straddle it" {
+  expect faults_of([shown(100, 104, "Hi")], [100, 104]) == []
+}

@@ -1,0 +1,32 @@
+// How long a text takes to read.
+import unicode
+import ./style { ReadingSpeed }
+import ./subtitles { FrameRate }
+
+// Counts the characters that a viewer sees, with one space between each pair of words. So the count
+// is the same wherever the lines break.
+pub fn character_count(text: Str) -> Size {
+  var count = 0
+  for word in text.words() { count += Int(count > 0) + unicode.grapheme_count(word) }
+  count
+}
+
+expect character_count(each("It is so", "It is\nso", " It  is \r\nso\n")) == 8
+expect character_count(each("caf\u{e9}", "cafe\u{301}")) == 4
+
+// Characters per second are `characters * rate / frames`, and a rate's units are thousandths.
+pub spec fn is_readable(characters: Int, frames: Int, rate: FrameRate, speed: Int) -> Bool {
+  characters * rate.units <= speed * frames * 1_000
+}
+
+// The fewest frames in which a viewer can read this many characters.
+pub fn frames_to_read(characters: Size, rate: FrameRate, speed: ReadingSpeed) -> Int {
+  claim is_readable(characters, result, rate, speed)
+  claim not is_readable(characters, result - 1, rate, speed)
+
+  (characters * rate.units).ceil_div(speed * 1_000)
+}
+
+expect frames_to_read(17, 24, 17) == 24
+expect frames_to_read(18, 24, 17) == 26
+expect frames_to_read(40, 29.97, 20) == 60

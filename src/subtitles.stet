@@ -1,0 +1,21 @@
+// Timed subtitles, as a translator submits them.
+import json { Json }
+
+// Frames per second, such as 25 or 23.976.
+pub type FrameRate = Decimal(3) where 1 <= it <= 1_000
+
+pub type Frame = Int where 0 <= it <= 1_000_000_000
+
+// A subtitle is shown from the frame `start` up to, but not including, the frame `end`.
+pub data Span { start: Int, end: Int }
+
+// The text has a line feed between its lines.
+pub data Subtitle { start: Int, end: Int, text: Text }
+  where 0 <= start < end, "must start at frame 0 or later, and end after it starts"
+
+pub Subtitle is Json
+
+pub fn Subtitle.span(self) -> Span { Span { start: @start, end: @end } }
+
+// Whether there's a cut, and the span has frames on both sides of it.
+pub fn Span.straddles(self, cut: Int?) -> Bool { cut is some(frame) and @start < frame < @end }
