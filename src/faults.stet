@@ -1,5 +1,6 @@
 // Checking subtitles against a style.
 import ./cuts { Cuts }
+import ./lines { LineRules }
 import ./reading
 import ./style { Style }
 import ./subtitles { FrameRate, Subtitle }
@@ -12,16 +13,20 @@ pub type Fault =
   | gap_too_small
   | starts_just_before_cut
   | ends_just_after_cut
+  | line_too_long
+  | too_many_lines
+  | bad_line_ending
 
 // A style, as it applies to one film.
 pub type Checker {
   pub readonly style: Style,
   pub readonly frame_rate: FrameRate,
   pub readonly cuts: Cuts,
+  pub readonly lines: LineRules,
 }
 
 pub fn Checker.new(style: Style, frame_rate: FrameRate, cuts: [Int]) -> Checker {
-  Checker { style, frame_rate, cuts: Cuts(cuts, style.cut_margin_frames) }
+  Checker { style, frame_rate, cuts: Cuts(cuts, style.cut_margin_frames), lines: LineRules(style) }
 }
 
 pub fn Checker.frames_to_read(self, text: Str) -> Int {
@@ -48,5 +53,8 @@ fn Checker.finds(self, fault: Fault, subtitle: Subtitle, gap: Int?) -> Bool {
     :gap_too_small => gap is some(frames) and 0 <= frames < @style.min_gap_frames
     :starts_just_before_cut => span.straddles(@cuts.just_after(span.start))
     :ends_just_after_cut => span.straddles(@cuts.just_before(span.end))
+    :line_too_long => @lines.has_long_line(subtitle.text)
+    :too_many_lines => @lines.has_too_many_lines(subtitle.text)
+    :bad_line_ending => @lines.count_bad_endings(subtitle.text) > 0
   }
 }

@@ -33,3 +33,30 @@ test "a subtitle may touch a cut, or run well across it" {
 test "a subtitle that has ended by a nearby cut doesn't straddle it" {
   expect faults_of([shown(100, 104, "Hi")], [100, 104]) == []
 }
+
+fn faults_of_text(text: Str, style: Style = english) -> List<Fault> {
+  faults_of([shown(0, 500, text)], style: style)
+}
+
+test "a subtitle has to fit on the screen" {
+  expect faults_of_text(each("", "Twenty letters long.\r\nTwenty letters long.")) == []
+  expect faults_of_text("e\u{301}".repeat(20)) == []
+  expect faults_of_text("Short\nTwenty-one characters") == [:line_too_long]
+  expect faults_of_text("One\ntwo\nthree") == [:too_many_lines]
+}
+
+test "a listed word can't come before a line break" {
+  line = each("Ask the", "The", "Ask the ", "Ask “the", "-The", "Ask Mr.")
+  expect faults_of_text("{line}\nBaker") == [:bad_line_ending]
+}
+
+test "a listed word may end a sentence or a subtitle, or be part of another word" {
+  expect faults_of_text(each("I want to.\nDo you?", "I want\ntime to", "Go bathe\nnow")) == []
+}
+
+test "listed words are matched in any script" {
+  style = Style { ..english, no_break_after: ["jusqu'à", "на", "&"] }
+  word = each("Jusqu’a\u{300}", "НА", "&")
+  expect faults_of_text("{word}\nx", style) == [:bad_line_ending]
+  expect faults_of_text("?\nx", style) == []
+}
