@@ -1,0 +1,119 @@
+// Choosing new line breaks for a subtitle.
+import unicode
+import ./lines { LineRules }
+
+// Returns the text with better line breaks, or just as it is if none are better. Fitting on the
+// screen matters more than how the lines end.
+pub fn rebreak(text: Str, rules: LineRules) -> Text {
+  tested claim result.words().list() == text.words().list()
+
+  fits = not rules.has_long_line(text) and not rules.has_too_many_lines(text)
+  bad_endings = rules.count_bad_endings(text)
+  if fits and bad_endings == 0 { return text }
+
+  layout = best_layout(measure_words(text, rules), rules) else return text
+  if fits and layout.bad_endings >= bad_endings { return text }
+  with_line_starts(text, layout.line_starts)
+}
+
+// Puts a line feed before each word whose position is listed, and a space between the others.
+fn with_line_starts(text: Str, line_starts: [Int]) -> Text {
+  var output = ""
+  for position, word in text.words().list() {
+    if position > 0 {
+      output.push(if line_starts.has(position) { '\n' } else { ' ' })
+    }
+
+    output.add(word)
+  }
+
+  output
+}
+
+type Break = allowed | required | forbidden
+
+data Word { length: Int, is_bad_ending: Bool, break_before: Break }
+
+fn measure_words(text: Str, rules: LineRules) -> List<Word> {
+  var measured = List<Word>()
+  for line in text.split('\n') {
+    words = line.words().list()
+    for position, word in words {
+      measured.push(Word {
+        length: unicode.grapheme_count(word),
+        is_bad_ending: rules.is_bad_ending(word),
+        break_before: break_before(words, position),
+      })
+    }
+  }
+
+  measured
+}
+
+// Whether a new line may begin at this word of one of the translator's lines. A dash at the start
+// of a line shows a new speaker, so a dash never moves to or from there. A mark that's set off by a
+// space, as in French, stays with its word.
+fn break_before(line: [Str], position: Size) -> Break {
+  word = line[position]
+  if position == 0 {
+    return if starts_with_dash(word) { :required } else { :allowed }
+  }
+
+  previous = line[position - 1]
+  follows_speaker_dash = position == 1 and previous.chars.all(is_dash)
+  is_attached = follows_speaker_dash or previous.chars.all(is_opening) or word.chars.all(is_closing)
+  if is_attached or starts_with_dash(word) { :forbidden } else { :allowed }
+}
+
+fn starts_with_dash(word: Str) -> Bool { word.chars.first() is some(first) and is_dash(first) }
+
+fn is_dash(c: Char) -> Bool { unicode.category(c) is :dash_punctuation }
+
+fn is_opening(c: Char) -> Bool {
+  unicode.category(c) is :open_punctuation | :initial_punctuation
+}
+
+fn is_closing(c: Char) -> Bool {
+  c is '?' | '!' | ':' | ';' | ',' | '.' | '…' | '%'
+    or unicode.category(c) is :close_punctuation | :final_punctuation
+}
+
+// `unevenness` is the sum of the squares of the lines' lengths, which is least when they're equal.
+data Layout { line_starts: List<Int> = [], bad_endings: Int = 0, unevenness: Int = 0 }
+
+// Prefers the fewest bad endings, then the fewest lines, and then the most even ones. Returns none
+// if the words don't fit.
+fn best_layout(words: [Word], rules: LineRules) -> Layout? {
+  if words.is_empty() { return Layout {} }
+
+  // The best layout of the first n words is at index n. Each round gives them all one more line.
+  var layouts = List<Layout?>.filled(words.size + 1, none), complete = List<Layout>()
+  layouts[0] = Layout {}
+  for _ in 0..rules.max_lines {
+    layouts = List.filled_by(words.size + 1, count => add_line(layouts, words[..count], rules))
+    if layouts[words.size] is some(layout) { complete.push(layout) }
+  }
+
+  complete.min_by(layout => layout.bad_endings)
+}
+
+// The best layout of `words` that's one of `shorter` and one more line. In a tie, the last line is
+// the longer.
+fn add_line(shorter: [Layout?], words: [Word], rules: LineRules) -> Layout? {
+  var best: (Int, Int, Int)? = none, length = -1  // The line's first word has no space before it.
+  for start, word in reverse words {
+    length += word.length + 1
+    if length > rules.max_length { break }
+    if word.break_before is not :forbidden and shorter[start] is some(above) {
+      bad_endings = above.bad_endings + Int(start > 0 and words[start - 1].is_bad_ending)
+      candidate = (bad_endings, above.unevenness + length * length, start)
+      best = min(best else candidate, candidate)
+    }
+
+    if word.break_before is :required { break }
+  }
+
+  (bad_endings, unevenness, start) = try best
+  above = shorter[start] else panic("the best line was chosen to follow a layout")
+  Layout { line_starts: above.line_starts + [start], bad_endings, unevenness }
+}
