@@ -1,4 +1,5 @@
 import ./samples { english, shown }
+import ./style { Style }
 
 // English allows a shift of 5 frames, and needs a gap of 2, a margin of 6 around a cut, and 2
 // frames for each character.
@@ -48,4 +49,97 @@ test "two speakers who share the screen are left alone" {
 test "a subtitle doesn't grow into a long one that isn't its neighbor" {
   subtitles = [shown(0, 100, "A sign"), shown(10, 30, "Hi"), shown(102, 110, needs_20)]
   expect retimed(subtitles) == [(0, 100), (10, 30), (100, 115)]
+}
+
+// The rest of this file tries small, crowded scenes against a model, which is written from the
+// rules and tries every possible timing.
+type Small = Int where 0 <= it <= 6
+type Tiny = Int where 0 <= it <= 3
+type CutFrame = Int where 0 <= it <= 24
+
+data Line { delay: Small, duration: Small, letters: Tiny }
+
+data Scene {
+  lines: List<Line>,
+  cuts: List<CutFrame>,
+  min_duration: Tiny,
+  min_gap: Tiny,
+  margin: Tiny,
+  shift: Tiny,
+}
+
+fn Scene.subtitles(self) -> List<Subtitle> {
+  var start = 0, subtitles = List<Subtitle>()
+  for line in @lines {
+    start += line.delay
+    subtitles.push(shown(start, start + 1 + line.duration, "x".repeat(line.letters)))
+  }
+
+  subtitles
+}
+
+fn Scene.retimed(self) -> List<Span> {
+  style = Style {
+    ..english,
+    min_duration_frames: @min_duration,
+    min_gap_frames: @min_gap,
+    cut_margin_frames: @margin,
+    max_shift_frames: @shift,
+  }
+
+  retime(@subtitles(), Checker(style, 24, @cuts.map(cut => Int(cut))))
+}
+
+// Whether each rule is broken, for each subtitle in turn.
+fn Scene.broken_rules(self, spans: [Span]) -> List<Bool> {
+  var broken = List<Bool>()
+  for index, span in spans {
+    straddled = @cuts.filter(cut => span.start < cut < span.end)
+    broken.extend([
+      span.end - span.start < 2 * @lines[index].letters,
+      span.end - span.start < @min_duration,
+      spans.get(index + 1) is some(next) and next.start - span.end < @min_gap,
+      straddled.any(cut => cut - span.start < @margin),
+      straddled.any(cut => span.end - cut < @margin),
+    ])
+  }
+
+  broken
+}
+
+// The least movement that makes the scene pass, if its first subtitles are at `placed`.
+fn Scene.least_movement(self, placed: [Span]) -> Int? {
+  if @broken_rules(placed).has(true) { return none }
+  subtitles = @subtitles()
+  next = subtitles.get(placed.size) else return 0
+  var totals = List<Int>()
+  for start in next.start - @shift..=next.start + @shift {
+    for end in next.end - @shift..=next.end + @shift {
+      if 0 <= start < end and @least_movement(placed + [Span { start, end }]) is some(rest) {
+        totals.push((start - next.start).abs() + (end - next.end).abs() + rest)
+      }
+    }
+  }
+
+  totals.min()
+}
+
+test "if any timing passes, the one that moves least is found" (long_scene: Scene) {
+  scene = Scene { ..long_scene, lines: long_scene.lines.first_items(3) }
+  least = scene.least_movement([]) else return
+  spans = scene.retimed()
+  var moved = 0
+  for index, subtitle in scene.subtitles() {
+    moved += (spans[index].start - subtitle.start).abs() + (spans[index].end - subtitle.end).abs()
+  }
+
+  expect not scene.broken_rules(spans).has(true)
+  expect moved == least
+}
+
+test "no rule of timing is broken that wasn't before" (scene: Scene) {
+  before = scene.broken_rules(scene.subtitles().map(subtitle => subtitle.span()))
+  for rule, is_broken in scene.broken_rules(scene.retimed()) {
+    expect before[rule] or not is_broken
+  }
 }
