@@ -37,3 +37,7 @@ pub fn LineRules.has_long_line(self, text: Str) -> Bool {
 }
 
 pub fn LineRules.has_too_many_lines(self, text: Str) -> Bool { text.lines().size > @max_lines }
+
+pub fn LineRules.fits(self, text: Str) -> Bool {
+  not @has_long_line(text) and not @has_too_many_lines(text)
+}

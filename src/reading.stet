@@ -30,3 +30,14 @@ pub fn frames_to_read(characters: Size, rate: FrameRate, speed: ReadingSpeed) ->
 expect frames_to_read(17, 24, 17) == 24
 expect frames_to_read(18, 24, 17) == 26
 expect frames_to_read(40, 29.97, 20) == 60
+
+// The most characters that a viewer can read in this many frames.
+pub fn readable_characters(frames: Int, rate: FrameRate, speed: ReadingSpeed) -> Int {
+  claim is_readable(result, frames, rate, speed)
+  claim not is_readable(result + 1, frames, rate, speed)
+
+  (speed * frames * 1_000).floor_div(rate.units)
+}
+
+expect readable_characters(25, 24, 17) == 17
+expect readable_characters(26, 24, 17) == 18

@@ -7,7 +7,7 @@ import ./lines { LineRules }
 pub fn rebreak(text: Str, rules: LineRules) -> Text {
   tested claim result.words().list() == text.words().list()
 
-  fits = not rules.has_long_line(text) and not rules.has_too_many_lines(text)
+  fits = rules.fits(text)
   bad_endings = rules.count_bad_endings(text)
   if fits and bad_endings == 0 { return text }
 

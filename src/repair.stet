@@ -1,6 +1,7 @@
 // Repairing a whole file, and reporting what was changed and what's still wrong.
 import json { Json }
 import ./faults { Checker, Fault }
+import ./passages { Passage }
 import ./rebreak { rebreak }
 import ./retime { retime }
 import ./style { Style }
@@ -18,6 +19,7 @@ pub data Report {
   subtitles: List<Subtitle>,  // The whole file, with the repairs made.
   repairs: List<Repair> = [],
   problems: List<Problem> = [],  // What's still wrong with it.
+  passages_to_shorten: List<Passage> = [],
 }
 
 pub Report is Json
@@ -35,6 +37,7 @@ pub fn repair(submitted: [Subtitle], cuts: [Int], frame_rate: FrameRate, style: 
   Report {
     outcome: if problems.is_empty() { :repaired } else { :needs_a_person },
     repairs: list_repairs(submitted, subtitles, checker),
+    passages_to_shorten: passages.to_shorten(subtitles, checker),
     subtitles,
     problems,
   }

@@ -42,3 +42,10 @@ test "what can't be repaired is reported, and the rest is still repaired" {
   expect report.problems == [Problem { index: 0, faults: [:overlaps_next] }]
   expect report.repairs.map(each => each.after) == [shown(101, 150, "Hm")]
 }
+
+test "a person is asked to cut only what more time can't save" {
+  report = report_on([shown(100, 118, "Ten a side"), shown(200, 208, "Ten a side")])
+  [passage] = report.passages_to_shorten else panic("expected one passage")
+  expect (passage.start, passage.end) == (195, 213)
+  expect passage.subtitles.map(each => (each.index, each.excess_characters)) == [(1, 1)]
+}
