@@ -1,8 +1,10 @@
 // These tests run the real server on a simulated network, disk and clock.
 import json
+import tasks
 import server/access_test { Customer }
 import server/request_search
-import server/scenarios { TestClient, anonymous, as_user, day, wait }
+import server/scenarios { Reply, TestClient, anonymous, as_user, day, kill, start, wait }
+import server/two_worlds
 import ./samples { english }
 
 fn with_server(scenario: fn()) {
@@ -72,11 +74,147 @@ test "a style that makes no sense is refused, and the reply names the field" wit
   })
 }
 
+const film = """
+  \{"title":"Film","language":"EN","frame_rate":23.976,"cuts":[2],"subtitles":[
+    \{"start":0,"end":60,"text":"We walked to the old station"},
+    \{"start":200,"end":208,"text":"Ten a side"}]}
+  """
+
+// Signs up a translator, and sees that English has a style.
+fn translator(name: Str) -> TestClient {
+  _ = log_in("boss").put("/languages/en", english_json)
+  sign_up(name)
+}
+
+test "a translator gets the repairs and the passages to shorten" with scenarios {
+  with_server(() => {
+    reply = translator("ann").post("/files", film)
+    expect reply.status() == 201 and reply.text_at("report.outcome") == "needs_a_person"
+    expect reply.json_at("report.subtitles.0")
+      == `{"start":2,"end":60,"text":"We walked\nto the old station"}`
+    expect reply.json_at("report.repairs.0.fixed") == `["starts_just_before_cut","line_too_long"]`
+    expect reply.json_at("report.problems") == `[{"index":1,"faults":["too_fast"]}]`
+    expect reply.json_at("report.passages_to_shorten.0.subtitles")
+      == `[{"index":1,"text":"Ten a side","excess_characters":1}]`
+  })
+}
+
+test "a translator can ask for a smaller distance" with scenarios {
+  with_server(() => {
+    reply = translator("ann").post("/files", film.replace(`"cuts"`, `"max_shift_frames":1,"cuts"`))
+    expect reply.int_at("style.max_shift_frames") == 1
+    expect reply.json_at("report.subtitles.1") == `{"start":199,"end":209,"text":"Ten a side"}`
+  })
+}
+
+test "a file that makes no sense is refused, and the reply says why" with scenarios {
+  (good, bad, reason) = each(
+    (`"end":60`, `"end":60.5`, "subtitles[0].end"),
+    (`"start":0`, `"start":-1`, "subtitles[0].start"),
+    (`"end":208`, `"end":200`, "must end after it starts"),
+    (`"start":0,"end":60`, `"start":300,"end":360`, "out_of_order"),
+    (`23.976`, `0`, "frame_rate"),
+    (`"EN"`, `"fr"`, "has no style yet"),
+    (`"cuts"`, `"max_shift_frames":6,"cuts"`, "more than the language's style allows"),
+  )
+
+  with_server(() => {
+    ann = translator("ann")
+    reply = ann.post("/files", film.replace(good, bad))
+    expect reply.status() == 400 and reply.contains(reason)
+    expect ann.get("/files").int_at("files.size") == 0
+  })
+}
+
+test "a report stays the same after a crash and a change of style" with scenarios {
+  with_server(() => {
+    ann = translator("ann")
+    reply = ann.post("/files", film)
+    expect log_in("boss").put("/languages/en", english_json.replace("12", "30")).status() == 200
+    kill()
+    start([])
+    expect ann.get("/files/{reply.text_at("id")}").body == reply.body
+    expect ann.post("/files", film).text_at("report.outcome") == "repaired"
+  })
+}
+
+test "files are listed newest first, a page at a time" with scenarios {
+  with_server(() => {
+    ann = translator("ann")
+    for title in ["One", "Two"] { _ = ann.post("/files", film.replace("Film", title)) }
+    page = ann.get("/files?limit=1")
+    expect page.text_at("files.0.title") == "Two"
+    expect ann.get("/files?from={page.text_at("next")}").text_at("files.0.title") == "One"
+  })
+}
+
+test "a file that's submitted while the style changes shows the style that was used"
+    with scenarios {
+  with_server(() => {
+    (ann, admin) = (translator("ann"), log_in("boss"))
+    replies = simulate(only: [], () => tasks.map_index(3, i => {
+      if i == 0 {
+        return admin.put("/languages/en", english_json.replace("12", "30"))
+      }
+
+      ann.post("/files", film)
+    }))
+
+    for reply in replies[1..] {
+      is_lenient = reply.int_at("style.max_characters_per_second") == 30
+      expect is_lenient == (reply.text_at("report.outcome") == "repaired")
+    }
+  })
+}
+
+test "when two requests delete the same file, only one succeeds" with scenarios {
+  with_server(() => {
+    ann = translator("ann")
+    id = ann.post("/files", film).text_at("id")
+    statuses = simulate(only: [], () => tasks.map_index(2, _ => ann.delete("/files/{id}").status()))
+    expect statuses.has(204) and statuses.has(404)
+    expect ann.get("/files/{id}").status() == 404
+  })
+}
+
+fn submit_once(client: TestClient, i: Int) -> Reply {
+  client.with_header("idempotency-key", "key-{i}").post("/files", film)
+}
+
+test "whatever fails, an acknowledged file is kept and a retry doesn't save it twice"
+    with scenarios {
+  with_server(() => {
+    ann = translator("ann")
+    replies = simulate(() => tasks.map_index(2, i => submit_once(ann, i)))
+    for reply in replies {
+      if reply.end is :status(201) {
+        expect ann.get("/files/{reply.text_at("id")}").body == reply.body
+      }
+    }
+
+    retries = tasks.map_index(2, i => submit_once(ann, i))
+    expect retries.all(reply => reply.status() == 201)
+    expect ann.get("/files").int_at("files.size") == 2
+  })
+}
+
+test "nobody else can tell that Ann has a file" with scenarios {
+  two_worlds.run(with_server, worlds => {
+    (ann, bo) = (translator("ann"), translator("bo"))
+    _ = worlds.secretly(
+      owner: ann,
+      outsiders: [bo, log_in("boss"), anonymous()],
+      () => ann.post("/files", film),
+    )
+  })
+}
+
 // A customer is one translator, who also leads English.
 fn set_up_customer(name: Str) -> Customer {
   (owner, spare, admin) = (sign_up(name), log_in(name), log_in("boss"))
   _ = admin.put("/leads/en/{name}", "")
   _ = owner.put("/languages/en", english_json)
+  _ = owner.post("/files", film.replace("Film", name).replace("station", name))
   Customer {
     people: [owner],
     staff: [admin],

@@ -1,16 +1,26 @@
 // The stored data, and the rules that every change to it follows.
+import server/private_rows { Private }
 import server/saved_state { Tx }
 import server/store
+import ./repair { Outcome, Report }
 import ./style { Style }
 
 pub const admin_role = 1
 
 pub data Appointment { since: Moment }
 
+// A submitted file has two rows: a small one for lists, and a large one that stays on disk.
+pub data Summary { title: Text, language: Text, submitted_at: Moment, outcome: Outcome }
+pub data Review { style: Style, report: Report }
+
 // In a key, a language is its tag in lower case.
 pub type State {
   pub styles: store.Table<Text, Style> = store.Table(),               // by language
   pub leads: store.Table<(Text, Text), Appointment> = store.Table(),  // by member and language
+
+  // These are by member and file id.
+  pub summaries: store.Table<(Text, Text), Private<Summary>> = store.Table(),
+  pub reviews: store.Table<(Text, Text), Private<Review>, store.OnDisk> = store.Table(),
 }
 
 pub State is store.Tables
@@ -20,15 +30,19 @@ pub const database = saved_state.Database<State>.new()
 // Deletes a removed member's rows. The library calls it as that member. A style belongs to its
 // language, so it outlasts the lead who wrote it.
 pub fn State.remove_member(edit self, edit tx: Tx, _member_id: Str) {
-  State { styles: _, leads: _ } = self  // A new table won't compile until it's listed here.
+  // A new table won't compile until it's listed here.
+  State { styles: _, leads: _, summaries: _, reviews: _ } = self
   _ = @leads.remove_range(:under(tx.user_id))
+  _ = @summaries.remove_range(:under(tx.user_id))
+  _ = @reviews.remove_range(:under(tx.user_id))
 }
 
 pub State is saved_state.Stored {
   keeps_members = true
 
   fn rules(before: State, after: State, edit tx: Tx) {
-    State { styles, leads } = after  // A new table won't compile until it's listed here.
+    // A new table won't compile until it's listed here.
+    State { styles, leads, summaries, reviews } = after
     is_admin = tx.role >= admin_role
 
     styled_by_leads = styles.all_changes(before.styles, (language, _, _) => {
@@ -46,5 +60,27 @@ pub State is saved_state.Stored {
     kept_appointed_by_admins =
       tx.keeps_rule("only an admin appoints a lead, or dismisses someone else", appointed_by_admins)
     proved require kept_appointed_by_admins
+
+    own_summaries = summaries.all_changes(
+      before.summaries,
+      ((member, _), _, row) => is_own(member, row, tx.user_id),
+    )
+    own_reviews =
+      reviews.all_changes(before.reviews, ((member, _), _, row) => is_own(member, row, tx.user_id))
+    kept_own_files =
+      tx.keeps_rule("a member changes only their own files", own_summaries and own_reviews)
+    proved require kept_own_files
+
+    // A request may break this rule, and then gets 409.
+    tx.guard_rule(
+      "a member has at most 1,000 files",
+      summaries.count_under(tx.user_id) <= 1_000,
+      message: "You have too many files. Delete some first.",
+    )
   }
+}
+
+// Whether a row is under the user's key and, unless it's being removed, readable by them.
+fn is_own<T>(member_in_key: Str, row: Private<T>?, user_id: Str) -> Bool {
+  member_in_key == user_id and (row is none or row?.owner == user_id)
 }

@@ -1,14 +1,30 @@
 // These tests break each rule in `State.rules` on purpose. The routes never do, so nothing else
 // would notice if a rule were weakened or removed.
+import ./repair { Report }
 import ./samples { english }
 
 const appointment = Appointment { since: Moment.epoch() }
 
+const summary = Summary {
+  title: "Film",
+  language: "en",
+  submitted_at: Moment.epoch(),
+  outcome: :passed,
+}
+
+const review = Review { style: english, report: Report { outcome: :passed, subtitles: [] } }
+
+fn add_file(edit state: State, owner: Str, number: Int) {
+  state.summaries.put((owner, "{number}"), Private(owner, summary))
+  state.reviews.put((owner, "{number}"), Private(owner, review))
+}
+
 // Returns whether the rules let `user_id` make this edit, starting from a State in which Ann leads
-// English.
+// English and has one file.
 fn is_allowed(user_id: Str, role: Int = 0, make_edit: fn(edit State)) -> Bool {
   var before = State {}
   before.leads.put(("ann", "en"), appointment)
+  add_file(edit before, "ann", 0)
   var after = copy before, tx = saved_state.fake_tx(user_id, Moment.epoch(), role)
   make_edit(edit after)
   saved_state.run_rules(before, after, edit tx)
@@ -29,9 +45,28 @@ test "only an admin appoints a lead, or dismisses someone else" {
   expect not is_allowed("bo", state => state.leads.remove(("ann", "en")))
 }
 
+test "a member changes only their own files" {
+  expect is_allowed("ann", state => state.summaries.remove(("ann", "0")))
+  expect not is_allowed("bo", state => state.summaries.remove(("ann", "0")))
+  expect not is_allowed("boss", admin_role, state => state.reviews.remove(("ann", "0")))
+  expect not is_allowed("bo", state => add_file(edit state, "ann", 1))
+  expect not is_allowed("bo", state => state.reviews.put(("bo", "1"), Private("ann", review)))
+}
+
+test "a member has at most 1,000 files" {
+  expect is_allowed("ann", state => for i in 1..1_000 { add_file(edit state, "ann", i) })
+  expect not is_allowed("ann", state => for i in 1..1_001 { add_file(edit state, "ann", i) })
+}
+
 test "a removed member's rows are deleted, and nobody else's are" {
   var state = State {}, tx = saved_state.fake_tx("ann", Moment.epoch())
-  for member in ["ann", "bo"] { state.leads.put((member, "en"), appointment) }
+  for member in ["ann", "bo"] {
+    state.leads.put((member, "en"), appointment)
+    add_file(edit state, member, 0)
+  }
+
   state.remove_member(edit tx, "ann")
   expect state.leads.all().keys() == [("bo", "en")]
+  expect state.summaries.all().keys() == [("bo", "0")]
+  expect state.reviews.all().keys() == [("bo", "0")]
 }
