@@ -27,14 +27,21 @@ pub State is store.Tables
 
 pub const database = saved_state.Database<State>.new()
 
-// Deletes a removed member's rows. The library calls it as that member. A style belongs to its
-// language, so it outlasts the lead who wrote it.
-pub fn State.remove_member(edit self, edit tx: Tx, _member_id: Str) {
+// Deletes some of a removed member's rows, and returns whether there are more. The library calls it
+// as that member. A style belongs to its language, so it outlasts the lead who wrote it.
+pub fn State.remove_member(edit self, edit tx: Tx, _member_id: Str) -> Bool {
   // A new table won't compile until it's listed here.
   State { styles: _, leads: _, summaries: _, reviews: _ } = self
   _ = @leads.remove_range(:under(tx.user_id))
-  _ = @summaries.remove_range(:under(tx.user_id))
-  _ = @reviews.remove_range(:under(tx.user_id))
+
+  // Removing a review reads it into memory, and it may be many megabytes, so take a few at a time.
+  for key in @summaries.all().under(tx.user_id).limit(3).keys() { @remove_file(key) }
+  @summaries.count_under(tx.user_id) > 0
+}
+
+pub fn State.remove_file(edit self, key: (Text, Text)) {
+  @summaries.remove(key)
+  @reviews.remove(key)
 }
 
 pub State is saved_state.Stored {

@@ -65,7 +65,8 @@ test "a removed member's rows are deleted, and nobody else's are" {
     add_file(edit state, member, 0)
   }
 
-  state.remove_member(edit tx, "ann")
+  for number in 1..10 { add_file(edit state, "ann", number) }
+  while state.remove_member(edit tx, "ann") {}
   expect state.leads.all().keys() == [("bo", "en")]
   expect state.summaries.all().keys() == [("bo", "0")]
   expect state.reviews.all().keys() == [("bo", "0")]

@@ -123,8 +123,7 @@ fn delete(caller: SignedIn<Text>, request: Request, id: Str) -> Response {
   database.write(request, caller, (state, tx) => {
     viewer = access.writer_for(tx)
     _ = viewer.summary(state, id)  // This fails unless the viewer has such a file.
-    state.summaries.remove(viewer.key(id))
-    state.reviews.remove(viewer.key(id))
+    state.remove_file(viewer.key(id))
     http.empty(204)
   })
 }
