@@ -1,4 +1,5 @@
-// Runs the built server, for what a simulation can't show: real sockets and files.
+// Runs the built server, for what a simulation can't show: real sockets and files, and the largest
+// file that it takes.
 import exec
 import json { Json }
 import settings
@@ -18,6 +19,32 @@ data Style is Json {
   min_gap_frames: Int = 2,
   cut_margin_frames: Int = 12,
   max_shift_frames: Int = 60,
+}
+
+data Subtitle { start: Int, end: Int, text: Text }
+
+data Submission is Json {
+  title: Text = "The longest film",
+  language: Text = "en",
+  frame_rate: Int = 24,
+  cuts: List<Int>,
+  subtitles: List<Subtitle>,
+}
+
+data Report { outcome: Text, subtitles: List<Subtitle> }
+data File is Json { id: Text, report: Report }
+
+// Nearly 4 MiB, in which every subtitle needs a line break, and each pair has to share its time out
+// differently.
+fn largest_submission() -> Submission {
+  text = "a ".repeat(179) + "b"  // This takes 507 frames to read.
+  subtitles = List.filled_by(10_000, index => {
+    pair_start = index / 2 * 1_100
+    (start, end) = if index % 2 == 0 { (0, 480) } else { (480, 1_100) }
+    Subtitle { start: pair_start + start, end: pair_start + end, text }
+  })
+
+  Submission { cuts: List.filled_by(20_000, index => index * 271), subtitles }
 }
 
 // Starts the server, and waits until it says that it's ready.
@@ -47,6 +74,21 @@ fn main() {
     method: "PUT",
     body: :json(json.encode(Style {})),
   })
+
+  submission = largest_submission()
+  file = api.post_json<File>("/files", json.encode(submission))
+  if file.report.outcome != "repaired" { panic("the file wasn't repaired") }
+
+  repaired = Submission { ..submission, subtitles: file.report.subtitles }
+  second_report = api.post_json<File>("/files", json.encode(repaired)).report
+  if second_report != (Report { outcome: "passed", subtitles: repaired.subtitles }) {
+    panic("the repaired file didn't come back unchanged")
+  }
+
+  // The report is really on the disk.
+  _ = exec.stop(server, :kill, 0s)
+  server = start()
+  if api.get_json<File>("/files/{file.id}") != file { panic("the report is lost") }
 
   // On Windows, :term is a kill.
   stopped = exec.stop(server, :term, 10s)
