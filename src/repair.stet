@@ -2,6 +2,7 @@
 import json { Json }
 import ./faults { Checker, Fault }
 import ./passages { Passage }
+import ./promises
 import ./rebreak { rebreak }
 import ./retime { retime }
 import ./style { Style }
@@ -26,6 +27,9 @@ pub Report is Json
 
 pub fn repair(submitted: [Subtitle], cuts: [Int], frame_rate: FrameRate, style: Style) -> Report {
   require is_in_order(submitted)
+  claim promises.stays_within(style.max_shift_frames, submitted, result.subtitles)
+  claim promises.adds_no_overlap(submitted, result.subtitles)
+  claim is_in_order(result.subtitles)
 
   checker = Checker(style, frame_rate, cuts)
   if find_problems(submitted, checker).is_empty() {

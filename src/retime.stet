@@ -5,16 +5,34 @@
 // second pass goes forward and picks the times. It only picks among safe ones, so a mistake in a
 // cost can make a repair poor, but not harmful.
 import ./faults { Checker }
+import ./promises { is_within_distance }
 import ./subtitles { is_in_order, Span, Subtitle }
+
+// Whether `spans` are safe new times for the first of these subtitles, or for all of them.
+pub spec fn is_safe(subtitles: [Subtitle], spans: [Span], shift: Int) -> Bool {
+  spans.size <= subtitles.size
+    and (every i, span in spans {
+      0 <= span.start < span.end and is_within_distance(subtitles[i], span.start, span.end, shift)
+    })
+    and every j in 0..spans.size {
+      every i in 0..j {
+        spans[i].start <= spans[j].start
+          and (subtitles[i].end > subtitles[j].start or spans[i].end <= spans[j].start)
+      }
+    }
+}
 
 // Returns the times that leave the least wrong, and among those, the ones that move least.
 pub fn retime(subtitles: [Subtitle], checker: Checker) -> List<Span> {
   require is_in_order(subtitles)
+  claim result.size == subtitles.size and is_safe(subtitles, result, checker.style.max_shift_frames)
 
   plans = make_plans(subtitles, checker)
   shift = checker.style.max_shift_frames
   var spans = List<Span>()
   for index, subtitle in subtitles {
+    invariant spans.size == index and is_safe(subtitles, spans, shift)
+
     plan = plans[index]
     earliest = max(subtitle.start - shift, earliest_safe_start(subtitles, spans))
     start = cheapest(earliest, subtitle.start + shift, frame => {
@@ -34,6 +52,10 @@ pub fn retime(subtitles: [Subtitle], checker: Checker) -> List<Span> {
 // long subtitle may outlast several short ones.
 fn earliest_safe_start(subtitles: [Subtitle], placed: [Span]) -> Int {
   require placed.size < subtitles.size
+  claim result >= 0
+  claim every i, span in placed {
+    result >= if subtitles[i].end <= subtitles[placed.size].start { span.end } else { span.start }
+  }
 
   original_start = subtitles[placed.size].start
   var earliest = 0
@@ -73,6 +95,7 @@ data Choice { frame: Int, cost: Cost }
 // speech.
 fn cheapest(first: Int, last: Int, cost_of: fn(Int) -> Cost) -> Choice {
   require first <= last
+  claim first <= result.frame <= last
 
   var best = Choice { frame: last, cost: cost_of(last) }
   for frame in reverse first..last {
@@ -95,9 +118,15 @@ data Plan {
 data Ending { cut_just_before: Int?, next_start: Choice? }
 
 fn make_plans(subtitles: [Subtitle], checker: Checker) -> List<Plan> {
+  claim result.size == subtitles.size
+  claim every i, plan in result { plan.original == subtitles[i].span() }
+
   shift = checker.style.max_shift_frames
   var plans = List<Plan>()
   for index, subtitle in reverse subtitles {
+    invariant plans.size == subtitles.size - index
+    invariant every i, plan in plans { plan.original == subtitles[subtitles.size - 1 - i].span() }
+
     original = subtitle.span()
     next_starts = if plans.last() is some(next) { next.starts(checker) } else { [] }
     endings = List.filled_by(2 * shift + 1, offset => {
@@ -138,6 +167,9 @@ fn Plan.starts(self, checker: Checker) -> List<Choice> {
 }
 
 fn Plan.best_end(self, start: Int, checker: Checker) -> Choice {
+  claim start < result.frame
+  claim (result.frame - @original.end).abs() <= checker.style.max_shift_frames
+
   shift = checker.style.max_shift_frames
   min_duration = checker.style.min_duration_frames
   needed = max(@frames_to_read, min_duration)
