@@ -2,6 +2,12 @@
 // that they judge, so that one slip can't change both.
 import ./subtitles { Subtitle }
 
+// Each subtitle has the same words, byte for byte and in the same order.
+pub spec fn keeps_every_word(before: [Subtitle], after: [Subtitle]) -> Bool {
+  after.size == before.size
+    and every i, subtitle in after { subtitle.text.word_list() == before[i].text.word_list() }
+}
+
 pub spec fn is_within_distance(before: Subtitle, start: Int, end: Int, distance: Int) -> Bool {
   before.start - distance <= start <= before.start + distance
     and before.end - distance <= end <= before.end + distance

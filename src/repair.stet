@@ -27,6 +27,7 @@ pub Report is Json
 
 pub fn repair(submitted: [Subtitle], cuts: [Int], frame_rate: FrameRate, style: Style) -> Report {
   require is_in_order(submitted)
+  claim promises.keeps_every_word(submitted, result.subtitles)
   claim promises.stays_within(style.max_shift_frames, submitted, result.subtitles)
   claim promises.adds_no_overlap(submitted, result.subtitles)
   claim is_in_order(result.subtitles)
