@@ -12,6 +12,11 @@ pub fn Cuts.new(frames: [Int], margin: Int) -> Cuts { Cuts { frames: frames.sort
 // The first cut after `start`, if it's within the margin. A subtitle that starts there is awkward
 // unless it has ended by that cut.
 pub fn Cuts.just_after(self, start: Int) -> Int? {
+  claim if result is some(found) { @frames.has(found) and start < found < start + @margin }
+  claim every other in @frames {
+    if start < other < start + @margin { result is some(found) and found <= other }
+  }
+
   cut = try @frames.get(@frames.partition_point(frame => frame <= start))
   if cut - start < @margin { cut } else { none }
 }
@@ -19,6 +24,11 @@ pub fn Cuts.just_after(self, start: Int) -> Int? {
 // The last cut before `end`, if it's within the margin. A subtitle that ends there is awkward
 // unless it starts on that cut or later.
 pub fn Cuts.just_before(self, end: Int) -> Int? {
+  claim if result is some(found) { @frames.has(found) and end - @margin < found < end }
+  claim every other in @frames {
+    if end - @margin < other < end { result is some(found) and found >= other }
+  }
+
   cut = try @frames.get(@frames.partition_point(frame => frame < end) - 1)
   if end - cut < @margin { cut } else { none }
 }

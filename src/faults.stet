@@ -1,6 +1,7 @@
 // Checking subtitles against a style.
 import ./cuts { Cuts }
 import ./lines { LineRules }
+import ./promises
 import ./reading
 import ./style { Style }
 import ./subtitles { FrameRate, Subtitle }
@@ -24,8 +25,13 @@ pub type Checker {
   pub readonly cuts: Cuts,
   pub readonly lines: LineRules,
 }
+  claim @cuts.margin == @style.cut_margin_frames
+  claim @lines.max_length == @style.max_line_length and @lines.max_lines == @style.max_lines
 
 pub fn Checker.new(style: Style, frame_rate: FrameRate, cuts: [Int]) -> Checker {
+  claim result.style == style and result.frame_rate == frame_rate
+  claim is_permutation(result.cuts.frames, cuts)
+
   Checker { style, frame_rate, cuts: Cuts(cuts, style.cut_margin_frames), lines: LineRules(style) }
 }
 
@@ -37,6 +43,7 @@ pub fn Checker.frames_to_read(self, text: Str) -> Int {
 // Lists what's wrong with the subtitle at `index`.
 pub fn Checker.faults(self, subtitles: [Subtitle], index: Size) -> List<Fault> {
   require index < subtitles.size
+  claim result.is_empty() == promises.passes(subtitles, index, self)
 
   subtitle = subtitles[index]
   gap = subtitles.get(index + 1).map(next => next.start - subtitle.end)

@@ -1,9 +1,12 @@
 // What a repair promises, in the spec's terms. Only claims use these. Keep them apart from the code
 // that they judge, so that one slip can't change both.
+import unicode
+import ./faults { Checker }
+import ./reading { character_count, is_readable }
 import ./subtitles { Subtitle }
 
 // Each subtitle has the same words, byte for byte and in the same order.
-pub spec fn keeps_every_word(before: [Subtitle], after: [Subtitle]) -> Bool {
+spec fn keeps_every_word(before: [Subtitle], after: [Subtitle]) -> Bool {
   after.size == before.size
     and every i, subtitle in after { subtitle.text.word_list() == before[i].text.word_list() }
 }
@@ -13,7 +16,7 @@ pub spec fn is_within_distance(before: Subtitle, start: Int, end: Int, distance:
     and before.end - distance <= end <= before.end + distance
 }
 
-pub spec fn stays_within(distance: Int, before: [Subtitle], after: [Subtitle]) -> Bool {
+spec fn stays_within(distance: Int, before: [Subtitle], after: [Subtitle]) -> Bool {
   after.size == before.size and every i, moved in after {
     is_within_distance(before[i], moved.start, moved.end, distance)
   }
@@ -22,10 +25,40 @@ pub spec fn stays_within(distance: Int, before: [Subtitle], after: [Subtitle]) -
 spec fn share_a_frame(a: Subtitle, b: Subtitle) -> Bool { a.start < b.end and b.start < a.end }
 
 // This is about any two subtitles, and not just neighbors.
-pub spec fn adds_no_overlap(before: [Subtitle], after: [Subtitle]) -> Bool {
+spec fn adds_no_overlap(before: [Subtitle], after: [Subtitle]) -> Bool {
   after.size == before.size and every j in 0..after.size {
     every i in 0..j {
       if share_a_frame(after[i], after[j]) { share_a_frame(before[i], before[j]) }
     }
   }
+}
+
+pub spec fn does_no_harm(before: [Subtitle], after: [Subtitle], distance: Int) -> Bool {
+  keeps_every_word(before, after)
+    and stays_within(distance, before, after)
+    and adds_no_overlap(before, after)
+    and every i in 1..after.size { after[i - 1].start <= after[i].start }
+}
+
+spec fn straddles_awkwardly(subtitle: Subtitle, cut: Int, margin: Int) -> Bool {
+  subtitle.start < cut < subtitle.end and min(cut - subtitle.start, subtitle.end - cut) < margin
+}
+
+// Whether the subtitle at `index` follows every rule. This does share the code that counts
+// characters and looks for listed words, which is only tested.
+pub spec fn passes(subtitles: [Subtitle], index: Int, checker: Checker) -> Bool {
+  require 0 <= index < subtitles.size
+
+  (subtitle, style) = (subtitles[index], checker.style)
+  (frames, text) = (subtitle.end - subtitle.start, subtitle.text)
+  is_readable(character_count(text), frames, checker.frame_rate, style.max_characters_per_second)
+    and frames >= style.min_duration_frames
+    and (index + 1 == subtitles.size
+      or subtitles[index + 1].start - subtitle.end >= style.min_gap_frames)
+    and not checker.cuts.frames.any(
+      cut => straddles_awkwardly(subtitle, cut, style.cut_margin_frames)
+    )
+    and text.lines().size <= style.max_lines
+    and text.lines().all(line => unicode.grapheme_count(line) <= style.max_line_length)
+    and checker.lines.count_bad_endings(text) == 0
 }

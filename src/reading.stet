@@ -5,7 +5,7 @@ import ./subtitles { FrameRate }
 
 // Counts the characters that a viewer sees, with one space between each pair of words. So the count
 // is the same wherever the lines break.
-pub fn character_count(text: Str) -> Size {
+pub fn character_count(text: Str) -> Int {
   var count = 0
   for word in text.words() { count += Int(count > 0) + unicode.grapheme_count(word) }
   count
@@ -20,7 +20,7 @@ pub spec fn is_readable(characters: Int, frames: Int, rate: FrameRate, speed: In
 }
 
 // The fewest frames in which a viewer can read this many characters.
-pub fn frames_to_read(characters: Size, rate: FrameRate, speed: ReadingSpeed) -> Int {
+pub fn frames_to_read(characters: Int, rate: FrameRate, speed: ReadingSpeed) -> Int {
   claim is_readable(characters, result, rate, speed)
   claim not is_readable(characters, result - 1, rate, speed)
 

@@ -2,11 +2,10 @@
 import json { Json }
 import ./faults { Checker, Fault }
 import ./passages { Passage }
-import ./promises
+import ./promises { does_no_harm, passes }
 import ./rebreak { rebreak }
 import ./retime { retime }
-import ./style { Style }
-import ./subtitles { FrameRate, is_in_order, Subtitle }
+import ./subtitles { is_in_order, Subtitle }
 
 pub type Outcome = passed | repaired | needs_a_person
 
@@ -25,14 +24,21 @@ pub data Report {
 
 pub Report is Json
 
-pub fn repair(submitted: [Subtitle], cuts: [Int], frame_rate: FrameRate, style: Style) -> Report {
+pub fn repair(submitted: [Subtitle], checker: Checker) -> Report {
   require is_in_order(submitted)
-  claim promises.keeps_every_word(submitted, result.subtitles)
-  claim promises.stays_within(style.max_shift_frames, submitted, result.subtitles)
-  claim promises.adds_no_overlap(submitted, result.subtitles)
-  claim is_in_order(result.subtitles)
+  claim does_no_harm(submitted, result.subtitles, checker.style.max_shift_frames)
 
-  checker = Checker(style, frame_rate, cuts)
+  // A file that passes comes back unchanged.
+  claim (result.outcome is :passed)
+    == every i in 0..submitted.size { passes(submitted, i, checker) }
+  claim if result.outcome is :passed { result.subtitles == submitted and result.repairs.is_empty() }
+
+  // The problems are just the subtitles that still break a rule.
+  claim (result.outcome is :needs_a_person) != result.problems.is_empty()
+  claim every i in 0..result.subtitles.size {
+    passes(result.subtitles, i, checker) != result.problems.any(problem => problem.index == i)
+  }
+
   if find_problems(submitted, checker).is_empty() {
     return Report { outcome: :passed, subtitles: submitted }
   }
@@ -51,6 +57,7 @@ pub fn repair(submitted: [Subtitle], cuts: [Int], frame_rate: FrameRate, style: 
 // Line breaks don't change how long a text takes to read, so they and the times are chosen apart.
 fn propose(submitted: [Subtitle], checker: Checker) -> List<Subtitle> {
   require is_in_order(submitted)
+  claim does_no_harm(submitted, result, checker.style.max_shift_frames)
 
   spans = retime(submitted, checker)
   List.filled_by(submitted.size, index => Subtitle {
@@ -61,8 +68,24 @@ fn propose(submitted: [Subtitle], checker: Checker) -> List<Subtitle> {
 }
 
 fn find_problems(subtitles: [Subtitle], checker: Checker) -> List<Problem> {
+  claim every problem in result {
+    0 <= problem.index < subtitles.size and not passes(subtitles, problem.index, checker)
+  }
+
+  claim every i in 0..subtitles.size {
+    passes(subtitles, i, checker) or result.any(problem => problem.index == i)
+  }
+
   var problems = List<Problem>()
   for index in 0..subtitles.size {
+    invariant every problem in problems {
+      0 <= problem.index < index and not passes(subtitles, problem.index, checker)
+    }
+
+    invariant every i in 0..index {
+      passes(subtitles, i, checker) or problems.any(problem => problem.index == i)
+    }
+
     faults = checker.faults(subtitles, index)
     if not faults.is_empty() { problems.push(Problem { index, faults }) }
   }

@@ -1,7 +1,7 @@
 import ./samples { english, shown }
 
 fn report_on(subtitles: [Subtitle], cuts: [Int] = []) -> Report {
-  repair(subtitles, cuts, 24, english)
+  repair(subtitles, Checker(english, 24, cuts))
 }
 
 test "a file that passes comes back unchanged" {

@@ -5,6 +5,7 @@ import server/http { Created, Reply, Request, Response, SignedIn }
 import server/private_rows { Private }
 import server/verbs { Verbs }
 import ./access
+import ./faults { Checker }
 import ./repair { Outcome, repair, Report }
 import ./state { database, Review, Summary }
 import ./style { LanguageTag, Shift, Style }
@@ -73,7 +74,7 @@ fn submit(caller: SignedIn<Text>, request: Request, sent: Submission) -> Respons
   }
 
   (cuts, frame_rate, style) = (sent.cuts.map(cut => Int(cut)), sent.frame_rate, sent.style())
-  report = request.compute(() => repair(subtitles, cuts, frame_rate, style))
+  report = request.compute(() => repair(subtitles, Checker(style, frame_rate, cuts)))
   review = Review { style, report }
 
   database.write(request, caller, (state, tx) => {
