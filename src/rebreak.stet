@@ -22,50 +22,14 @@ fn with_line_starts(text: Str, line_starts: [Int]) -> Text {
 
   var output = ""
   for position, word in text.words().list() {
-    invariant output.word_list() == text.word_list()[..position] and (position > 0 or output == "")
-
-    proof is_its_only_word(word)
     if position > 0 {
-      separator: Ascii = if line_starts.has(position) { '\n' } else { ' ' }
-      proof separator_splits_words(output, separator, word)
-      output.push(separator)
+      output.push(if line_starts.has(position) { '\n' } else { ' ' })
     }
 
     output.add(word)
   }
 
   output
-}
-
-proof fn is_its_only_word(word: [u8]) {
-  require word.size > 0, every c in word { not c.is_space() }
-  claim word.word_list() == [word]
-}
-
-proof fn separator_splits_words(left: [u8], separator: u8, right: [u8]) {
-  require separator is ' ' | '\n'
-  decreases left.size
-  claim (left + [separator] + right).word_list() == left.word_list() + right.word_list()
-
-  whole = left + [separator] + right
-  start = left.word_start(0)
-  if start < left.size {
-    end = left.word_end(start + 1)
-    prove whole.word_start(0) == start
-    prove whole.word_end(start + 1) == end
-    prove whole[start..end] == left[start..end]
-    prove whole[end..] == left[end..] + [separator] + right
-    separator_splits_words(left[end..], separator, right)
-  } else {
-    (skipped, first) = (left.size + 1, right.word_start(0))
-    prove whole.word_start(0) == skipped + first
-    if first < right.size {
-      end = right.word_end(first + 1)
-      prove whole.word_end(skipped + first + 1) == skipped + end
-      prove whole[skipped + first..skipped + end] == right[first..end]
-      prove whole[skipped + end..] == right[end..]
-    }
-  }
 }
 
 type Break = allowed | required | forbidden

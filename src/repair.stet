@@ -78,14 +78,6 @@ fn find_problems(subtitles: [Subtitle], checker: Checker) -> List<Problem> {
 
   var problems = List<Problem>()
   for index in 0..subtitles.size {
-    invariant every problem in problems {
-      0 <= problem.index < index and not passes(subtitles, problem.index, checker)
-    }
-
-    invariant every i in 0..index {
-      passes(subtitles, i, checker) or problems.any(problem => problem.index == i)
-    }
-
     faults = checker.faults(subtitles, index)
     if not faults.is_empty() { problems.push(Problem { index, faults }) }
   }

@@ -31,6 +31,7 @@ pub fn retime(subtitles: [Subtitle], checker: Checker) -> List<Span> {
   shift = checker.style.max_shift_frames
   var spans = List<Span>()
   for index, subtitle in subtitles {
+    // There's always a safe start, since no earlier subtitle has moved later than this one can.
     invariant spans.size == index and is_safe(subtitles, spans, shift)
 
     plan = plans[index]
