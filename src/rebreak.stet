@@ -53,8 +53,8 @@ fn measure_words(text: Str, rules: LineRules) -> List<Word> {
 }
 
 // Whether a new line may begin at this word of one of the translator's lines. A dash at the start
-// of a line shows a new speaker, so a dash never moves to or from there. A mark that's set off by a
-// space, as in French, stays with its word.
+// of a line shows a new speaker, so a speaker's dash has to be there and no other may. A mark
+// that's set off by a space, as in French, stays with its word.
 fn break_before(line: [Str], position: Size) -> Break {
   word = line[position]
   if position == 0 {
@@ -62,12 +62,17 @@ fn break_before(line: [Str], position: Size) -> Break {
   }
 
   previous = line[position - 1]
+  is_next_speaker = starts_with_dash(word) and starts_with_dash(line[0]) and ends_sentence(previous)
+  if is_next_speaker { return :required }
+
   follows_speaker_dash = position == 1 and previous.chars.all(is_dash)
   is_attached = follows_speaker_dash or previous.chars.all(is_opening) or word.chars.all(is_closing)
   if is_attached or starts_with_dash(word) { :forbidden } else { :allowed }
 }
 
 fn starts_with_dash(word: Str) -> Bool { word.chars.first() is some(first) and is_dash(first) }
+
+fn ends_sentence(word: Str) -> Bool { word.chars.last() is some('.' | '?' | '!' | '…') }
 
 fn is_dash(c: Char) -> Bool { unicode.category(c) is :dash_punctuation }
 

@@ -41,6 +41,10 @@ test "each speaker keeps their own lines" {
     == "- Are you\ncoming with us?\n- No."
 }
 
+test "two speakers on one long line are parted" {
+  expect rebroken("- Well? - No, not just now.") == "- Well?\n- No, not just now."
+}
+
 test "a dash inside a line isn't made to look like a new speaker" {
   expect rebroken("Wait right here - or come along") == "Wait right here -\nor come along"
 }
@@ -49,6 +53,12 @@ test "a mark that's set off by a space stays with its word" {
   expect rebroken("Tu viens demain ? Oui, bien sûr") == "Tu viens demain ?\nOui, bien sûr"
   expect rebroken("Elle a dit « absolument »") == "Elle a dit\n« absolument »"
   expect rebroken("- Incomprehensibility") == "- Incomprehensibility"
+}
+
+test "any text is either left alone or made to fit" (pieces: List<Text>, style: Style) {
+  text = pieces.join(" ")
+  found = rebroken(text, style)
+  expect found == text or LineRules(style).fits(found)
 }
 
 const vocabulary: List<Text> = ["a", "the", "I", "went", "home", "yesterday", "extraordinarily"]
