@@ -19,3 +19,20 @@
 7. Nobody else can read or delete my files.
 
 ## Other rules that a user would notice
+
+- A character is what a viewer sees as one, so a letter and its accent count once. For reading speed, whatever stands between two words counts as one character, even a line break.
+- A listed word matches in any case, with either apostrophe, and after an opening mark. It doesn't match with extra punctuation after it, so "to." may end a line.
+- A subtitle whose lines pass, or can't be improved, keeps its text byte for byte. One that's rebroken gets single spaces between its words.
+- Fitting on the screen comes first, so a rebreak may end a line with a listed word if nothing else fits. That's then reported.
+- A line that starts with a dash is a new speaker, and is never joined to the one above. So is a dash after a sentence on such a line. No other dash is moved to the start of a line.
+- A mark that's set off by a space, such as a French "?" or "«", stays with its word. A line is never broken at a no-break space.
+- New times never break a timing rule that a subtitle kept, or take time from one that's already short of it.
+- When not everything can be mended, the times leave the fewest overlaps, then the fewest other faults, then the least missing time, and then move least.
+- A subtitle that can't be given enough time still gets all that can be spared, so that less has to be cut.
+- When two shifts are equally good, the later one is chosen.
+- An overlap in a submitted file is removed if the distance allows. Otherwise it's reported, and never widened. Gaps are measured between neighbors only.
+- The distance is measured from the submitted times, so a file that's submitted again with its repairs may move further.
+- A passage is a run of consecutive overlong subtitles with less than a second between them.
+- A report keeps the style that it was made with. A later change of style doesn't alter it.
+- Language tags ignore case, and pt-BR doesn't fall back to pt.
+- When someone closes their account, their files and appointments are deleted. The styles that they wrote stay.

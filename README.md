@@ -1,3 +1,102 @@
 # Subtitle Style Repair
 
 An HTTP service that checks subtitles against each language's reading and timing rules. It proposes new line breaks and small timing shifts that keep every word, and lists the passages that a person must shorten.
+
+## Running it
+
+    stet build
+    ADMIN_NAME=boss ADMIN_PASSWORD='a long password' tmp/main
+
+It listens on 127.0.0.1:8080 and keeps its data in data/. Set `HOST`, `PORT` or `DATA` to change those. Anyone who can reach it may join as a translator.
+
+Here the admin makes Lea the lead for English, and she stores its style:
+
+```sh
+api=127.0.0.1:8080
+boss=$(curl -s $api/login --json '{"name": "boss", "password": "a long password"}' | jq -r .token)
+lea=$(curl -s $api/join --json '{"name": "lea", "password": "another long one"}' | jq -r .token)
+curl -s -X PUT $api/leads/en/lea --oauth2-bearer $boss
+curl -s -X PUT $api/languages/en --oauth2-bearer $lea --json '{
+  "max_characters_per_second": 17, "max_line_length": 32, "min_gap_frames": 2,
+  "cut_margin_frames": 12, "max_shift_frames": 6, "no_break_after": ["a", "the", "to"]}'
+```
+
+Then a translator submits a file:
+
+```sh
+ann=$(curl -s $api/join --json '{"name": "ann", "password": "a third long one"}' | jq -r .token)
+curl -s $api/files --oauth2-bearer $ann --json '{
+  "title": "Reel 1", "language": "en", "frame_rate": 23.976, "cuts": [102],
+  "subtitles": [
+    {"start": 100, "end": 160, "text": "We walked all the way to the\nold station."},
+    {"start": 160, "end": 190, "text": "And the very last train had gone."}]}' | jq .report
+```
+
+The first subtitle now starts on the cut and breaks after "way". The second moves along to leave a gap, and stays up as long as it may, but still has to lose nine characters.
+
+## Routes
+
+| Route | Who | What it does |
+|-|-|-|
+| `POST /join`, `POST /login` | Anyone | Returns a bearer token |
+| `POST /logout`, `DELETE /me` | A member | Ends the session, or closes the account |
+| `GET /leads` | An admin | Lists the language leads |
+| `PUT`, `DELETE /leads/:language/:name` | An admin | Appoints or dismisses one |
+| `GET /languages`, `GET /languages/:language` | A member | Lists the languages, or shows a style |
+| `PUT /languages/:language` | Its leads, or an admin | Stores its style |
+| `POST /files` | A member | Checks and repairs a file, and stores the report |
+| `GET /files?from=&limit=` | A member | Lists their files, newest first. Pass `next` as `from` for more |
+| `GET`, `DELETE /files/:id` | Its translator | Shows or deletes the report |
+| `GET /healthz` | Anyone | Says that the service is up |
+
+### A style
+
+| Field | Meaning | Fault |
+|-|-|-|
+| `max_characters_per_second` | Reading speed, 1 to 100 | `too_fast` |
+| `min_duration_frames` | The least time on screen, 0 by default | `too_brief` |
+| `max_line_length` | Characters in a line, up to 200 | `line_too_long` |
+| `max_lines` | Up to 4, and 2 by default | `too_many_lines` |
+| `no_break_after` | Up to 2,000 words that shouldn't end a line | `bad_line_ending` |
+| `min_gap_frames` | Blank frames before the next subtitle | `gap_too_small`, `overlaps_next` |
+| `cut_margin_frames` | Frames needed on each side of a cut that a subtitle runs across | `starts_just_before_cut`, `ends_just_after_cut` |
+| `max_shift_frames` | How far a start or an end may move, up to 60 | |
+
+### A file
+
+Subtitles are plain text, listed in the order that they start. Each is shown from frame `start` up to, but not including, frame `end`. A cut is the first frame of the new shot. A file may have its own `max_shift_frames`, up to the style's, and 0 leaves every time alone.
+
+A file can have 10,000 subtitles of up to 2,000 bytes, and 4 MiB in all. A member can keep 1,000 files. A feature film takes well under a second, and the largest file with the largest distance takes a few seconds and about 200 MB.
+
+### A report
+
+| Field | Meaning |
+|-|-|
+| `outcome` | `passed` (nothing was wrong), `repaired` (nothing is now) or `needs_a_person` |
+| `subtitles` | The whole file with the repairs made, ready to submit again |
+| `repairs` | Each changed subtitle's `index` (from 0), `before`, `after` and the faults that were `fixed` |
+| `problems` | The `index` and `faults` of each subtitle that still breaks a rule |
+| `passages_to_shorten` | Runs of subtitles that are still too fast or don't fit. Each has to lose at least its `excess_characters` |
+
+## What's proved, and what's tested
+
+These are proved of every report that the repair returns, for any file and style. src/promises.stet has their exact terms.
+
+- Each subtitle keeps the same words in the same order.
+- No start or end moves further than the allowed distance, and the subtitles stay in order.
+- No two subtitles overlap unless they did before, whether or not they're neighbors.
+- A file that passes comes back unchanged.
+- The problems list exactly the subtitles that still break a rule.
+
+The last two rely on the code that counts characters and recognizes listed words, which is only tested.
+
+It's also proved, trusting the library's sign-in and store, that only a language's leads or an admin can change its style, that only an admin can appoint a lead, and that a stored file can be opened or changed only on behalf of the member who submitted it.
+
+The rest is only tested:
+
+- That repairs are found. On small cases, the times and line breaks are compared with every alternative. If any timing passes, the one that moves least is chosen.
+- Which faults are named, the list of repairs, and the passages to shorten.
+- The routes: reading a request, choosing its style and distance, and sending the report to nobody else.
+- That reports survive crashes, disk faults and requests that race, and that the largest file goes through the built server.
+
+The limit of 1,000 files is checked on every change.
