@@ -51,13 +51,52 @@ test "a subtitle doesn't grow into a long one that isn't its neighbor" {
   expect retimed(subtitles) == [(0, 100), (10, 30), (100, 115)]
 }
 
+fn retimed_briskly(subtitles: [Subtitle]) -> List<(Int, Int)> {
+  style = Style {
+    ..english,
+    max_characters_per_second: 17,
+    min_duration_frames: 20,
+    max_shift_frames: 12,
+  }
+
+  retime(subtitles, Checker(style, 24, [])).map(span => (span.start, span.end))
+}
+
+const needs_34 = "Much too fast to be read"
+
+test "an overlap with a sign that isn't a neighbor is removed" {
+  subtitles = [shown(0, 100, "A sign"), shown(10, 50, "Hi"), shown(95, 103, needs_34)]
+  expect retimed_briskly(subtitles) == [(0, 100), (10, 50), (100, 115)]
+}
+
+test "a subtitle inside a sign isn't stretched, since that would widen their overlap" {
+  expect retimed_briskly([shown(0, 200, "A sign"), shown(50, 58, needs_34)]) == [(0, 200), (50, 58)]
+}
+
+test "one that covers its neighbor is stretched, since that leaves their overlap as it is" {
+  expect retimed_briskly([shown(0, 30, needs_34), shown(0, 20, "Hi")]) == [(0, 34), (0, 20)]
+}
+
+test "two that start together move together to open a gap" {
+  subtitles = [shown(0, 20, "Hi"), shown(21, 60, "Yes"), shown(21, 70, "No")]
+  expect retimed_briskly(subtitles) == [(0, 20), (22, 60), (22, 70)]
+}
+
+// Either could be cured with a frame of the other's, and the cut leaves them no other.
+test "a subtitle that's short of time gives none up, even to cure its neighbor" {
+  style = Style { ..english, max_shift_frames: 1, min_gap_frames: 0 }
+  subtitles = [shown(0, 19, needs_20), shown(19, 38, needs_20)]
+  expect retime(subtitles, Checker(style, 24, [38])) == subtitles.map(each => each.span())
+}
+
 // The rest of this file tries small, crowded scenes against a model, which is written from the
 // rules and tries every possible timing.
 type Small = Int where 0 <= it <= 6
 type Tiny = Int where 0 <= it <= 3
+type Length = Int where 0 <= it <= 12
 type CutFrame = Int where 0 <= it <= 24
 
-data Line { delay: Small, duration: Small, letters: Tiny }
+data Line { delay: Small, duration: Length, letters: Tiny }
 
 data Scene {
   lines: List<Line>,
@@ -78,7 +117,7 @@ fn Scene.subtitles(self) -> List<Subtitle> {
   subtitles
 }
 
-fn Scene.retimed(self) -> List<Span> {
+fn Scene.checker(self) -> Checker {
   style = Style {
     ..english,
     min_duration_frames: @min_duration,
@@ -87,8 +126,24 @@ fn Scene.retimed(self) -> List<Span> {
     max_shift_frames: @shift,
   }
 
-  retime(@subtitles(), Checker(style, 24, @cuts.map(cut => Int(cut))))
+  Checker(style, 24, @cuts.map(cut => Int(cut)))
 }
+
+fn Scene.submitted(self) -> List<Span> { @subtitles().map(subtitle => subtitle.span()) }
+
+fn Scene.retimed(self) -> List<Span> {
+  spans = retime(@subtitles(), @checker())
+
+  // The search's own answer is safe, so nothing had to be held back.
+  expect spans == timing_search.best_times(@subtitles(), @checker())
+  spans
+}
+
+fn Scene.missing_frames(self, index: Int, span: Span) -> Int {
+  max(max(2 * @lines[index].letters, @min_duration) - (span.end - span.start), 0)
+}
+
+fn shared_frames(a: Span, b: Span) -> Int { max(min(a.end, b.end) - max(a.start, b.start), 0) }
 
 // Whether each rule is broken, for each subtitle in turn.
 fn Scene.broken_rules(self, spans: [Span]) -> List<Bool> {
@@ -138,8 +193,29 @@ test "if any timing passes, the one that moves least is found" (long_scene: Scen
 }
 
 test "no rule of timing is broken that wasn't before" (scene: Scene) {
-  before = scene.broken_rules(scene.subtitles().map(subtitle => subtitle.span()))
+  before = scene.broken_rules(scene.submitted())
   for rule, is_broken in scene.broken_rules(scene.retimed()) {
     expect before[rule] or not is_broken
+  }
+}
+
+test "no time is taken from a subtitle or a gap that's already short of it" (scene: Scene) {
+  (before, after) = (scene.submitted(), scene.retimed())
+  for index in 0..before.size {
+    expect scene.missing_frames(index, after[index]) <= scene.missing_frames(index, before[index])
+  }
+
+  for index in 1..before.size {
+    gap = before[index].start - before[index - 1].end
+    if 0 <= gap < scene.min_gap { expect after[index].start - after[index - 1].end >= gap }
+  }
+}
+
+test "no overlap is widened" (scene: Scene) {
+  (before, after) = (scene.submitted(), scene.retimed())
+  for j in 0..before.size {
+    for i in 0..j {
+      expect shared_frames(after[i], after[j]) <= shared_frames(before[i], before[j])
+    }
   }
 }

@@ -20,6 +20,11 @@ pub fn Subtitle.span(self) -> Span { Span { start: @start, end: @end } }
 // Whether there's a cut, and the span has frames on both sides of it.
 pub fn Span.straddles(self, cut: Int?) -> Bool { cut is some(frame) and @start < frame < @end }
 
+// How many frames the two spans have in common.
+pub fn Span.overlap(self, other: Span) -> Int {
+  max(min(@end, other.end) - max(@start, other.start), 0)
+}
+
 pub fn is_in_order(subtitles: [Subtitle]) -> Bool {
   every i in 1..subtitles.size { subtitles[i - 1].start <= subtitles[i].start }
 }
