@@ -5,6 +5,7 @@
 - **When is straddling a cut awkward?** Here, when the subtitle starts fewer than `cut_margin_frames` before the cut, or ends fewer than that after it. Starting or ending on the cut is fine, and so is running well across it.
 - **Who sets the allowed distance?** The language lead does, and a translator may ask for less. It limits a subtitle's start and its end separately, so a subtitle can be stretched as well as moved.
 - **When is an overlap widened?** Here, when the two subtitles share more frames than they did. They needn't be the same frames, so a line that's under a sign can still slide off a cut.
+- **How long may the search take on a pile of subtitles?** Each sign that stays up over later lines multiplies the timings to compare, so there's a limit for each file. At a distance of 12 it covers about 1,600 lines under one sign at a time, or 64 under two. At 60 it covers 68 under one. Past that, later lines are timed as if the sign ended where it did. Every other rule still holds, but a better timing may be missed, unless the best has no overlap beyond neighbors.
 - **May words move from one subtitle to the next?** Not here, since they would drift from the speech. So the words that shouldn't end a line are looked for only at the breaks inside a subtitle, and not at its end.
 - **What is a word in Chinese, Japanese or Thai?** Here words are whatever stands between spaces and line breaks. Breaking anywhere else could split a word, so an overlong line with no spaces goes to a person.
 - **Do subtitles have markup, such as `<i>`?** They're taken as plain text, so tags would count as characters.
@@ -28,10 +29,10 @@
 - A line that starts with a dash is a new speaker, and is never joined to the one above. So is a dash after a sentence on such a line. No other dash is moved to the start of a line.
 - A mark that's set off by a space, such as a French "?" or "«", stays with its word. A line is never broken at a no-break space.
 - New times never break a timing rule that a subtitle kept, or take time from one that's already short of it. Nor do they narrow a gap that's already too small.
-- When not everything can be mended, the times leave the fewest overlaps, then the fewest other faults, then the least missing time, and then move least.
+- When not everything can be mended, the times leave the fewest overlaps, then the fewest other faults, then the least missing time, and then move least. Any two subtitles that share a frame count as one overlap, whether or not they're neighbors.
 - A subtitle that can't be given enough time still gets all that can be spared, so that less has to be cut.
 - When two shifts are equally good, the later one is chosen.
-- An overlap in a submitted file is removed if the distance allows. Otherwise it's reported, and never widened. Gaps are measured between neighbors only.
+- An overlap in a submitted file is removed if the distance allows, and nothing else is made worse. Otherwise it's reported, and never widened. Gaps are measured between neighbors only.
 - The distance is measured from the submitted times, so a file that's submitted again with its repairs may move further.
 - A passage is a run of consecutive overlong subtitles with less than a second between them.
 - A report keeps the style that it was made with. A later change of style doesn't alter it.

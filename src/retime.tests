@@ -1,3 +1,4 @@
+import random
 import ./samples { english, shown }
 import ./style { Style }
 
@@ -48,7 +49,7 @@ test "two speakers who share the screen are left alone" {
 
 test "a subtitle doesn't grow into a long one that isn't its neighbor" {
   subtitles = [shown(0, 100, "A sign"), shown(10, 30, "Hi"), shown(102, 110, needs_20)]
-  expect retimed(subtitles) == [(0, 100), (10, 30), (100, 115)]
+  expect retimed(subtitles) == [(0, 97), (10, 30), (97, 115)]
 }
 
 fn retimed_briskly(subtitles: [Subtitle]) -> List<(Int, Int)> {
@@ -66,7 +67,7 @@ const needs_34 = "Much too fast to be read"
 
 test "an overlap with a sign that isn't a neighbor is removed" {
   subtitles = [shown(0, 100, "A sign"), shown(10, 50, "Hi"), shown(95, 103, needs_34)]
-  expect retimed_briskly(subtitles) == [(0, 100), (10, 50), (100, 115)]
+  expect retimed_briskly(subtitles) == [(0, 88), (10, 50), (88, 115)]
 }
 
 test "a subtitle inside a sign isn't stretched, since that would widen their overlap" {
@@ -131,11 +132,13 @@ fn Scene.checker(self) -> Checker {
 
 fn Scene.submitted(self) -> List<Span> { @subtitles().map(subtitle => subtitle.span()) }
 
-fn Scene.retimed(self) -> List<Span> {
-  spans = retime(@subtitles(), @checker())
+// A crowded scene reaches this limit, as only a huge file reaches the real one.
+type SmallLimit = Int where 0 <= it <= 2_000
 
-  // The search's own answer is safe, so nothing had to be held back.
-  expect spans == timing_search.best_times(@subtitles(), @checker())
+// This is the search's own answer, which has to be safe without being held back.
+fn Scene.retimed(self, limit: Int) -> List<Span> {
+  spans = timing_search.best_times(@subtitles(), @checker(), limit)
+  expect nearest_safe_times(@subtitles(), spans, @shift) == spans
   spans
 }
 
@@ -179,10 +182,13 @@ fn Scene.least_movement(self, placed: [Span]) -> Int? {
   totals.min()
 }
 
-test "if any timing passes, the one that moves least is found" (long_scene: Scene) {
+test "if any timing passes, the one that moves least is found" (
+  long_scene: Scene,
+  limit: SmallLimit,
+) {
   scene = Scene { ..long_scene, lines: long_scene.lines.first_items(3) }
   least = scene.least_movement([]) else return
-  spans = scene.retimed()
+  spans = scene.retimed(limit)
   var moved = 0
   for index, subtitle in scene.subtitles() {
     moved += (spans[index].start - subtitle.start).abs() + (spans[index].end - subtitle.end).abs()
@@ -192,15 +198,18 @@ test "if any timing passes, the one that moves least is found" (long_scene: Scen
   expect moved == least
 }
 
-test "no rule of timing is broken that wasn't before" (scene: Scene) {
+test "no rule of timing is broken that wasn't before" (scene: Scene, limit: SmallLimit) {
   before = scene.broken_rules(scene.submitted())
-  for rule, is_broken in scene.broken_rules(scene.retimed()) {
+  for rule, is_broken in scene.broken_rules(scene.retimed(limit)) {
     expect before[rule] or not is_broken
   }
 }
 
-test "no time is taken from a subtitle or a gap that's already short of it" (scene: Scene) {
-  (before, after) = (scene.submitted(), scene.retimed())
+test "no time is taken from a subtitle or a gap that's already short of it" (
+  scene: Scene,
+  limit: SmallLimit,
+) {
+  (before, after) = (scene.submitted(), scene.retimed(limit))
   for index in 0..before.size {
     expect scene.missing_frames(index, after[index]) <= scene.missing_frames(index, before[index])
   }
@@ -211,11 +220,99 @@ test "no time is taken from a subtitle or a gap that's already short of it" (sce
   }
 }
 
-test "no overlap is widened" (scene: Scene) {
-  (before, after) = (scene.submitted(), scene.retimed())
+test "no overlap is widened" (scene: Scene, limit: SmallLimit) {
+  (before, after) = (scene.submitted(), scene.retimed(limit))
   for j in 0..before.size {
     for i in 0..j {
       expect shared_frames(after[i], after[j]) <= shared_frames(before[i], before[j])
     }
   }
+}
+
+// The overlaps, the other faults, the missing frames and the moved frames, in order of importance.
+type Score = (Int, Int, Int, Int)
+
+// Scores the first of the scene's subtitles, or all of them. Returns none if the times
+// break a rule about what a repair may do.
+fn Scene.score(self, before: [Span], spans: [Span]) -> Score? {
+  var overlaps = 0, faults = 0, missing = 0, moved = 0
+  (was_broken, is_broken) = (@broken_rules(before), @broken_rules(spans))
+  for rule in 0..is_broken.size {
+    if is_broken[rule] and not was_broken[rule] { return none }
+    faults += Int(is_broken[rule])
+  }
+
+  for j, span in spans {
+    if not 0 <= span.start < span.end { return none }
+    if @missing_frames(j, span) > @missing_frames(j, before[j]) { return none }
+    missing += @missing_frames(j, span)
+    moved += (span.start - before[j].start).abs() + (span.end - before[j].end).abs()
+    for i in 0..j {
+      shared = shared_frames(spans[i], span)
+      if span.start < spans[i].start or shared > shared_frames(before[i], before[j]) { return none }
+      overlaps += Int(shared > 0)
+    }
+
+    if j > 0 {
+      (old_gap, gap) = (before[j].start - before[j - 1].end, span.start - spans[j - 1].end)
+      if 0 <= old_gap < @min_gap and gap < old_gap { return none }
+      faults -= Int(gap < 0)  // It's been counted as an overlap.
+    }
+  }
+
+  (overlaps, faults, missing, moved)
+}
+
+// Tries every timing that begins with `placed`, latest first, and keeps the first of the best. More
+// subtitles can only add to a score, so it gives up on a beginning that's no better than that.
+fn Scene.try_timings(self, before: [Span], placed: [Span], edit best: (Score, List<Span>)?) {
+  score = @score(before, placed) else return
+  if best is some((best_score, _)) and best_score <= score { return }
+  next = before.get(placed.size) else {
+    best = (score, copy placed)
+    return
+  }
+
+  for start in reverse next.start - @shift..=next.start + @shift {
+    for end in reverse next.end - @shift..=next.end + @shift {
+      @try_timings(before, placed + [Span { start, end }], edit best)
+    }
+  }
+}
+
+fn Scene.expect_best_timing(self) {
+  var best: (Score, List<Span>)? = none
+  @try_timings(@submitted(), [], edit best)
+  expect retime(@subtitles(), @checker()) == best?.1
+}
+
+test "no other timing is better, even when a fault has to stay" (scene: Scene) {
+  // The model can try more subtitles if each has fewer frames to choose from.
+  Scene { ..scene, lines: scene.lines.first_items(6 - scene.shift) }.expect_best_timing()
+}
+
+// Drawn scenes lean toward ties and limits. These are spread evenly, and are always crowded.
+test "no other timing is better in a pile of subtitles" (seed: u64) {
+  var rng = random.new(seed)
+  shift = 1 + rng.below(3)
+  lines = List.filled_by(6 - shift, _ => Line {
+    delay: rng.below(5),
+    duration: rng.below(13),
+    letters: rng.below(4),
+  })
+
+  Scene {
+    lines,
+    cuts: List.filled_by(rng.below(4), _ => CutFrame(rng.below(20))),
+    min_duration: rng.below(4),
+    min_gap: rng.below(4),
+    margin: rng.below(4),
+    shift,
+  }.expect_best_timing()
+}
+
+test "past the limit, a sign keeps its end, and a line still moves out from under it" {
+  subtitles = [shown(0, 100, "A sign"), shown(10, 30, "Hi"), shown(97, 107, needs_20)]
+  spans = timing_search.best_times(subtitles, Checker(english, 24, []), limit: 0)
+  expect spans.map(span => (span.start, span.end)) == [(0, 100), (10, 30), (100, 112)]
 }

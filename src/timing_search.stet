@@ -6,17 +6,22 @@
 // subtitle lingers and doesn't run ahead of the speech.
 //
 // Frames are named by their offsets in a subtitle's `Needs.starts` and `Needs.ends`.
-import ./crowding { Crowd, Role }
+import ./crowding { Crowd, Crowding, Role }
 import ./faults { Checker }
 import ./subtitles { Span, Subtitle }
 import ./timing_costs { Cost, gap_cost, Needs }
 
 // Most files can be timed by looking at neighbors alone. That leaves out some costs and limits, so
 // if the answer meets with none of them, it's the best there is.
-pub fn best_times(subtitles: [Subtitle], checker: Checker) -> List<Span> {
-  spans = search(subtitles, checker, List.filled(subtitles.size, Role.ignored))
+pub fn best_times(
+  subtitles: [Subtitle],
+  checker: Checker,
+  limit: Int = crowding.max_extra_starts,
+) -> List<Span> {
+  shift = checker.style.max_shift_frames
+  spans = search(subtitles, checker, Crowding.ignoring(subtitles.size, shift))
   if not crowding.is_crowded(spans) { return spans }
-  search(subtitles, checker, crowding.choose_roles(subtitles, checker.style.max_shift_frames))
+  search(subtitles, checker, Crowding(subtitles, shift, limit))
 }
 
 // Where a subtitle ends, and how the next one begins. That one `is_held` if it starts so far inside
@@ -34,55 +39,80 @@ fn Best.get<T: Copy>(self, is_held: Bool) -> T? {
   if is_held { @held } else { @free }
 }
 
-fn search(subtitles: [Subtitle], checker: Checker, roles: [Role]) -> List<Span> {
-  plans = make_plans(subtitles, checker, roles)
+// There's an item for each start. See `Crowding` for why a subtitle may have several rows.
+type Row<T> = List<Best<T>>
+
+fn search(subtitles: [Subtitle], checker: Checker, crowded: Crowding) -> List<Span> {
+  plans = make_plans(subtitles, checker, crowded)
   shift = checker.style.max_shift_frames
-  var spans = List<Span>(), previous = Step { next_start: plans.first_start }
+  var spans = List<Span>(), end_offsets = List<u8>(), step = Step { next_start: plans.first_start }
   for index, subtitle in subtitles {
-    start = previous.next_start
-    previous = plans.steps[index][start].get(previous.next_is_held)
+    start = subtitle.start - shift + step.next_start
+    row = plans.rows[index][crowded.row(index, end_offsets)]
+    step = row[step.next_start].get(step.next_is_held)
       else panic("a step is only chosen if there's a way to go on from it")
-    spans.push(Span {
-      start: subtitle.start - shift + start,
-      end: subtitle.end - shift + previous.end,
-    })
+    spans.push(Span { start, end: subtitle.end - shift + step.end })
+    end_offsets.push(step.end)
   }
 
   spans
 }
 
-data Plans { first_start: u8, steps: List<List<Best<Step>>> }  // by subtitle, and then by start
+data Plans { first_start: u8, rows: List<List<Row<Step>>> }  // The rows are by subtitle.
 
-fn make_plans(subtitles: [Subtitle], checker: Checker, roles: [Role]) -> Plans {
+fn make_plans(subtitles: [Subtitle], checker: Checker, crowded: Crowding) -> Plans {
   var fixed_ends = List<Int>()  // of those before the neighbor of the one that's being planned
   for index, subtitle in subtitles {
-    if roles[index] is :fixed { fixed_ends.push(subtitle.end) }
+    if crowded.roles[index] is :fixed { fixed_ends.push(subtitle.end) }
   }
 
   fixed_ends.sort()
 
-  var steps = List<List<Best<Step>>>(), ways = List<Best<Way>>()
+  // Only the latest subtitle's costs are kept, since a step takes far less memory.
+  var planned = List<List<Row<Step>>>(), onward = List<Row<Way>>()
+  var end_offsets = List.filled(subtitles.size, u8(0))
   for index, subtitle in reverse subtitles {
-    if index > 0 and roles[index - 1] is :fixed {
+    if index > 0 and crowded.roles[index - 1] is :fixed {
       _ = fixed_ends.remove(fixed_ends.partition_point(end => end < subtitles[index - 1].end))
     }
 
-    slot = Slot(subtitles, index, checker, roles[index])
-    crowds =
-      slot.needs.starts.map(start => Crowd.of_fixed(fixed_ends, subtitle.span(), start.frame))
-    ways = slot.best_ways(crowds, ways)
-    steps.push(ways.map(best => Best { free: best.free?.step, held: best.held?.step }))
-  }
+    slot = Slot(subtitles, index, checker, crowded.roles[index])
+    end_offsets[index] = 0
+    var rows = List<Row<Way>>()
+    for row in 0..crowded.row_count(index) {
+      crowded.read_row(index, row, edit end_offsets)
+      crowds = slot.needs.starts.map(start => {
+        fixed = Crowd.of_fixed(fixed_ends, subtitle.span(), start.frame)
+        crowded.add_followed(fixed, subtitles, index, start.frame, end_offsets)
+      })
 
-  steps.reverse()
-  var first: Way? = none
-  for start, best in reverse ways {
-    if best.free is some(way) {
-      keep_cheaper(edit first, Way { step: Step { next_start: u8(start) }, cost: way.cost })
+      next_row = if slot.next is none { 0 } else { crowded.row(index + 1, end_offsets) }
+      rows.push(slot.best_ways(crowds, onward[next_row..]))
     }
+
+    planned.push(rows.map(row => steps_of(row)))
+    onward = rows
   }
 
-  Plans { first_start: first?.step.next_start else 0, steps }
+  planned.reverse()
+  Plans {
+    first_start: if onward.first() is some(row) { best_start(row) } else { 0 },
+    rows: planned,
+  }
+}
+
+fn steps_of(row: Row<Way>) -> Row<Step> {
+  row.map(best => Best { free: best.free?.step, held: best.held?.step })
+}
+
+fn best_start(row: Row<Way>) -> u8 {
+  var first: Way? = none
+  for start, best in reverse row {
+    cost = best.free?.cost else continue
+    keep_cheaper(edit first, Way { step: Step { next_start: u8(start) }, cost })
+  }
+
+  first?.step.next_start else panic("the submitted times can always be chosen")
 }
 
 // Later frames are offered first, so that they win a tie.
@@ -117,11 +147,18 @@ fn Slot.new(subtitles: [Subtitle], index: Size, checker: Checker, role: Role) ->
   }
 }
 
-// The best ways to go on from each start. `onward` has the same for the next subtitle.
-fn Slot.best_ways(self, crowds: [Crowd], onward: [Best<Way>]) -> List<Best<Way>> {
+// The best ways to go on from each start. `onward` begins with the next subtitle's row, or if this
+// one is followed, with a row for each of its ends.
+fn Slot.best_ways(self, crowds: [Crowd], onward: [Row<Way>]) -> Row<Way> {
   var ways = List.filled(@needs.starts.size, Best<Way> {})
   for end_offset, end in reverse @needs.ends {
-    after_end = @ways_after(end.frame, onward)
+    after_end = match @next {
+      some(next) => {
+        @ways_after(end.frame, next, onward[if @role is :followed { end_offset } else { 0 }])
+      }
+      none => [Way {}]
+    }
+
     for start_offset, start in @needs.starts {
       (duration, crowd) = (end.frame - start.frame, crowds[start_offset])
       if duration > crowd.max_duration { continue }
@@ -149,8 +186,7 @@ fn Slot.first_next_start(self, start: Int) -> Int {
 
 // The best way to go on from the frame `end`, for each of the next subtitle's starts, if it can't
 // start any earlier than that.
-fn Slot.ways_after(self, end: Int, onward: [Best<Way>]) -> List<Way?> {
-  next = @next else return [Way {}]
+fn Slot.ways_after(self, end: Int, next: Span, onward: Row<Way>) -> List<Way?> {
   original = @needs.original
   shared = original.overlap(next)
   var ways = List<Way?>.filled(onward.size, none), best: Way? = none
