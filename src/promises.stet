@@ -33,10 +33,23 @@ spec fn adds_no_overlap(before: [Subtitle], after: [Subtitle]) -> Bool {
   }
 }
 
+spec fn frames_shared(a: Subtitle, b: Subtitle) -> Int {
+  max(min(a.end, b.end) - max(a.start, b.start), 0)
+}
+
+spec fn widens_no_overlap(before: [Subtitle], after: [Subtitle]) -> Bool {
+  after.size == before.size and every j in 0..after.size {
+    every i in 0..j {
+      frames_shared(after[i], after[j]) <= frames_shared(before[i], before[j])
+    }
+  }
+}
+
 pub spec fn does_no_harm(before: [Subtitle], after: [Subtitle], distance: Int) -> Bool {
   keeps_every_word(before, after)
     and stays_within(distance, before, after)
     and adds_no_overlap(before, after)
+    and widens_no_overlap(before, after)
     and every i in 1..after.size { after[i - 1].start <= after[i].start }
 }
 

@@ -18,6 +18,7 @@ pub spec fn is_safe(subtitles: [Subtitle], spans: [Span], shift: Int) -> Bool {
       every i in 0..j {
         spans[i].start <= spans[j].start
           and (subtitles[i].end > subtitles[j].start or spans[i].end <= spans[j].start)
+          and spans[i].overlap(spans[j]) <= subtitles[i].span().overlap(subtitles[j].span())
       }
     }
 }
