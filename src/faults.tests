@@ -46,7 +46,16 @@ test "a subtitle has to fit on the screen" {
 }
 
 test "a listed word can't come before a line break" {
-  line = each("Ask the", "The", "Ask the ", "Ask “the", "-The", "Ask Mr.")
+  line = each(
+    "Ask the",
+    "The",
+    "Ask the ",
+    "Ask “the",
+    "-The",
+    "Ask «\u{a0}the",
+    "Ask «\u{202f}the",
+    "Ask Mr.",
+  )
   expect faults_of_text("{line}\nBaker") == [:bad_line_ending]
 }
 

@@ -1,5 +1,6 @@
 // Choosing new line breaks for a subtitle.
 import unicode
+import ./breaks { Break }
 import ./lines { LineRules }
 
 // Returns the text with better line breaks, or just as it is if none are better. Fitting on the
@@ -32,57 +33,23 @@ fn with_line_starts(text: Str, line_starts: [Int]) -> Text {
   output
 }
 
-type Break = allowed | required | forbidden
-
 data Word { length: Int, is_bad_ending: Bool, break_before: Break }
 
 fn measure_words(text: Str, rules: LineRules) -> List<Word> {
   var measured = List<Word>()
   for line in text.split('\n') {
     words = line.words().list()
+    breaks_before = breaks.before_each_word(words)
     for position, word in words {
       measured.push(Word {
         length: unicode.grapheme_count(word),
         is_bad_ending: rules.is_bad_ending(word),
-        break_before: break_before(words, position),
+        break_before: breaks_before[position],
       })
     }
   }
 
   measured
-}
-
-// Whether a new line may begin at this word of one of the translator's lines. A dash at the start
-// of a line shows a new speaker, so a speaker's dash has to be there and no other may. A mark
-// that's set off by a space, as in French, stays with its word.
-fn break_before(line: [Str], position: Size) -> Break {
-  word = line[position]
-  if position == 0 {
-    return if starts_with_dash(word) { :required } else { :allowed }
-  }
-
-  previous = line[position - 1]
-  is_next_speaker = starts_with_dash(word) and starts_with_dash(line[0]) and ends_sentence(previous)
-  if is_next_speaker { return :required }
-
-  follows_speaker_dash = position == 1 and previous.chars.all(is_dash)
-  is_attached = follows_speaker_dash or previous.chars.all(is_opening) or word.chars.all(is_closing)
-  if is_attached or starts_with_dash(word) { :forbidden } else { :allowed }
-}
-
-fn starts_with_dash(word: Str) -> Bool { word.chars.first() is some(first) and is_dash(first) }
-
-fn ends_sentence(word: Str) -> Bool { word.chars.last() is some('.' | '?' | '!' | '…') }
-
-fn is_dash(c: Char) -> Bool { unicode.category(c) is :dash_punctuation }
-
-fn is_opening(c: Char) -> Bool {
-  unicode.category(c) is :open_punctuation | :initial_punctuation
-}
-
-fn is_closing(c: Char) -> Bool {
-  c is '?' | '!' | ':' | ';' | ',' | '.' | '…' | '%'
-    or unicode.category(c) is :close_punctuation | :final_punctuation
 }
 
 // `unevenness` is the sum of the squares of the lines' lengths, which is least when they're equal.

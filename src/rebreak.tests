@@ -45,6 +45,17 @@ test "two speakers on one long line are parted" {
   expect rebroken("- Well? - No, not just now.") == "- Well?\n- No, not just now."
 }
 
+test "a speaker is parted from one whose sentence ends in a quotation" {
+  style = Style { ..english, max_line_length: 42 }
+  expect rebroken(`- "Are you coming with us tonight?" - No, I'm staying.`, style)
+    == "- \"Are you coming with us tonight?\"\n- No, I'm staying."
+}
+
+test "a second speaker's dash isn't left on a line of its own" {
+  dialogue = "- Well? - Incomprehensibility"
+  expect rebroken(dialogue, Style { ..english, max_lines: 3 }) == dialogue
+}
+
 test "a dash inside a line isn't made to look like a new speaker" {
   expect rebroken("Wait right here - or come along") == "Wait right here -\nor come along"
 }
@@ -53,6 +64,17 @@ test "a mark that's set off by a space stays with its word" {
   expect rebroken("Tu viens demain ? Oui, bien sûr") == "Tu viens demain ?\nOui, bien sûr"
   expect rebroken("Elle a dit « absolument »") == "Elle a dit\n« absolument »"
   expect rebroken("- Incomprehensibility") == "- Incomprehensibility"
+}
+
+test "a straight quotation mark that's set off stays with both its words" {
+  expect rebroken(`He told them " never again " twice`) == "He told them \" never\nagain \" twice"
+}
+
+test "a line is never broken at a no-break space, even one that's next to a space" {
+  space = each("\u{a0}", "\u{202f}", "\u{2007}")
+  joint = each(space, "{space} ", " {space}", " {space} ")
+  expect rebroken("We all ran ten{joint}miles uphill") == "We all ran\nten{joint}miles uphill"
+  expect rebroken("Extraordinarily{joint}lengthy") == "Extraordinarily{joint}lengthy"
 }
 
 test "any text is either left alone or made to fit" (pieces: List<Text>, style: Style) {
@@ -74,7 +96,7 @@ fn all_layouts(words: [Text]) -> List<Text> {
 fn rank(text: Str) -> (Int, Int, Int) {
   lines = text.lines()
   bad_endings = lines[..lines.size - 1].count(line => line.ends_with("a") or line.ends_with("the"))
-  (bad_endings, lines.size, lines.sum(line => line.size * line.size))
+  (bad_endings, lines.size, lines.sum(line => line.char_count().pow(2)))
 }
 
 test "no other layout is better" (choices: Choices, max_lines: LineCount) {
@@ -90,4 +112,89 @@ test "no other layout is better" (choices: Choices, max_lines: LineCount) {
   } else {
     expect fitting.has(found) and fitting.all(other => rank(found) <= rank(other))
   }
+}
+
+// The rest of this file builds dialogue from parts that mustn't be broken, so it knows where a line
+// may begin without having to recognize any mark.
+table Phrase | text: Str {
+  short      | "so"
+  long       | "yesterday"
+  question   | "demain ?"
+  quoted     | "« oui »"
+  bracketed  | "( ici )"
+  spanish    | "¿ qué"
+  percent    | "100 %"
+  aside      | "wait -"
+  range      | "from –5"
+  no_break   | "10\u{a0}km"
+  both_kinds | "«\u{202f}non\u{202f}» !"
+}
+
+table Opening | text: Str {
+  hyphen      | "- "
+  attached    | "-"
+  long_dash   | "— "
+  no_break    | "–\u{a0}"
+  quotation   | "- « "
+  tight       | "-« "
+}
+
+table Ending | text: Str {
+  period     | "."
+  ellipsis   | "…"
+  straight   | "?\""
+  single     | "!'"
+  curly      | ".”"
+  german     | ".“"
+  bracket    | "!)"
+  french     | " ?"
+  guillemet  | " ? »"
+  set_off    | " ?\""
+  no_break   | "\u{a0}!\u{a0}»"
+  mixed      | " !\u{a0}»"
+  arabic     | "؟"
+  hindi      | "।"
+  japanese   | "。」"
+}
+
+type Phrases = List<Phrase> where it.size <= 3
+data Speech { opening: Opening, phrases: Phrases, ending: Ending, has_own_line: Bool }
+type Dialogue = List<Speech> where 1 <= it.size <= 3
+type Width = Int where 10 <= it <= 42
+
+fn Speech.parts(self) -> List<Text> {
+  var parts = @phrases.map(phrase => copy phrase.text) + ["go{@ending.text}"]
+  parts[0] = "{@opening.text}{parts[0]}"
+  parts
+}
+
+test "speakers get their own lines, and marks stay with their words" (
+  dialogue: Dialogue,
+  width: Width,
+  max_lines: LineCount,
+) {
+  var text = "", layouts: List<Text> = [""]
+  for index, speech in dialogue {
+    if index > 0 {
+      text.add(if speech.has_own_line { "\n" } else { " " })
+    }
+
+    text.add(speech.parts().join(" "))
+    layouts = layouts.flat_map(above => {
+      all_layouts(speech.parts()).map(own => if index == 0 { copy own } else { "{above}\n{own}" })
+    })
+  }
+
+  fitting = layouts.filter(layout => fits(layout, width, max_lines))
+  style = Style { ..english, max_line_length: width, max_lines, no_break_after: [] }
+  found = rebroken(text, style)
+  if fits(text, width, max_lines) or fitting.is_empty() {
+    expect found == text
+  } else {
+    expect fitting.has(found) and fitting.all(other => rank(found) <= rank(other))
+  }
+}
+
+fn fits(text: Str, width: Int, max_lines: Int) -> Bool {
+  text.lines().size <= max_lines and text.lines().all(line => line.char_count() <= width)
 }

@@ -1,0 +1,82 @@
+// Where a line may be broken, going by the dashes and other marks around its words.
+import unicode
+
+pub type Break = allowed | required | forbidden
+
+// Whether a new line may begin at each word of one of the translator's lines. A dash at the start
+// of a line shows a new speaker, so a speaker's dash has to be there and no other may. A mark
+// that's set off by a space, as in French, stays with its word.
+pub fn before_each_word(line: [Str]) -> List<Break> {
+  var breaks = List<Break>()
+  for position, word in line {
+    breaks.push(
+      if starts_speech(line, position) {
+        :required
+      } else if position == 0 {
+        :allowed
+      } else if starts_with_dash(word)
+          or is_attached(line[position - 1], breaks[position - 1], word) {
+        :forbidden
+      } else {
+        :allowed
+      }
+    )
+  }
+
+  breaks
+}
+
+fn starts_speech(line: [Str], position: Size) -> Bool {
+  starts_with_dash(line[position])
+    and (position == 0 or (starts_with_dash(line[0]) and ends_sentence(line[..position])))
+}
+
+fn is_attached(previous: Str, before_previous: Break, word: Str) -> Bool {
+  is_speaker_dash = before_previous is :required
+  previous.chars.all(c => is_opening(c) or is_two_sided(c) or (is_speaker_dash and is_dash(c)))
+    or word.chars.all(c => is_closing(c) or is_two_sided(c))
+    or previous.chars.last() is some(last) and is_no_break_space(last)
+    or word.chars.first() is some(first) and is_no_break_space(first)
+}
+
+fn starts_with_dash(word: Str) -> Bool { word.chars.first() is some(first) and is_dash(first) }
+
+// Quotation marks and brackets may follow the end of a sentence, even after a space.
+fn ends_sentence(words: [Str]) -> Bool {
+  for word in reverse words {
+    if word.chars.all(c => is_closing_bracket(c) or is_two_sided(c)) { continue }
+
+    // German closes a quotation with a mark that opens one elsewhere.
+    (bare, _) = unicode.split_suffix_where(word, c => {
+      is_closing_bracket(c) or is_two_sided(c) or unicode.category(c) is :initial_punctuation
+    })
+
+    return bare.chars.last() is some(last) and is_sentence_end(last)
+  }
+
+  false
+}
+
+// Besides the Latin marks, these are those of Arabic, Urdu, Hindi, Chinese and Japanese.
+fn is_sentence_end(c: Char) -> Bool {
+  c is '.' | '?' | '!' | '…' | '؟' | '۔' | '।' | '。' | '？' | '！'
+}
+
+fn is_dash(c: Char) -> Bool { unicode.category(c) is :dash_punctuation }
+
+fn is_opening(c: Char) -> Bool {
+  c is '¿' | '¡' or unicode.category(c) is :open_punctuation | :initial_punctuation
+}
+
+fn is_closing(c: Char) -> Bool {
+  c is ':' | ';' | ',' | '%' or is_sentence_end(c) or is_closing_bracket(c)
+}
+
+fn is_closing_bracket(c: Char) -> Bool {
+  unicode.category(c) is :close_punctuation | :final_punctuation
+}
+
+// There's no telling whether a straight quotation mark opens or closes.
+fn is_two_sided(c: Char) -> Bool { c is '"' | '\'' or is_no_break_space(c) }
+
+fn is_no_break_space(c: Char) -> Bool { c is '\u{a0}' | '\u{2007}' | '\u{202f}' }
