@@ -5,7 +5,11 @@ import server/access_test { Customer }
 import server/request_search
 import server/scenarios { Reply, TestClient, anonymous, as_user, day, kill, start, wait }
 import server/two_worlds
-import ./samples { english }
+import ./faults { Checker }
+import ./repair { repair }
+import ./samples { english, shown }
+import ./style { Style }
+import ./subtitles { FrameRate, Subtitle }
 
 fn with_server(scenario: fn()) {
   scenarios.run(main, settings: ["ADMIN_NAME=boss", "ADMIN_PASSWORD=boss password"], scenario)
@@ -107,6 +111,88 @@ test "a translator can ask for a smaller distance" with scenarios {
   })
 }
 
+// Each language has a different style, and one tag is the start of another.
+table Language | tag: Str | speed: Int | line_length: Int | shift: Int {
+  english      | "EN"     | 12         | 20               | 5
+  portuguese   | "pt"     | 20         | 14               | 2
+  brazilian    | "pt-BR"  | 8          | 30               | 7
+}
+
+fn Language.style(self) -> Style {
+  Style {
+    ..english,
+    max_characters_per_second: @speed,
+    max_line_length: @line_length,
+    max_shift_frames: @shift,
+  }
+}
+
+type Frames = Int where 0 <= it <= 60
+type Distance = Int where 0 <= it <= 8
+type DrawnLines = List<(Frames, Frames, Distance)> where it.size <= 6
+
+data DrawnFile {
+  language: Language,
+  frame_rate: FrameRate,
+  cuts: List<Frames>,
+  lines: DrawnLines,  // Each has a delay, a duration and a count of words.
+  distance: Distance?,
+}
+
+fn DrawnFile.subtitles(self) -> List<Subtitle> {
+  words = "We walked to the old station at noon".words().list()
+  var start = 0, subtitles = List<Subtitle>()
+  for (delay, duration, word_count) in @lines {
+    start += delay
+    subtitles.push(shown(start, start + 1 + duration, words[..word_count].join(" ")))
+  }
+
+  subtitles
+}
+
+data SentFile is json.Json {
+  title: Text = "Film",
+  language: Text,
+  frame_rate: FrameRate,
+  cuts: List<Int>,
+  subtitles: List<Subtitle>,
+  max_shift_frames: Int?,
+}
+
+type DrawnFiles = List<DrawnFile> where 1 <= it.size <= 8
+
+test "the report that's sent and stored is the repair of what was submitted" (files: DrawnFiles)
+    with scenarios {
+  with_server(() => {
+    (admin, ann) = (log_in("boss"), sign_up("ann"))
+    for language in Language.all {
+      expect admin.put("/languages/{language.tag}", json.encode(language.style())).status() == 200
+    }
+
+    for file in files {
+      sent = SentFile {
+        language: file.language.tag,
+        frame_rate: file.frame_rate,
+        cuts: file.cuts.map(cut => Int(cut)),
+        subtitles: file.subtitles(),
+        max_shift_frames: file.distance,
+      }
+
+      reply = ann.post("/files", json.encode(sent))
+      distance = file.distance else file.language.shift
+      expect reply.status() == if distance <= file.language.shift { 201 } else { 400 }
+      if reply.status() == 400 { continue }
+
+      style = Style { ..file.language.style(), max_shift_frames: distance }
+      report = repair(sent.subtitles, Checker(style, sent.frame_rate, sent.cuts))
+      expect reply.json_at("style") == json.encode(style)
+      expect reply.json_at("report") == json.encode(report)
+      expect ann.get("/files/{reply.text_at("id")}").body == reply.body
+      expect ann.get("/files").text_at("files.0.outcome") == report.outcome.name
+    }
+  })
+}
+
 test "a file that makes no sense is refused, and the reply says why" with scenarios {
   (good, bad, reason) = each(
     (`"end":60`, `"end":60.5`, "subtitles[0].end"),
@@ -115,6 +201,7 @@ test "a file that makes no sense is refused, and the reply says why" with scenar
     (`"start":0,"end":60`, `"start":300,"end":360`, "out_of_order"),
     (`23.976`, `0`, "frame_rate"),
     (`"EN"`, `"fr"`, "has no style yet"),
+    (`"EN"`, `"en-GB"`, "has no style yet"),
     (`"cuts"`, `"max_shift_frames":6,"cuts"`, "more than the language's style allows"),
   )
 

@@ -1,15 +1,14 @@
 // The routes where translators submit subtitle files, and read the reports on them.
-import error
 import json { Json }
 import server/http { Created, Reply, Request, Response, SignedIn }
 import server/private_rows { Private }
+import server/saved_state { Tx }
 import server/verbs { Verbs }
 import ./access
-import ./faults { Checker }
-import ./repair { Outcome, repair, Report }
-import ./state { database, Review, Summary }
-import ./style { LanguageTag, Shift, Style }
-import ./subtitles { Frame, FrameRate, is_in_order, Subtitle }
+import ./repair { Outcome, Report }
+import ./reviews { Submission }
+import ./state { database, Review, State, Summary }
+import ./style { Style }
 
 pub fn add_routes(edit router: http.Router<Text>) {
   router.read("GET /files", list)
@@ -20,37 +19,7 @@ pub fn add_routes(edit router: http.Router<Text>) {
   })
 }
 
-type Title = Text where 1 <= it.char_count() <= 200
-type SentText = Text where it.size <= 2_000
-type SentSubtitles = List<SentSubtitle> where it.size <= 10_000
-
-data SentSubtitle { start: Frame, end: Frame, text: SentText }
-  where start < end, "must end after it starts"
-
-data Submission is Json {
-  title: Title,
-  language: LanguageTag,
-  frame_rate: FrameRate,
-  cuts: List<Frame>,
-  subtitles: SentSubtitles,
-  max_shift_frames: Shift?,
-}
-
-// The language's style, with the translator's own allowed distance if they gave one.
-fn Submission.style(self) -> Style {
-  stored = database.state().styles.get(@language.lower_ascii())
-  style = error.check_field("language", stored, "has no style yet")
-  shift = @max_shift_frames else return style
-  narrowed = if shift <= style.max_shift_frames {
-    some(Style { ..style, max_shift_frames: shift })
-  } else {
-    none
-  }
-
-  error.check_field("max_shift_frames", narrowed, "is more than the language's style allows")
-}
-
-data FileResponse is Json {
+pub data FileResponse is Json {
   id: Text,
   title: Text,
   language: Text,
@@ -64,40 +33,83 @@ fn FileResponse.new(id: Str, summary: Summary, review: Review) -> FileResponse {
   FileResponse { id, title, language, submitted_at, style: review.style, report: review.report }
 }
 
+fn stored_style(language: Str) -> Style? {
+  claim any saved_state.Database<State>.state(_) returned state {
+    result == state.styles.get(language.lower_ascii())
+  }
+
+  database.state().styles.get(language.lower_ascii())
+}
+
 // The repair is worked out before the change, so that other writers don't wait for it. The style
 // may be replaced meanwhile, so the one that was used is saved with the report.
 fn submit(caller: SignedIn<Text>, request: Request, sent: Submission) -> Response {
-  subtitles =
-    sent.subtitles.map(each => Subtitle { start: each.start, end: each.end, text: each.text })
-  if not is_in_order(subtitles) {
-    fail error.bad_request("List the subtitles in the order that they start.", code: "out_of_order")
+  // What's saved is the review of this submission, under its own language's style.
+  claim before Submission.review(submission, style) {
+    submission == sent
+      and any stored_style(language) returned found { language == sent.language and found == style }
   }
 
-  (cuts, frame_rate, style) = (sent.cuts.map(cut => Int(cut)), sent.frame_rate, sent.style())
-  report = request.compute(() => repair(subtitles, Checker(style, frame_rate, cuts)))
-  review = Review { style, report }
+  claim before save_file(_, _, submission, saved) {
+    submission == sent and any Submission.review(_, _) returned review { saved == review }
+  }
 
-  database.write(request, caller, (state, tx) => {
-    id = tx.new_id()
-    key = access.writer_for(tx).key(id)
-    summary = Summary {
-      title: sent.title,
-      language: sent.language.lower_ascii(),
-      submitted_at: tx.now,
-      outcome: review.report.outcome,
+  claim if succeeds {
+    last saved_state.Database<State>.write(_, _, _, _) returned reply and identical(reply, result)
+  }
+
+  style = stored_style(sent.language)
+  review = request.compute(() => sent.review(style))
+  database.write(request, caller, (state, tx) => save_file(edit state, edit tx, sent, review))
+}
+
+// Stores the review as a new file of the user's, and replies with just what was stored.
+fn save_file(edit state: State, edit tx: Tx, sent: Submission, review: Review) -> Response {
+  claim if succeeds {
+    any Tx.new_id(_) returned id {
+      (title, language, submitted_at) = (sent.title, sent.language.lower_ascii(), tx.now)
+      summary = Summary { title, language, submitted_at, outcome: review.report.outcome }
+      file = FileResponse {
+        id,
+        title,
+        language,
+        submitted_at,
+        style: review.style,
+        report: review.report,
+      }
+
+      state.summaries.row((tx.user_id, id)) == Private(tx.user_id, summary)
+        and state.reviews.row((tx.user_id, id)) == Private(tx.user_id, review)
+        and identical(result, Created(file).respond())
     }
+  }
 
-    state.summaries.insert(key, Private(tx.user_id, summary))
-    state.reviews.insert(key, Private(tx.user_id, review))
-    Created(FileResponse(id, summary, review)).respond()
-  })
+  id = tx.new_id()
+  key = access.writer_for(tx).key(id)
+  summary = Summary {
+    title: sent.title,
+    language: sent.language.lower_ascii(),
+    submitted_at: tx.now,
+    outcome: review.report.outcome,
+  }
+
+  state.summaries.insert(key, Private(tx.user_id, summary))
+  state.reviews.insert(key, Private(tx.user_id, review))
+  Created(FileResponse(id, summary, review)).respond()
 }
 
 fn show(caller: SignedIn<Text>, request: Request, id: Str) -> FileResponse {
-  database.read(request, state => {
-    viewer = access.viewer_for(caller)
-    FileResponse(id, viewer.summary(state, id), viewer.review(state, id))
-  })
+  database.read(request, state => stored_file(state, caller, id))
+}
+
+pub fn stored_file(state: State, caller: SignedIn<Text>, id: Str) -> FileResponse {
+  claim if succeeds {
+    review = Review { style: result.style, report: result.report }
+    result.id == id and state.reviews.row((caller.id, id)) == Private(caller.id, review)
+  }
+
+  viewer = access.viewer_for(caller)
+  FileResponse(id, viewer.summary(state, id), viewer.review(state, id))
 }
 
 type PageSize = Int where 1 <= it <= 200
