@@ -14,6 +14,7 @@ import server/saved_state_disk
 import ./access
 import ./accounts
 import ./languages
+import ./privacy
 import ./state { admin_role, database }
 import ./submissions
 

@@ -19,16 +19,20 @@ fn add_file(edit state: State, owner: Str, number: Int) {
   state.reviews.put((owner, "{number}"), Private(owner, review))
 }
 
-// Returns whether the rules let `user_id` make this edit, starting from a State in which Ann leads
-// English and has one file.
-fn is_allowed(user_id: Str, role: Int = 0, make_edit: fn(edit State)) -> Bool {
+// Returns the first rule that `user_id` breaks by this edit, starting from a State in which Ann
+// leads English and has one file.
+fn broken_rule(user_id: Str, role: Int = 0, make_edit: fn(edit State)) -> Text? {
   var before = State {}
   before.leads.put(("ann", "en"), appointment)
   add_file(edit before, "ann", 0)
   var after = copy before, tx = saved_state.fake_tx(user_id, Moment.epoch(), role)
   make_edit(edit after)
   saved_state.run_rules(before, after, edit tx)
-  tx.broken_rule is none
+  tx.broken_rule.map(rule => "{rule}")
+}
+
+fn is_allowed(user_id: Str, role: Int = 0, make_edit: fn(edit State)) -> Bool {
+  broken_rule(user_id, role, make_edit) is none
 }
 
 test "only a language's lead or an admin changes its style" {
@@ -46,11 +50,31 @@ test "only an admin appoints a lead, or dismisses someone else" {
 }
 
 test "a member changes only their own files" {
-  expect is_allowed("ann", state => state.summaries.remove(("ann", "0")))
-  expect not is_allowed("bo", state => state.summaries.remove(("ann", "0")))
-  expect not is_allowed("boss", admin_role, state => state.reviews.remove(("ann", "0")))
-  expect not is_allowed("bo", state => add_file(edit state, "ann", 1))
-  expect not is_allowed("bo", state => state.reviews.put(("bo", "1"), Private("ann", review)))
+  rule = "a member changes only their own files"
+  expect is_allowed("ann", state => state.remove_file(("ann", "0")))
+  expect broken_rule("bo", state => state.summaries.remove(("ann", "0"))) == rule
+  expect broken_rule("boss", admin_role, state => state.reviews.remove(("ann", "0"))) == rule
+  expect broken_rule("bo", state => add_file(edit state, "ann", 1)) == rule
+  expect broken_rule("bo", state => state.reviews.put(("bo", "1"), Private("ann", review))) == rule
+}
+
+test "a stored file is never edited" {
+  rule = "a stored file is never edited"
+  key: (Text, Text) = ("ann", "0")
+  retitled = Private("ann", Summary { ..summary, title: "Sequel" })
+  restyled = Private("ann", Review { ..review, style: Style { ..english, max_lines: 3 } })
+  expect broken_rule("ann", state => state.summaries.put(key, retitled)) == rule
+  expect broken_rule("ann", state => state.reviews.put(key, restyled)) == rule
+}
+
+test "a file's two rows come and go together" {
+  rule = "a file's two rows come and go together"
+  expect broken_rule("ann", state => state.summaries.remove(("ann", "0"))) == rule
+  expect broken_rule("ann", state => state.reviews.remove(("ann", "0"))) == rule
+  expect broken_rule("ann", state => state.summaries.put(("ann", "1"), Private("ann", summary)))
+    == rule
+  expect broken_rule("ann", state => state.reviews.put(("ann", "1"), Private("ann", review)))
+    == rule
 }
 
 test "a member has at most 1,000 files" {
