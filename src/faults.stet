@@ -44,6 +44,9 @@ pub fn Checker.frames_to_read(self, text: Str) -> Int {
 pub fn Checker.faults(self, subtitles: [Subtitle], index: Size) -> List<Fault> {
   require index < subtitles.size
   claim result.is_empty() == promises.passes(subtitles, index, self)
+  claim every fault: Fault {
+    result.has(fault) == promises.has_fault(subtitles, index, fault, self)
+  }
 
   subtitle = subtitles[index]
   gap = subtitles.get(index + 1).map(next => next.start - subtitle.end)

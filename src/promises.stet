@@ -1,7 +1,7 @@
 // What a repair promises, in the spec's terms. Only claims use these. Keep them apart from the code
 // that they judge, so that one slip can't change both.
 import unicode
-import ./faults { Checker }
+import ./faults { Checker, Fault }
 import ./reading { character_count, is_readable }
 import ./subtitles { Subtitle }
 
@@ -74,4 +74,30 @@ pub spec fn passes(subtitles: [Subtitle], index: Int, checker: Checker) -> Bool 
     and text.lines().size <= style.max_lines
     and text.lines().all(line => unicode.grapheme_count(line) <= style.max_line_length)
     and checker.lines.count_bad_endings(text) == 0
+}
+
+// Whether the subtitle at `index` has this fault, with the same help as `passes`.
+pub spec fn has_fault(subtitles: [Subtitle], index: Int, fault: Fault, checker: Checker) -> Bool {
+  require 0 <= index < subtitles.size
+
+  (subtitle, style) = (subtitles[index], checker.style)
+  (start, end, text) = (subtitle.start, subtitle.end, subtitle.text)
+  (cuts, margin) = (checker.cuts.frames, style.cut_margin_frames)
+  has_next = index + 1 < subtitles.size
+  match fault {
+    :too_fast => not is_readable(
+      character_count(text),
+      end - start,
+      checker.frame_rate,
+      style.max_characters_per_second,
+    )
+    :too_brief => end - start < style.min_duration_frames
+    :overlaps_next => has_next and subtitles[index + 1].start < end
+    :gap_too_small => has_next and end <= subtitles[index + 1].start < end + style.min_gap_frames
+    :starts_just_before_cut => cuts.any(cut => start < cut < end and cut - start < margin)
+    :ends_just_after_cut => cuts.any(cut => start < cut < end and end - cut < margin)
+    :line_too_long => text.lines().any(line => unicode.grapheme_count(line) > style.max_line_length)
+    :too_many_lines => text.lines().size > style.max_lines
+    :bad_line_ending => checker.lines.count_bad_endings(text) > 0
+  }
 }

@@ -2,7 +2,7 @@
 import json { Json }
 import ./faults { Checker, Fault }
 import ./passages { Passage }
-import ./promises { does_no_harm, passes }
+import ./promises { does_no_harm, has_fault, passes }
 import ./rebreak { rebreak }
 import ./retime { retime }
 import ./subtitles { is_in_order, Subtitle }
@@ -38,6 +38,9 @@ pub fn repair(submitted: [Subtitle], checker: Checker) -> Report {
   claim every i in 0..result.subtitles.size {
     passes(result.subtitles, i, checker) != result.problems.any(problem => problem.index == i)
   }
+
+  claim names_their_faults(result.problems, result.subtitles, checker)
+  claim lists_every_change(result.repairs, submitted, result.subtitles)
 
   if find_problems(submitted, checker).is_empty() {
     return Report { outcome: :passed, subtitles: submitted }
@@ -76,6 +79,8 @@ fn find_problems(subtitles: [Subtitle], checker: Checker) -> List<Problem> {
     passes(subtitles, i, checker) or result.any(problem => problem.index == i)
   }
 
+  claim names_their_faults(result, subtitles, checker)
+
   var problems = List<Problem>()
   for index in 0..subtitles.size {
     faults = checker.faults(subtitles, index)
@@ -87,6 +92,7 @@ fn find_problems(subtitles: [Subtitle], checker: Checker) -> List<Problem> {
 
 fn list_repairs(submitted: [Subtitle], repaired: [Subtitle], checker: Checker) -> List<Repair> {
   require submitted.size == repaired.size
+  claim lists_every_change(result, submitted, repaired)
 
   var repairs = List<Repair>()
   for index, before in submitted {
@@ -98,4 +104,26 @@ fn list_repairs(submitted: [Subtitle], repaired: [Subtitle], checker: Checker) -
   }
 
   repairs
+}
+
+spec fn names_their_faults(problems: [Problem], subtitles: [Subtitle], checker: Checker) -> Bool {
+  every problem in problems {
+    0 <= problem.index < subtitles.size and every fault: Fault {
+      problem.faults.has(fault) == has_fault(subtitles, problem.index, fault, checker)
+    }
+  }
+}
+
+// The repairs are just the subtitles that changed, each as it was and as it is.
+spec fn lists_every_change(repairs: [Repair], before: [Subtitle], after: [Subtitle]) -> Bool {
+  after.size == before.size
+    and (every each in repairs {
+      0 <= each.index < before.size
+        and each.before == before[each.index]
+        and each.after == after[each.index]
+        and each.after != each.before
+    })
+    and every i in 0..before.size {
+      after[i] == before[i] or repairs.any(each => each.index == i)
+    }
 }
