@@ -69,3 +69,54 @@ test "listed words are matched in any script" {
   expect faults_of_text("{word}\nx", style) == [:bad_line_ending]
   expect faults_of_text("?\nx", style) == []
 }
+
+// The proofs take the count of characters and of listed words as given, so these tests build texts
+// from parts whose answers are known.
+table Word   | text: Str            | characters: Int | is_listed: Bool {
+  plain      | "home"               | 4               | false
+  listed     | "the"                | 3               | true
+  shouted    | "TO"                 | 2               | true
+  quoted     | "(“A"                | 3               | true
+  title      | "mr."                | 3               | true
+  final      | "to."                | 3               | false
+  containing | "bathe"              | 5               | false
+  accented   | "a\u{300}"           | 1               | false
+  joined     | "10\u{a0}km"         | 5               | false
+  flag       | "\u{1f1eb}\u{1f1f7}" | 1               | false
+}
+
+table Space | text: Str | is_break: Bool {
+  single    | " "       | false
+  wide      | " \t "    | false
+  line      | "\n"      | true
+  windows   | "\r\n"    | true
+  padded    | " \n "    | true
+  blank     | "\n\n"    | true
+}
+
+fn spaced(first: Word, rest: [(Space, Word)]) -> Text {
+  first.text + rest.map(((space, word)) => "{space.text}{word.text}").join("")
+}
+
+test "whatever stands between two words is read as one character" (
+  first: Word,
+  rest: List<(Space, Word)>,
+) {
+  frames = 2 * (first.characters + rest.sum(((_, word)) => 1 + word.characters))
+  text = spaced(first, rest)
+  expect not faults_of([shown(0, frames, text)]).has(:too_fast)
+  expect faults_of([shown(0, frames - 1, text)]).has(:too_fast)
+}
+
+test "a listed word is counted just where a line break follows it" (
+  first: Word,
+  rest: List<(Space, Word)>,
+) {
+  var previous = first, bad_endings = 0
+  for (space, word) in rest {
+    bad_endings += Int(previous.is_listed and space.is_break)
+    previous = word
+  }
+
+  expect LineRules(english).count_bad_endings(spaced(first, rest)) == bad_endings
+}

@@ -3,7 +3,9 @@ import json
 import tasks
 import server/access_test { Customer }
 import server/request_search
-import server/scenarios { Reply, TestClient, anonymous, as_user, day, kill, start, wait }
+import server/scenarios {
+  Reply, TestClient, anonymous, as_user, day, kill, start, count_files_containing, wait,
+}
 import server/two_worlds
 import ./faults { Checker }
 import ./repair { repair }
@@ -325,5 +327,26 @@ test "an old session needs the password to delete the account" with scenarios {
     wait(day)
     expect ann.delete("/me").status() == 403
     expect ann.call("DELETE", "/me", `{"password":"ann password"}`).status() == 204
+  })
+}
+
+test "closing an account deletes its files, and leaves its styles" with scenarios {
+  with_server(() => {
+    (admin, lea, ann) = (log_in("boss"), sign_up("lea"), sign_up("ann"))
+    expect admin.put("/leads/en/lea", "").status() == 204
+    expect lea.put("/languages/en", english_json).status() == 200
+    kept = ann.post("/files", film.replace("Film", "Ann's secret"))
+    for _ in 0..7 {
+      expect lea.post("/files", film.replace("Film", "Lea's secret")).status() == 201
+    }
+
+    expect count_files_containing("Lea's secret") > 0
+
+    expect lea.delete("/me").status() == 204
+    wait(day)
+    expect count_files_containing("Lea's secret") == 0
+    expect count_files_containing("Ann's secret") > 0
+    expect ann.get("/files/{kept.text_at("id")}").body == kept.body
+    expect ann.get("/languages/en").body == english_json
   })
 }

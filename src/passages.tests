@@ -36,3 +36,24 @@ test "a subtitle is listed just when it's too fast or doesn't fit" (text: Text, 
   expect passages_in(subtitles).is_empty()
     != faults.any(fault => fault is :too_fast | :line_too_long | :too_many_lines)
 }
+
+type Pause = Int where 0 <= it <= 30
+data Line { pause: Pause, is_overlong: Bool }
+
+test "overlong subtitles share a passage just when they're close neighbors" (lines: List<Line>) {
+  var subtitles = List<Subtitle>(), runs = List<List<Int>>(), end = 0
+  for index, line in lines {
+    start = end + line.pause
+    end = start + 10
+    subtitles.push(shown(start, end, if line.is_overlong { "Too fast" } else { "Hello" }))
+    if not line.is_overlong { continue }
+    if index == 0 or not lines[index - 1].is_overlong or line.pause >= 24 { runs.push([]) }
+    runs[runs.size - 1].push(index)
+  }
+
+  expect passages_in(subtitles) == runs.map(run => Passage {
+    start: subtitles[run[0]].start,
+    end: subtitles[run[run.size - 1]].end,
+    subtitles: run.map(index => Overlong { index, text: "Too fast", excess_characters: 3 }),
+  })
+}

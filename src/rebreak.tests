@@ -58,6 +58,8 @@ test "a second speaker's dash isn't left on a line of its own" {
 
 test "a dash inside a line isn't made to look like a new speaker" {
   expect rebroken("Wait right here - or come along") == "Wait right here -\nor come along"
+  expect rebroken("Are you there? - Yes, right here") == "Are you there? -\nYes, right here"
+  expect rebroken(`- " - Well, come along then`) == "- \" - Well,\ncome along then"
 }
 
 test "a mark that's set off by a space stays with its word" {

@@ -47,6 +47,13 @@ fn largest_submission() -> Submission {
   Submission { cuts: List.filled_by(20_000, index => index * 271), subtitles }
 }
 
+// Every subtitle is on screen with all the others, which takes the search past its limit.
+fn most_crowded_submission() -> Submission {
+  subtitles =
+    List.filled_by(10_000, index => Subtitle { start: index / 10, end: 5_000 + index, text: "Hi" })
+  Submission { cuts: [], subtitles }
+}
+
 // Starts the server, and waits until it says that it's ready.
 fn start() -> exec.Child {
   program = settings.program("PROGRAM") else panic("PROGRAM isn't set")
@@ -83,6 +90,12 @@ fn main() {
   second_report = api.post_json<File>("/files", json.encode(repaired)).report
   if second_report != (Report { outcome: "passed", subtitles: repaired.subtitles }) {
     panic("the repaired file didn't come back unchanged")
+  }
+
+  crowded = most_crowded_submission()
+  crowded_report = api.post_json<File>("/files", json.encode(crowded)).report
+  if crowded_report != (Report { outcome: "needs_a_person", subtitles: crowded.subtitles }) {
+    panic("overlaps that can't be removed weren't left alone and reported")
   }
 
   // The report is really on the disk.
