@@ -80,9 +80,9 @@ pub fn Crowding.read_row(self, index: Int, row: Int, edit end_offsets: List<u8>)
   }
 }
 
-// Whether any subtitle overlaps one that isn't its neighbor.
-pub fn is_crowded(spans: [Span]) -> Bool {
-  any index in 2..spans.size { spans[index - 2].end > spans[index].start }
+// Whether any subtitle ends more than `slack` frames after the start of one beyond its neighbor.
+pub fn is_crowded(spans: [Span], slack: Int = 0) -> Bool {
+  any index in 2..spans.size { spans[index - 2].end > spans[index].start + slack }
 }
 
 // What earlier subtitles, other than its neighbor, mean for one that starts at some frame: how many

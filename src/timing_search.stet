@@ -19,8 +19,12 @@ pub fn best_times(
   limit: Int = crowding.max_extra_starts,
 ) -> List<Span> {
   shift = checker.style.max_shift_frames
-  spans = search(subtitles, checker, Crowding.ignoring(subtitles.size, shift))
-  if not crowding.is_crowded(spans) { return spans }
+  must_stay_crowded = crowding.is_crowded(subtitles.map(each => each.span()), slack: 2 * shift)
+  if not must_stay_crowded {
+    spans = search(subtitles, checker, Crowding.ignoring(subtitles.size, shift))
+    if not crowding.is_crowded(spans) { return spans }
+  }
+
   search(subtitles, checker, Crowding(subtitles, shift, limit))
 }
 
