@@ -4,8 +4,8 @@
 
 - **When is straddling a cut awkward?** Here, when the subtitle starts fewer than `cut_margin_frames` before the cut, or ends fewer than that after it. Starting or ending on the cut is fine, and so is running well across it.
 - **Who sets the allowed distance?** The language lead does, and a translator may ask for less. It limits a subtitle's start and its end separately, so a subtitle can be stretched as well as moved.
-- **When is an overlap widened?** Here, when the two subtitles share more frames than they did. They needn't be the same frames, so a line that's under a sign can still slide off a cut.
-- **How long may the search take on a pile of subtitles?** Each sign that stays up over later lines multiplies the timings to compare, so there's a limit for each file. At a distance of 12 it covers about 1,600 lines under one sign at a time, or 64 under two. At 60 it covers 68 under one. Past that, later lines are timed as if the sign ended where it did. Every other rule still holds, but a better timing may be missed, unless the best has no overlap beyond neighbors.
+- **When is an overlap widened?** Here, when the two subtitles share more frames than they did. They needn't be the same frames, so a line that's under a sign can still slide off a cut. But it can't be stretched there, so if it's too fast it goes to a person. Should a sign be an exception?
+- **How long may the search take on a pile of subtitles?** Each sign that stays up over later lines multiplies the timings to compare, so there's a limit for each file. At a distance of 12 it covers about 1,600 lines under one sign at a time, or 64 under two. At 60 it covers 68 under one. Past that, later lines are timed as if the sign ended where it did. Nothing is made worse, but an overlap or a fault that could have been mended may stay, and is then reported. The limit never matters to a file that some timing would make pass.
 - **May words move from one subtitle to the next?** Not here, since they would drift from the speech. So the words that shouldn't end a line are looked for only at the breaks inside a subtitle, and not at its end.
 - **What is a word in Chinese, Japanese or Thai?** Here words are whatever stands between spaces and line breaks. Breaking anywhere else could split a word, so an overlong line with no spaces goes to a person.
 - **Do subtitles have markup, such as `<i>`?** They're taken as plain text, so tags would count as characters.
@@ -13,12 +13,13 @@
 ## Rules that must always hold
 
 1. A repair never adds, removes or reorders my words.
-2. A repair never puts two subtitles on screen together that weren't before.
+2. A repair never puts two subtitles on screen together that weren't before, or for more frames than they were.
 3. A repair never moves a start or an end by more than the allowed distance, and times stay whole frames.
 4. A file that already passes comes back unchanged.
 5. Whatever is still wrong after a repair is reported to me.
 6. Only a language's leads, or an admin, can change its rules.
 7. Nobody else can read or delete my files.
+8. The report that I'm sent and that's stored is the repair of my subtitles and cuts, under my language's style and with the distance that I asked for.
 
 ## Other rules that a user would notice
 

@@ -80,23 +80,39 @@ A file can have 10,000 subtitles of up to 2,000 bytes, and 4 MiB in all. A membe
 
 ## What's proved, and what's tested
 
-These are proved of every report that the repair returns, for any file and style. src/promises.stet has their exact terms.
+### The repair
+
+These are proved of every report that the repair returns, for any file and style. src/promises.stet and src/repair.stet have their exact terms.
 
 - Each subtitle keeps the same words in the same order.
 - No start or end moves further than the allowed distance, and the subtitles stay in order.
-- No two subtitles overlap unless they did before, whether or not they're neighbors.
+- No two subtitles overlap unless they did before, or share more frames than they did, whether or not they're neighbors.
+- The repairs list exactly the subtitles that changed, each as it was and as it is.
 - A file that passes comes back unchanged.
-- The problems list exactly the subtitles that still break a rule.
+- The problems list exactly the subtitles that still break a rule, and name exactly their faults.
 
-The last two rely on the code that counts characters and recognizes listed words, which is only tested.
+The last two rely on the code that counts characters and recognizes listed words, which is only tested. A repair that changed nothing would meet all of these, so these are tested:
 
-It's also proved, trusting the library's sign-in and store, that only a language's leads or an admin can change its style, that only an admin can appoint a lead, and that a stored file can be opened or changed only on behalf of the member who submitted it.
+- **The times are the best.** On drawn scenes of up to six subtitles, with distances of up to three frames, they're compared with every other timing, whether or not a fault has to stay. A very crowded file may get poorer times, as NOTES.md says.
+- **New times make nothing worse.** On longer drawn scenes, including some past that limit, they break no rule that was kept, and take no time from a subtitle or a gap that's short of it.
+- **The line breaks are the best,** with each speaker on their own lines, marks beside their words, and no break at a no-break space. On short drawn texts and dialogue, they're compared with every other layout.
+- Which faults a repair says that it `fixed`, and the passages to shorten.
 
-The rest is only tested:
+### The service
 
-- That repairs are found. On small cases, the times and line breaks are compared with every alternative. If any timing passes, the one that moves least is chosen.
-- Which faults are named, the list of repairs, and the passages to shorten.
-- The routes: reading a request, choosing its style and distance, and sending the report to nobody else.
-- That reports survive crashes, disk faults and requests that race, and that the largest file goes through the built server.
+These are proved, trusting the library's sign-in and store.
+
+- The report that `POST /files` saves is the repair of the submitted subtitles, cuts and frame rate. It uses the style that was stored for that language, and the distance that was asked for, which is never more than the style's. The reply that's made on saving it has that same report and style.
+- A well-formed file gets a report unless it's out of order, its language has no style, or it asks for too large a distance. Saving it can still fail.
+- The report and style that are looked up for `GET /files/:id` are the caller's stored ones. Nobody else's files make any difference to that answer, even to a refusal.
+- A stored file can be opened, added or deleted only on behalf of the member who submitted it. It's never edited, and its entry in the list comes and goes with its report.
+- Only a language's leads or an admin can change its style, and only an admin can appoint a lead.
+
+Those proofs begin once a request has been read, and end at the functions that make the replies. The rest is only tested:
+
+- Reading a request, and that each route sends what those functions make. Drawn files in several languages go through the whole server.
+- That the other routes, such as the list of files, tell nobody about anyone else's. How long a reply takes isn't compared.
+- That closing an account deletes its files and appointments.
+- That reports survive crashes, disk faults and requests that race, and that the largest file and a very crowded one go through the built server.
 
 The limit of 1,000 files is checked on every change.
