@@ -102,7 +102,7 @@ The last two rely on the code that counts characters and recognizes listed words
 
 These are proved, trusting the library's sign-in and store.
 
-- The report that `POST /files` saves is the repair of the submitted subtitles, cuts and frame rate. It uses the style that was stored for that language, and the distance that was asked for, which is never more than the style's. The reply that's made on saving it has that same report and style.
+- Only `POST /files` saves a report, and it's the repair of the submitted subtitles, cuts and frame rate. It uses the style that was stored for that language, and the distance that was asked for, which is never more than the style's. The reply that's made on saving it has that same report and style.
 - A well-formed file gets a report unless it's out of order, its language has no style, or it asks for too large a distance. Saving it can still fail.
 - The report and style that are looked up for `GET /files/:id` are the caller's stored ones. Nobody else's files make any difference to that answer, even to a refusal.
 - A stored file can be opened, added or deleted only on behalf of the member who submitted it. It's never edited, and its entry in the list comes and goes with its report.

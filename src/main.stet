@@ -21,6 +21,10 @@ import ./submissions
 // A stored file can only be read for the member who submitted it.
 claim never uses private_rows.read_as except [access.viewer_for, access.writer_for]
 
+// There's just one way to store a file, so the claims on those two cover every stored report.
+claim never uses private_rows.Private.new except [submissions.save_file]
+claim never uses submissions.save_file except [submissions.submit]
+
 fn add_routes(edit router: http.Router<Text>) {
   accounts.add_routes(edit router)
   languages.add_routes(edit router)

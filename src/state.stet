@@ -79,22 +79,20 @@ pub State is saved_state.Stored {
     proved require kept_own_files
 
     // So a report keeps the style that it was made with.
-    files_unedited = summaries.all_changes(
-      before.summaries,
-      (_, was, now) => was is none or now is none,
-    ) and reviews.all_changes(before.reviews, (_, was, now) => was is none or now is none)
-    kept_files_unedited = tx.keeps_rule("a stored file is never edited", files_unedited)
+    summaries_unedited =
+      summaries.all_changes(before.summaries, (_, was, now) => was is none or now is none)
+    reviews_unedited =
+      reviews.all_changes(before.reviews, (_, was, now) => was is none or now is none)
+    kept_files_unedited =
+      tx.keeps_rule("a stored file is never edited", summaries_unedited and reviews_unedited)
     proved require kept_files_unedited
 
-    files_whole = summaries.all_changes(
-      before.summaries,
-      (key, _, row) => reviews.has(key) == (row is not none),
-    )
-      and reviews.all_changes(
-        before.reviews,
-        (key, _, row) => summaries.has(key) == (row is not none),
-      )
-    kept_files_whole = tx.keeps_rule("a file's two rows come and go together", files_whole)
+    summaries_paired =
+      summaries.all_changes(before.summaries, (key, _, row) => reviews.has(key) != (row is none))
+    reviews_paired =
+      reviews.all_changes(before.reviews, (key, _, row) => summaries.has(key) != (row is none))
+    kept_files_whole =
+      tx.keeps_rule("a file's two rows come and go together", summaries_paired and reviews_paired)
     proved require kept_files_whole
 
     // A request may break this rule, and then gets 409.
