@@ -49,3 +49,15 @@ test "a person is asked to cut only what more time can't save" {
   expect (passage.start, passage.end) == (195, 213)
   expect passage.subtitles.map(each => (each.index, each.excess_characters)) == [(1, 1)]
 }
+
+// Files in Arabic and Hebrew often have a pair of these around every line.
+fn right_to_left(line: Str) -> Text { "\u{202b}{line}\u{202c}" }
+
+test "marks of direction take no room on a line, and no time to read" {
+  expect report_on([shown(0, 40, right_to_left("Twenty letters long."))]).outcome is :passed
+}
+
+test "a mark of direction doesn't hide a speaker's dash" {
+  dialogue = right_to_left("- Are you coming with us?") + "\n" + right_to_left("- No.")
+  expect report_on([shown(0, 100, dialogue)]).subtitles[0].text == dialogue
+}
