@@ -1,3 +1,4 @@
+import random
 import ./samples { english, shown }
 
 fn report_on(subtitles: [Subtitle], cuts: [Int] = []) -> Report {
@@ -60,4 +61,55 @@ test "marks of direction take no room on a line, and no time to read" {
 test "a mark of direction doesn't hide a speaker's dash" {
   dialogue = right_to_left("- Are you coming with us?") + "\n" + right_to_left("- No.")
   expect report_on([shown(0, 100, dialogue)]).subtitles[0].text == dialogue
+}
+
+// Marks of direction, a soft hyphen, a zero-width space, a non-joiner and a byte order mark.
+const unseen: List<Text> = [
+  "\u{200f}",
+  "\u{202b}",
+  "\u{202c}",
+  "\u{2069}",
+  "\u{ad}",
+  "\u{200b}",
+  "\u{200c}",
+  "\u{feff}",
+]
+
+const vocabulary: List<Text> = ["-", "-So", "the", "(to", "home", "yesterday", "go.", "?", "«", "»"]
+
+// A subtitle's times, and the words that a viewer sees on each of its lines.
+fn Subtitle.as_seen(self) -> (Int, Int, List<Text>) {
+  var text = copy @text
+  for mark in unseen { text = text.replace(mark, "") }
+  (@start, @end, text.lines().map(line => line.words().list().join(" ")))
+}
+
+fn Report.excesses(self) -> List<Int> {
+  @passages_to_shorten.flat_map(passage => passage.subtitles.map(each => each.excess_characters))
+}
+
+test "characters that can't be seen make no difference to a report" (seed: u64) {
+  var rng = random.new(seed), plain = "", marked = ""
+  for position in 0..1 + rng.below(10) {
+    space = if position == 0 { "" } else if rng.below(4) == 0 { "\n" } else { " " }
+    word = vocabulary[rng.below(vocabulary.size)]
+    front = word.first_chars(rng.below(word.char_count() + 1))
+    plain.add("{space}{word}")
+    marked.add("{space}{front}{unseen[rng.below(unseen.size)]}{word[front.size..]}")
+  }
+
+  end = 11 + rng.below(100)
+  (expected, found) = (report_on([shown(10, end, plain)]), report_on([shown(10, end, marked)]))
+  expect found.subtitles[0].as_seen() == expected.subtitles[0].as_seen()
+  expect found.outcome == expected.outcome and found.problems == expected.problems
+  expect found.excesses() == expected.excesses()
+}
+
+// The space beside it does take room, so these lines have some to spare.
+test "a mark that's set off by a space is read as no word at all" {
+  text = each("- Yes.\n- No.\n- Eh.", "- Are you there? - No, I'm not.", "We saw the\nold station")
+  marked = text.lines().map(line => "\u{202b} {line} \u{202c}").join("\n")
+  (expected, found) = (report_on([shown(10, 50, text)]), report_on([shown(10, 50, marked)]))
+  expect found.subtitles[0].as_seen() == expected.subtitles[0].as_seen()
+  expect found.problems == expected.problems and found.excesses() == expected.excesses()
 }
