@@ -1,12 +1,35 @@
 // Where a line may be broken, going by the dashes and other marks around its words.
 import unicode
+import ./visible
 
 pub type Break = allowed | required | forbidden
 
-// Whether a new line may begin at each word of one of the translator's lines. A dash at the start
-// of a line shows a new speaker, so a speaker's dash has to be there and no other may. A mark
-// that's set off by a space, as in French, stays with its word.
+// Whether a new line may begin at each word of one of the translator's lines. A word that can't be
+// seen stays with the one before it, or if it starts the line, with the one after.
 pub fn before_each_word(line: [Str]) -> List<Break> {
+  words = line.map(word => visible.part(word))
+  seen_breaks = before_each_seen_word(words.filter(word => not word.is_empty()))
+  var breaks = List<Break>(), seen_count = 0
+  for position, word in words {
+    breaks.push(
+      if position == 0 {
+        seen_breaks.first() else :allowed
+      } else if word.is_empty() or seen_count == 0 {
+        :forbidden
+      } else {
+        seen_breaks[seen_count]
+      }
+    )
+
+    seen_count += Int(not word.is_empty())
+  }
+
+  breaks
+}
+
+// A dash at the start of a line shows a new speaker, so a speaker's dash has to be there and no
+// other may. A mark that's set off by a space, as in French, stays with its word.
+fn before_each_seen_word(line: [Text]) -> List<Break> {
   var breaks = List<Break>()
   for position, word in line {
     breaks.push(
@@ -26,7 +49,7 @@ pub fn before_each_word(line: [Str]) -> List<Break> {
   breaks
 }
 
-fn starts_speech(line: [Str], position: Size) -> Bool {
+fn starts_speech(line: [Text], position: Size) -> Bool {
   starts_with_dash(line[position])
     and (position == 0 or (starts_with_dash(line[0]) and ends_sentence(line[..position])))
 }
@@ -42,7 +65,7 @@ fn is_attached(previous: Str, before_previous: Break, word: Str) -> Bool {
 fn starts_with_dash(word: Str) -> Bool { word.chars.first() is some(first) and is_dash(first) }
 
 // Quotation marks and brackets may follow the end of a sentence, even after a space.
-fn ends_sentence(words: [Str]) -> Bool {
+fn ends_sentence(words: [Text]) -> Bool {
   for word in reverse words {
     if word.chars.all(c => is_closing_bracket(c) or is_two_sided(c)) { continue }
 

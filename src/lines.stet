@@ -1,6 +1,7 @@
 // A style's rules for a subtitle's lines.
 import unicode
 import ./style { LineCount, LineLength, Style }
+import ./visible
 
 pub type LineRules {
   pub readonly max_length: LineLength,
@@ -19,8 +20,9 @@ pub fn LineRules.new(style: Style) -> LineRules {
 // Case and the shape of an apostrophe are ignored, and so is a quotation mark or a dash in front.
 // Punctuation after a word counts, since "to." ends a sentence and "to" doesn't.
 fn word_key(word: Str) -> Text {
-  (_, bare) = unicode.split_prefix_where(word, unicode.is_punctuation_or_symbol)
-  unicode.name_key(if bare.is_empty() { word } else { bare }).replace("’", "'")
+  seen = visible.part(word)
+  (_, bare) = unicode.split_prefix_where(seen, unicode.is_punctuation_or_symbol)
+  unicode.name_key(if bare.is_empty() { seen[..] } else { bare }).replace("’", "'")
 }
 
 pub fn LineRules.is_bad_ending(self, word: Str) -> Bool { @bad_endings.has(word_key(word)) }
@@ -29,11 +31,13 @@ pub fn LineRules.is_bad_ending(self, word: Str) -> Bool { @bad_endings.has(word_
 pub fn LineRules.count_bad_endings(self, text: Str) -> Int {
   lines = text.lines()
   if lines.is_empty() { return 0 }
-  lines[..lines.size - 1].count(line => line.words().last() is some(word) and @is_bad_ending(word))
+  lines[..lines.size - 1].count(line => {
+    visible.part(line).words().last() is some(word) and @is_bad_ending(word)
+  })
 }
 
 pub fn LineRules.has_long_line(self, text: Str) -> Bool {
-  text.lines().any(line => unicode.grapheme_count(line) > @max_length)
+  text.lines().any(line => visible.length(line) > @max_length)
 }
 
 pub fn LineRules.has_too_many_lines(self, text: Str) -> Bool { text.lines().size > @max_lines }

@@ -1,9 +1,9 @@
 // What a repair promises, in the spec's terms. Only claims use these. Keep them apart from the code
 // that they judge, so that one slip can't change both.
-import unicode
 import ./faults { Checker, Fault }
 import ./reading { character_count, is_readable }
 import ./subtitles { Subtitle }
+import ./visible
 
 // Each subtitle has the same words, byte for byte and in the same order.
 spec fn keeps_every_word(before: [Subtitle], after: [Subtitle]) -> Bool {
@@ -72,7 +72,7 @@ pub spec fn passes(subtitles: [Subtitle], index: Int, checker: Checker) -> Bool 
       cut => straddles_awkwardly(subtitle, cut, style.cut_margin_frames)
     )
     and text.lines().size <= style.max_lines
-    and text.lines().all(line => unicode.grapheme_count(line) <= style.max_line_length)
+    and text.lines().all(line => visible.length(line) <= style.max_line_length)
     and checker.lines.count_bad_endings(text) == 0
 }
 
@@ -96,7 +96,7 @@ pub spec fn has_fault(subtitles: [Subtitle], index: Int, fault: Fault, checker: 
     :gap_too_small => has_next and end <= subtitles[index + 1].start < end + style.min_gap_frames
     :starts_just_before_cut => cuts.any(cut => start < cut < end and cut - start < margin)
     :ends_just_after_cut => cuts.any(cut => start < cut < end and end - cut < margin)
-    :line_too_long => text.lines().any(line => unicode.grapheme_count(line) > style.max_line_length)
+    :line_too_long => text.lines().any(line => visible.length(line) > style.max_line_length)
     :too_many_lines => text.lines().size > style.max_lines
     :bad_line_ending => checker.lines.count_bad_endings(text) > 0
   }

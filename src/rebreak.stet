@@ -1,7 +1,7 @@
 // Choosing new line breaks for a subtitle.
-import unicode
 import ./breaks { Break }
 import ./lines { LineRules }
+import ./visible
 
 // Returns the text with better line breaks, or just as it is if none are better. Fitting on the
 // screen matters more than how the lines end.
@@ -41,11 +41,16 @@ fn measure_words(text: Str, rules: LineRules) -> List<Word> {
     words = line.words().list()
     breaks_before = breaks.before_each_word(words)
     for position, word in words {
-      measured.push(Word {
-        length: unicode.grapheme_count(word),
-        is_bad_ending: rules.is_bad_ending(word),
-        break_before: breaks_before[position],
-      })
+      length = visible.length(word)
+
+      // After a word that can't be seen, the line still seems to end with the one before.
+      is_bad_ending = if length == 0 {
+        measured.last()?.is_bad_ending == true
+      } else {
+        rules.is_bad_ending(word)
+      }
+
+      measured.push(Word { length, is_bad_ending, break_before: breaks_before[position] })
     }
   }
 
