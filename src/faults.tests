@@ -120,3 +120,20 @@ test "a listed word is counted just where a line break follows it" (
 
   expect LineRules(english).count_bad_endings(spaced(first, rest)) == bad_endings
 }
+
+test "a listed word is found when no plain space comes before it" {
+  line = each("Go to\u{a0}the", "Wait—the", "Wait...the")
+  expect faults_of_text("{line}\nbaker") == [:bad_line_ending]
+}
+
+test "a listed word is found in Turkish capitals, but i and ı are different letters" {
+  turkish = Style { ..english, no_break_after: ["ile", "bazı"] }
+  expect faults_of_text(each("İle\nx", "BAZI\nx"), turkish) == [:bad_line_ending]
+  expect faults_of_text(each("ıle\nx", "bazi\nx"), turkish) == []
+}
+
+test "the apostrophe that begins a listed word is part of it" {
+  dutch = Style { ..english, no_break_after: ["'t"] }
+  expect faults_of_text("Meneer T\nkomt", dutch) == []
+  expect faults_of_text(each("In 't\nhuis", "In ‘t\nhuis"), dutch) == [:bad_line_ending]
+}
