@@ -1,4 +1,5 @@
 import ./samples { english, shown }
+import ./style { ListedWord }
 
 // The first subtitle's faults. At 24 frames a second, English needs two frames for each character.
 fn faults_of(subtitles: [Subtitle], cuts: [Int] = [], style: Style = english) -> List<Fault> {
@@ -136,4 +137,58 @@ test "the apostrophe that begins a listed word is part of it" {
   dutch = Style { ..english, no_break_after: ["'t"] }
   expect faults_of_text("Meneer T\nkomt", dutch) == []
   expect faults_of_text(each("In 't\nhuis", "In ‘t\nhuis"), dutch) == [:bad_line_ending]
+}
+
+table Entry | lower: Str | title: Str | upper: Str {
+  english   | "in"       | "In"       | "IN"
+  elided    | "'t"       | "’t"       | "’T"
+  french    | "jusqu'à"  | "Jusqu’à"  | "JUSQU'A\u{300}"
+  german    | "außer"    | "Außer"    | "AUSSER"
+  greek     | "της"      | "Της"      | "ΤΗΣ"
+  dotted    | "için"     | "İçin"     | "İÇI\u{307}N"
+  dotless   | "bazı"     | "Bazı"     | "BAZI"
+  symbol    | "&"        | "&"        | "&"
+}
+
+fn Entry.spellings(self) -> [Str; 3] { [@lower, @title, @upper] }
+
+table Before | text: Str      | is_apart: Bool {
+  nothing    | ""             | true
+  space      | "so "          | true
+  no_break   | "so\u{a0}"     | true
+  thin       | "so\u{2009}"   | true
+  quotation  | "so (“"        | true
+  guillemet  | "so «\u{202f}" | true
+  speaker    | "-"            | true
+  dash       | "so—"          | true
+  typed_dash | "so--\""       | true
+  ellipsis   | "so…"          | true
+  dots       | "so..."        | true
+  letters    | "so"           | false
+  compound   | "drive-"       | false
+  initials   | "U.S."         | false
+}
+
+table After | text: Str  | is_apart: Bool {
+  nothing   | ""         | true
+  no_break  | "\u{a0}"   | true
+  spaces    | " \u{a0} " | true
+  period    | "."        | false
+  dots      | "..."      | false
+  dash      | "—"        | false
+  letters   | "so"       | false
+  word      | "\u{a0}so" | false
+}
+
+test "a line ends badly just when its last word is the listed one, in any case" {
+  (listed, before, after) = (each(Entry.all), each(Before.all), each(After.all))
+  for listed_as in listed.spellings() {
+    rules = LineRules(Style { ..english, no_break_after: [ListedWord(listed_as)] })
+    for written in Entry.all {
+      is_bad = written == listed and before.is_apart and after.is_apart
+      for word in written.spellings() {
+        expect rules.count_bad_endings("{before.text}{word}{after.text}\nx") == Int(is_bad)
+      }
+    }
+  }
 }
