@@ -24,7 +24,7 @@
 ## Other rules that a user would notice
 
 - A character is what a viewer sees as one, so a letter and its accent count once. One that can't be seen, such as a mark of direction or a soft hyphen, is kept, but no rule takes any notice of it. For reading speed, whatever stands between two words counts as one character, even a line break.
-- A listed word matches in any case, with either apostrophe, and after an opening mark. It doesn't match with extra punctuation after it, so "to." may end a line.
+- A listed word matches in any case, including Turkish İ and I, and with a straight or a curly apostrophe. It matches after an opening mark, any kind of space, a long dash or an ellipsis. It doesn't match at the end of "drive-in" or "jusqu'à", or with extra punctuation after it, so "to." may end a line. Accents count, so capitals that drop them, as in "ΑΠΟ", have to be listed too.
 - A subtitle whose lines pass, or can't be improved, keeps its text byte for byte. One that's rebroken gets single spaces between its words.
 - Fitting on the screen comes first, so a rebreak may end a line with a listed word if nothing else fits. That's then reported.
 - A line that starts with a dash is a new speaker, and is never joined to the one above. So is a dash after a sentence on such a line, even if closing quotation marks or brackets come between. No other dash is moved to the start of a line.

@@ -41,16 +41,18 @@ fn measure_words(text: Str, rules: LineRules) -> List<Word> {
     words = line.words().list()
     breaks_before = breaks.before_each_word(words)
     for position, word in words {
-      length = visible.length(word)
-
-      // After a word that can't be seen, the line still seems to end with the one before.
-      is_bad_ending = if length == 0 {
+      // After a blank word, the line still seems to end with the one before.
+      is_bad_ending = if visible.is_blank(word) {
         measured.last()?.is_bad_ending == true
       } else {
         rules.is_bad_ending(word)
       }
 
-      measured.push(Word { length, is_bad_ending, break_before: breaks_before[position] })
+      measured.push(Word {
+        length: visible.length(word),
+        is_bad_ending,
+        break_before: breaks_before[position],
+      })
     }
   }
 

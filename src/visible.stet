@@ -22,3 +22,7 @@ pub fn part(text: Str) -> Text {
 
   seen
 }
+
+pub fn is_blank(text: Str) -> Bool {
+  text.chars.all(c => c.is_space() or unicode.is_default_ignorable(c))
+}
