@@ -51,6 +51,15 @@ test "a speaker is parted from one whose sentence ends in a quotation" {
     == "- \"Are you coming with us tonight?\"\n- No, I'm staying."
 }
 
+test "a speaker is parted from one who is cut off, or who asks in Greek" {
+  first = each("- Well, I--", "- Well, I—", "- Θα έρθεις;")
+  expect rebroken("{first} - No, not just now.") == "{first}\n- No, not just now."
+}
+
+test "an Arabic comma that's set off by a space doesn't begin a line" {
+  expect rebroken("سنذهب إلى هناك ، ثم نعود غدا") == "سنذهب إلى هناك ،\nثم نعود غدا"
+}
+
 test "a second speaker's dash isn't left on a line of its own" {
   dialogue = "- Well? - Incomprehensibility"
   expect rebroken(dialogue, Style { ..english, max_lines: 3 }) == dialogue
