@@ -1,3 +1,4 @@
+import unicode
 import ./samples { english }
 import ./style { LineCount, Style }
 
@@ -88,6 +89,29 @@ test "a line is never broken at a no-break space, even one that's next to a spac
   expect rebroken("Extraordinarily{joint}lengthy") == "Extraordinarily{joint}lengthy"
 }
 
+// Every character that has this Unicode property.
+fn marks_with(property: Str) -> List<Char> {
+  var marks = List<Char>()
+  for range in (unicode.property_ranges(property) else panic("no such property")).chunks(2) {
+    for code in range[0]..=range[1] { marks.push(Char.of(u32(code)) else panic("not a character")) }
+  }
+
+  marks
+}
+
+test "a speaker is parted after the end of a sentence in any script" {
+  for mark in marks_with("Sentence_Terminal") {
+    expect rebroken("- Well{mark} - No, not just now.") == "- Well{mark}\n- No, not just now."
+  }
+}
+
+test "no script's mark for the end of a clause begins a line" {
+  for mark in marks_with("Terminal_Punctuation") {
+    expect rebroken("Tu viens demain {mark} Oui, bien sûr")
+      == "Tu viens demain {mark}\nOui, bien sûr"
+  }
+}
+
 test "any text is either left alone or made to fit" (pieces: List<Text>, style: Style) {
   text = pieces.join(" ")
   found = rebroken(text, style)
@@ -134,6 +158,7 @@ table Phrase | text: Str {
   quoted     | "« oui »"
   bracketed  | "( ici )"
   spanish    | "¿ qué"
+  comma      | "so ،"
   percent    | "100 %"
   aside      | "wait -"
   range      | "from –5"
@@ -150,22 +175,28 @@ table Opening | text: Str {
   tight       | "-« "
 }
 
-table Ending | text: Str {
-  period     | "."
-  ellipsis   | "…"
-  straight   | "?\""
-  single     | "!'"
-  curly      | ".”"
-  german     | ".“"
-  bracket    | "!)"
-  french     | " ?"
-  guillemet  | " ? »"
-  set_off    | " ?\""
-  no_break   | "\u{a0}!\u{a0}»"
-  mixed      | " !\u{a0}»"
-  arabic     | "؟"
-  hindi      | "।"
-  japanese   | "。」"
+table Ending  | text: Str {
+  period      | "."
+  ellipsis    | "…"
+  straight    | "?\""
+  single      | "!'"
+  curly       | ".”"
+  german      | ".“"
+  bracket     | "!)"
+  french      | " ?"
+  guillemet   | " ? »"
+  set_off     | " ?\""
+  no_break    | "\u{a0}!\u{a0}»"
+  mixed       | " !\u{a0}»"
+  arabic      | "؟"
+  hindi       | "।"
+  japanese    | "。」"
+  cut_off     | "—"
+  typed_cut   | "--\""
+  greek       | ";"
+  erotimatiko | "\u{37e}"
+  armenian    | "։"
+  amharic     | " ።"
 }
 
 type Phrases = List<Phrase> where it.size <= 3
