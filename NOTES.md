@@ -27,7 +27,7 @@
 - A listed word matches in any case, including Turkish İ and I, and with a straight or a curly apostrophe. It matches after an opening mark, any kind of space, a long dash or an ellipsis. It doesn't match at the end of "drive-in" or "jusqu'à", or with extra punctuation after it, so "to." may end a line. Accents count, so capitals that drop them, as in "ΑΠΟ", have to be listed too.
 - A subtitle whose lines pass, or can't be improved, keeps its text byte for byte. One that's rebroken gets single spaces between its words.
 - Fitting on the screen comes first, so a rebreak may end a line with a listed word if nothing else fits. That's then reported.
-- A line that starts with a dash is a new speaker, and is never joined to the one above. So is a dash after a sentence on such a line, even if closing quotation marks or brackets come between. No other dash is moved to the start of a line.
+- A line that starts with a dash is a new speaker, and is never joined to the one above. So is a dash after a sentence on such a line, even if closing quotation marks or brackets come between. A sentence may end with any script's mark, with a semicolon, which is how Greek asks, or by being cut off, as in "but--". No other dash is moved to the start of a line.
 - A mark that's set off by a space, such as a French "?" or "«", stays with its word. A straight quotation mark on its own stays with the words on both sides. A line is never broken at a no-break space, or at a space that's next to one, except before a new speaker.
 - New times never break a timing rule that a subtitle kept, or take time from one that's already short of it. Nor do they narrow a gap that's already too small.
 - When not everything can be mended, the times leave the fewest overlaps, then the fewest other faults, then the least missing time, and then move least. Any two subtitles that share a frame count as one overlap, whether or not they're neighbors.

@@ -74,16 +74,32 @@ fn ends_sentence(words: [Text]) -> Bool {
       is_closing_bracket(c) or is_two_sided(c) or unicode.category(c) is :initial_punctuation
     })
 
-    return bare.chars.last() is some(last) and is_sentence_end(last)
+    return is_cut_off(bare) or (bare.chars.last() is some(last) and is_sentence_end(last))
   }
 
   false
 }
 
-// Besides the Latin marks, these are those of Arabic, Urdu, Hindi, Chinese and Japanese.
-fn is_sentence_end(c: Char) -> Bool {
-  c is '.' | '?' | '!' | '…' | '؟' | '۔' | '।' | '。' | '？' | '！'
+// An interrupted speaker ends with a word such as "but—" or "but--".
+fn is_cut_off(word: Str) -> Bool {
+  (word.ends_with("—") or word.ends_with("--")) and not word.chars.all(is_dash)
 }
+
+// These have the first and last code point of each range.
+const sentence_ends: List<Int> = ranges_of("Sentence_Terminal")
+const clause_ends: List<Int> = ranges_of("Terminal_Punctuation")
+
+fn ranges_of(property: Str) -> List<Int> {
+  unicode.property_ranges(property) else panic("Unicode has this property")
+}
+
+fn is_among(c: Char, ranges: [Int]) -> Bool {
+  at = ranges.partition_point(bound => bound < Int(c))
+  at % 2 == 1 or ranges.get(at) == Int(c)
+}
+
+// A Greek question mark is usually typed as a semicolon.
+fn is_sentence_end(c: Char) -> Bool { c is '…' | ';' | '\u{37e}' or is_among(c, sentence_ends) }
 
 fn is_dash(c: Char) -> Bool { unicode.category(c) is :dash_punctuation }
 
@@ -92,7 +108,7 @@ fn is_opening(c: Char) -> Bool {
 }
 
 fn is_closing(c: Char) -> Bool {
-  c is ':' | ';' | ',' | '%' or is_sentence_end(c) or is_closing_bracket(c)
+  c == '%' or is_among(c, clause_ends) or is_sentence_end(c) or is_closing_bracket(c)
 }
 
 fn is_closing_bracket(c: Char) -> Bool {
