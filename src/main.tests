@@ -287,6 +287,17 @@ test "whatever fails, an acknowledged file is kept and a retry doesn't save it t
   })
 }
 
+test "a retry of a saved file isn't refused when the style's distance has shrunk" with scenarios {
+  with_server(() => {
+    ann = translator("ann").with_header("idempotency-key", "key")
+    body = film.replace(`"cuts"`, `"max_shift_frames":5,"cuts"`)
+    first = ann.post("/files", body)
+    narrower = json.encode(Style { ..english, max_shift_frames: 2 })
+    expect log_in("boss").put("/languages/en", narrower).status() == 200
+    expect ann.post("/files", body).body == first.body
+  })
+}
+
 test "nobody else can tell that Ann has a file" with scenarios {
   two_worlds.run(with_server, worlds => {
     (ann, bo) = (translator("ann"), translator("bo"))
