@@ -161,6 +161,16 @@ data SentFile is json.Json {
   max_shift_frames: Int?,
 }
 
+fn DrawnFile.sent(self) -> SentFile {
+  SentFile {
+    language: @language.tag,
+    frame_rate: @frame_rate,
+    cuts: @cuts.map(cut => Int(cut)),
+    subtitles: @subtitles(),
+    max_shift_frames: @distance,
+  }
+}
+
 type DrawnFiles = List<DrawnFile> where 1 <= it.size <= 8
 
 test "the report that's sent and stored is the repair of what was submitted" (files: DrawnFiles)
@@ -172,14 +182,7 @@ test "the report that's sent and stored is the repair of what was submitted" (fi
     }
 
     for file in files {
-      sent = SentFile {
-        language: file.language.tag,
-        frame_rate: file.frame_rate,
-        cuts: file.cuts.map(cut => Int(cut)),
-        subtitles: file.subtitles(),
-        max_shift_frames: file.distance,
-      }
-
+      sent = file.sent()
       reply = ann.post("/files", json.encode(sent))
       distance = file.distance else file.language.shift
       expect reply.status() == if distance <= file.language.shift { 201 } else { 400 }
@@ -295,6 +298,21 @@ test "a retry of a saved file isn't refused when the style's distance has shrunk
     narrower = json.encode(Style { ..english, max_shift_frames: 2 })
     expect log_in("boss").put("/languages/en", narrower).status() == 200
     expect ann.post("/files", body).body == first.body
+  })
+}
+
+test "a retry gets the first reply, whatever the style has become" (file: DrawnFile, later: Style)
+    with scenarios {
+  with_server(() => {
+    (admin, ann) = (log_in("boss"), sign_up("ann").with_header("idempotency-key", "key"))
+    (path, body) = ("/languages/{file.language.tag}", json.encode(file.sent()))
+    expect admin.put(path, json.encode(Style { ..english, max_shift_frames: 8 })).status() == 200
+    first = ann.post("/files", body)
+    expect admin.put(path, json.encode(later)).status() == 200
+
+    retry = ann.post("/files", body)
+    expect retry.status() == 201 and retry.body == first.body
+    expect ann.get("/files").int_at("files.size") == 1
   })
 }
 
