@@ -37,5 +37,6 @@
 - The distance is measured from the submitted times, so a file that's submitted again with its repairs may move further.
 - A passage is a run of consecutive overlong subtitles with less than a second between them.
 - A report keeps the style that it was made with. A later change of style doesn't alter it.
+- A submission that's repeated within a day under the same `idempotency-key` isn't saved again. It gets the first reply, even if the style has changed or the file has been deleted, or 409 `already_done` if that reply was too large to keep.
 - Language tags ignore case, and pt-BR doesn't fall back to pt.
 - When someone closes their account, their files and appointments are deleted. The styles that they wrote stay.

@@ -59,7 +59,11 @@ fn submit(caller: SignedIn<Text>, request: Request, sent: Submission) -> Respons
   }
 
   style = stored_style(sent.language)
-  review = request.compute(() => sent.review(style))
+  review = request.compute(() => sent.review(style)) catch refusal {
+    // This may be a retry of a file that's saved already, and then a write gives the first reply.
+    return database.write(request, caller, (_, _) => fail refusal)
+  }
+
   database.write(request, caller, (state, tx) => save_file(edit state, edit tx, sent, review))
 }
 
