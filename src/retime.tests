@@ -316,3 +316,17 @@ test "past the limit, a sign keeps its end, and a line still moves out from unde
   spans = timing_search.best_times(subtitles, Checker(english, 24, []), limit: 0)
   expect spans.map(span => (span.start, span.end)) == [(0, 100), (10, 30), (100, 112)]
 }
+
+test "slight overlaps are mended just as well when the film has a sign" {
+  checker = Checker(Style { ..english, max_shift_frames: 24 }, 24, [])
+
+  // In each three lines, the first has to give up 20 frames to the last.
+  lines = List.filled_by(600, index => {
+    (start, end, text) = [(0, 37, "Hi"), (36, 43, "Hi"), (42, 61, "Seventeen letters")][index % 3]
+    shown(start + index / 3 * 60, end + index / 3 * 60, text)
+  })
+
+  sign = [shown(20_000, 20_200, "A sign"), shown(20_010, 20_030, "Hi"), shown(20_040, 20_060, "Ho")]
+  (with_sign, without) = (retime(lines + sign, checker), retime(lines, checker))
+  for index, span in without { expect with_sign[index] == span }
+}
