@@ -330,3 +330,16 @@ test "slight overlaps are mended just as well when the film has a sign" {
   (with_sign, without) = (retime(lines + sign, checker), retime(lines, checker))
   for index, span in without { expect with_sign[index] == span }
 }
+
+test "overlaps that are removed use up none of the limit" (long_scene: Scene) {
+  scene = Scene { ..long_scene, lines: long_scene.lines.first_items(6) }
+  (lines, checker) = (scene.subtitles(), scene.checker())
+  alone = retime(lines, checker)
+  if any i in 1..alone.size { alone[i - 1].end > alone[i].start } { return }
+
+  // The limit is just enough for the two lines under this sign.
+  subtitles = lines + [shown(100, 200, "A sign"), shown(110, 130, "Hi"), shown(199, 205, needs_20)]
+  choices = 2 * scene.shift + 1
+  limit = 2 * choices * (choices - 1)
+  expect timing_search.best_times(subtitles, checker, limit) == retime(subtitles, checker)
+}
