@@ -5,7 +5,7 @@
 - **When is straddling a cut awkward?** Here, when the subtitle starts fewer than `cut_margin_frames` before the cut, or ends fewer than that after it. Starting or ending on the cut is fine, and so is running well across it.
 - **Who sets the allowed distance?** The language lead does, and a translator may ask for less. It limits a subtitle's start and its end separately, so a subtitle can be stretched as well as moved.
 - **When is an overlap widened?** Here, when the two subtitles share more frames than they did. They needn't be the same frames, so a line that's under a sign can still slide off a cut. But it can't be stretched there, so if it's too fast it goes to a person. Should a sign be an exception?
-- **How long may the search take on a pile of subtitles?** Each sign that stays up over later lines multiplies the timings to compare, so there's a limit for each file. At a distance of 12 it covers about 1,600 lines under one sign at a time, or 64 under two. At 60 it covers 68 under one. Past that, later lines are timed as if the sign ended where it did. Nothing is made worse, but an overlap or a fault that could have been mended may stay, and is then reported. The limit never matters to a file that some timing would make pass.
+- **How long may the search take on a pile of subtitles?** Each sign that stays up over later lines multiplies the timings to compare, so there's a limit for each file. At a distance of 12 it covers about 1,600 lines under one sign at a time, or 64 under two. At 60 it covers 68 under one, counting those that start within twice the distance of its end. Any overlap that stays may count as a sign. Overlaps that can be removed don't, unless making room for a sign would pile other lines up. Past the limit, later lines are timed as if the sign ended where it did. Nothing is made worse, but an overlap or a fault that could have been mended may stay, and is then reported. The limit never matters to a file that some timing would make pass. A sample film with 50 signs lost nothing to it at a distance of 24, but at 60 had 28 lines to shorten in place of 17. Is that worth a slower search?
 - **May words move from one subtitle to the next?** Not here, since they would drift from the speech. So the words that shouldn't end a line are looked for only at the breaks inside a subtitle, and not at its end.
 - **What is a word in Chinese, Japanese or Thai?** Here words are whatever stands between spaces and line breaks. Breaking anywhere else could split a word, so an overlong line with no spaces goes to a person.
 - **Do subtitles have markup, such as `<i>`?** They're taken as plain text, so tags would count as characters.

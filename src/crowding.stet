@@ -20,19 +20,18 @@ pub type Crowding {
   shift: Int,
 }
 
-// Looks at neighbors alone.
-pub fn Crowding.ignoring(count: Size, shift: Int) -> Crowding {
-  Crowding {
-    roles: List.filled(count, Role.ignored),
-    followed_by: List.filled(count, List<Int>()),
+// Follows every suspect that could reach past its neighbor, as long as `limit` allows.
+pub fn Crowding.new(subtitles: [Subtitle], is_suspect: [Bool], shift: Int, limit: Int) -> Crowding {
+  var spare = limit
+  var crowding = Crowding {
+    roles: List.filled(subtitles.size, Role.ignored),
+    followed_by: List.filled(subtitles.size, List<Int>()),
     shift,
   }
-}
 
-// Follows every subtitle that could reach past its neighbor, as long as `limit` allows.
-pub fn Crowding.new(subtitles: [Subtitle], shift: Int, limit: Int) -> Crowding {
-  var crowding = Crowding.ignoring(subtitles.size, shift), spare = limit
   for index, subtitle in subtitles {
+    if not is_suspect[index] { continue }
+
     // No new overlap is made, so only one that overlaps its neighbor can reach any further.
     out_of_reach = subtitles.partition_point(later => later.start - shift < subtitle.end + shift)
     if out_of_reach <= index + 2 or subtitle.end <= subtitles[index + 1].start { continue }
@@ -80,9 +79,11 @@ pub fn Crowding.read_row(self, index: Int, row: Int, edit end_offsets: List<u8>)
   }
 }
 
-// Whether any subtitle ends more than `slack` frames after the start of one beyond its neighbor.
-pub fn is_crowded(spans: [Span], slack: Int = 0) -> Bool {
-  any index in 2..spans.size { spans[index - 2].end > spans[index].start + slack }
+// Whether only suspects are still on screen when a subtitle beyond their neighbor starts.
+pub fn only_suspects_crowd(spans: [Span], is_suspect: [Bool]) -> Bool {
+  every index in 2..spans.size {
+    is_suspect[index - 2] or spans[index - 2].end <= spans[index].start
+  }
 }
 
 // What earlier subtitles, other than its neighbor, mean for one that starts at some frame: how many

@@ -12,20 +12,24 @@ import ./subtitles { Span, Subtitle }
 import ./timing_costs { Cost, gap_cost, Needs }
 
 // Most files can be timed by looking at neighbors alone. That leaves out some costs and limits, so
-// if the answer meets with none of them, it's the best there is.
+// if the answer meets with none of them, it's the best there is. If it does meet some, the next try
+// looks further from the subtitles whose overlaps stayed, and the last from all of them.
 pub fn best_times(
   subtitles: [Subtitle],
   checker: Checker,
   limit: Int = crowding.max_extra_starts,
 ) -> List<Span> {
   shift = checker.style.max_shift_frames
-  must_stay_crowded = crowding.is_crowded(subtitles.map(each => each.span()), slack: 2 * shift)
-  if not must_stay_crowded {
-    spans = search(subtitles, checker, Crowding.ignoring(subtitles.size, shift))
-    if not crowding.is_crowded(spans) { return spans }
+  var is_suspect = List.filled(subtitles.size, false)
+  for _ in 0..2 {
+    spans = search(subtitles, checker, Crowding(subtitles, is_suspect, shift, limit))
+    if crowding.only_suspects_crowd(spans, is_suspect) { return spans }
+    for index in 1..spans.size {
+      if spans[index - 1].end > spans[index].start { is_suspect[index - 1] = true }
+    }
   }
 
-  search(subtitles, checker, Crowding(subtitles, shift, limit))
+  search(subtitles, checker, Crowding(subtitles, List.filled(subtitles.size, true), shift, limit))
 }
 
 // Where a subtitle ends, and how the next one begins. That one `is_held` if it starts so far inside
