@@ -198,6 +198,13 @@ test "the report that's sent and stored is the repair of what was submitted" (fi
   })
 }
 
+test "a subtitle isn't stretched past the last frame that a file can have" with scenarios {
+  with_server(() => {
+    late = film.replace(`"start":200,"end":208`, `"start":999999992,"end":1000000000`)
+    expect translator("ann").post("/files", late).int_at("report.subtitles.1.end") == 1_000_000_000
+  })
+}
+
 test "a file that makes no sense is refused, and the reply says why" with scenarios {
   (good, bad, reason) = each(
     (`"end":60`, `"end":60.5`, "subtitles[0].end"),
