@@ -205,6 +205,28 @@ test "a subtitle isn't stretched past the last frame that a file can have" with 
   })
 }
 
+test "a repaired file can be submitted again, from either end of the range" (file: DrawnFile)
+    with scenarios {
+  latest_end = file.subtitles().map(line => line.end).max() else 0
+  delay = each(0, 1_000_000_000 - latest_end)
+  sent = SentFile {
+    ..file.sent(),
+    subtitles: file.subtitles().map(line => shown(line.start + delay, line.end + delay, line.text)),
+    max_shift_frames: none,
+  }
+
+  with_server(() => {
+    _ = log_in("boss").put("/languages/{sent.language}", json.encode(file.language.style()))
+    ann = sign_up("ann")
+    first = ann.post("/files", json.encode(sent))
+    subtitles = json.decode<List<Subtitle>>(first.json_at("report.subtitles"))
+    second = ann.post("/files", json.encode(SentFile { ..sent, subtitles }))
+    expect second.status() == 201
+    expect (second.text_at("report.outcome") == "passed")
+      == (first.text_at("report.outcome") != "needs_a_person")
+  })
+}
+
 test "a file that makes no sense is refused, and the reply says why" with scenarios {
   (good, bad, reason) = each(
     (`"end":60`, `"end":60.5`, "subtitles[0].end"),
