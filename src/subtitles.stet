@@ -4,7 +4,8 @@ import json { Json }
 // Frames per second, such as 25 or 23.976.
 pub type FrameRate = Decimal(3) where 1 <= it <= 1_000
 
-pub type Frame = Int where 0 <= it <= 1_000_000_000
+pub const last_frame = 1_000_000_000
+pub type Frame = Int where 0 <= it <= last_frame
 
 // A subtitle is shown from the frame `start` up to, but not including, the frame `end`.
 pub data Span { start: Int, end: Int }

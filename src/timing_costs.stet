@@ -1,7 +1,7 @@
 // What's wrong with a choice of times. A choice that would make something worse than it was
 // submitted has no cost at all, and can't be made. So the submitted times can always be chosen.
 import ./faults { Checker }
-import ./subtitles { Span, Subtitle }
+import ./subtitles { last_frame, Span, Subtitle }
 
 // Costs are compared field by field, so any amount of one outweighs all of those below it.
 pub data Cost {
@@ -29,7 +29,7 @@ pub data Edge { frame: Int, near_cut: Int? }
 pub type Needs {
   pub readonly original: Span,
 
-  // These are all the frames within the allowed distance, in order. A start may be negative.
+  // These are all the frames within the allowed distance, in order. Some may be out of range.
   pub readonly starts: List<Edge>,
   pub readonly ends: List<Edge>,
   frames_to_read: Int,
@@ -61,7 +61,7 @@ fn edges_around(middle: Int, shift: Int, near_cut: fn(Int) -> Int?) -> List<Edge
 pub fn Needs.cost(self, start: Edge, end: Edge) -> Cost? {
   span = Span { start: start.frame, end: end.frame }
   (duration, needed) = (span.end - span.start, max(@frames_to_read, @min_duration))
-  if span.start < 0 or duration < 1 { return none }
+  if span.start < 0 or span.end > last_frame or duration < 1 { return none }
   if duration < min(needed, @original.end - @original.start) { return none }
 
   starts_awkwardly = span.straddles(start.near_cut)
