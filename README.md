@@ -90,13 +90,14 @@ These are proved of every report that the repair returns, for any file and style
 - The repairs list exactly the subtitles that changed, each as it was and as it is.
 - A file that passes comes back unchanged.
 - The problems list exactly the subtitles that still break a rule, and name exactly their faults.
+- The passages to shorten list exactly the subtitles that are still too fast or don't fit, each with its repaired text.
 
-The last two rely on the code that counts characters and recognizes listed words, which is only tested. A repair that changed nothing would meet all of these, so these are tested:
+The last three rely on the code that counts characters and recognizes listed words, which is only tested. A repair that changed nothing would meet all of these, so these are tested:
 
 - **The times are the best.** On drawn scenes of up to six subtitles, with distances of up to three frames, they're compared with every other timing, whether or not a fault has to stay. A very crowded file may get poorer times, as NOTES.md says.
 - **New times make nothing worse.** On longer drawn scenes, including some past that limit, they break no rule that was kept, and take no time from a subtitle or a gap that's short of it.
 - **The line breaks are the best,** with each speaker on their own lines, marks beside their words, and no break at a no-break space. On short drawn texts and dialogue, they're compared with every other layout.
-- Which faults a repair says that it `fixed`, and the passages to shorten.
+- Which faults a repair says that it `fixed`, how subtitles are grouped into passages, and how many characters each has to lose.
 
 ### The service
 

@@ -1,5 +1,6 @@
 // Finding the passages that a person must shorten.
 import ./faults { Checker }
+import ./promises { needs_shortening }
 import ./reading
 import ./subtitles { Subtitle }
 
@@ -10,7 +11,31 @@ pub data Overlong { index: Int, text: Text, excess_characters: Int }
 // together.
 pub data Passage { start: Int, end: Int, subtitles: List<Overlong> }
 
+spec fn lists(passages: [Passage], index: Int) -> Bool {
+  passages.any(passage => passage.subtitles.any(overlong => overlong.index == index))
+}
+
+// The passages have just the subtitles that are too fast or don't fit, each with its own text.
+pub spec fn lists_every_overlong(
+  passages: [Passage],
+  subtitles: [Subtitle],
+  checker: Checker,
+) -> Bool {
+  (every passage in passages {
+    every overlong in passage.subtitles {
+      0 <= overlong.index < subtitles.size
+        and needs_shortening(subtitles, overlong.index, checker)
+        and overlong.text == subtitles[overlong.index].text
+    }
+  })
+    and every i in 0..subtitles.size {
+      if needs_shortening(subtitles, i, checker) { lists(passages, i) }
+    }
+}
+
 pub fn to_shorten(repaired: [Subtitle], checker: Checker) -> List<Passage> {
+  claim lists_every_overlong(result, repaired, checker)
+
   var passages = List<Passage>()
   for index, subtitle in repaired {
     excess_characters = excess(subtitle, checker)

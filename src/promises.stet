@@ -101,3 +101,11 @@ pub spec fn has_fault(subtitles: [Subtitle], index: Int, fault: Fault, checker: 
     :bad_line_ending => checker.lines.count_bad_endings(text) > 0
   }
 }
+
+pub spec fn needs_shortening(subtitles: [Subtitle], index: Int, checker: Checker) -> Bool {
+  require 0 <= index < subtitles.size
+
+  has_fault(subtitles, index, :too_fast, checker)
+    or has_fault(subtitles, index, :line_too_long, checker)
+    or has_fault(subtitles, index, :too_many_lines, checker)
+}

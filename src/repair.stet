@@ -41,6 +41,7 @@ pub fn repair(submitted: [Subtitle], checker: Checker) -> Report {
 
   claim names_their_faults(result.problems, result.subtitles, checker)
   claim lists_every_change(result.repairs, submitted, result.subtitles)
+  claim passages.lists_every_overlong(result.passages_to_shorten, result.subtitles, checker)
 
   if find_problems(submitted, checker).is_empty() {
     return Report { outcome: :passed, subtitles: submitted }
