@@ -97,6 +97,7 @@ The last three rely on the code that counts characters and recognizes listed wor
 - **The times are the best.** On drawn scenes of up to six subtitles, with distances of up to three frames, they're compared with every other timing, whether or not a fault has to stay. A very crowded file may get poorer times, as NOTES.md says.
 - **New times make nothing worse.** On longer drawn scenes, including some past that limit, they break no rule that was kept, and take no time from a subtitle or a gap that's short of it.
 - **The line breaks are the best,** with each speaker on their own lines, marks beside their words, and no break at a no-break space. On short drawn texts and dialogue, they're compared with every other layout.
+- **Invisible characters make no difference,** and listed words are found in any case, with all kinds of marks and spaces around them.
 - Which faults a repair says that it `fixed`, how subtitles are grouped into passages, and how many characters each has to lose.
 
 ### The service
@@ -104,7 +105,7 @@ The last three rely on the code that counts characters and recognizes listed wor
 These are proved, trusting the library's sign-in and store.
 
 - Only `POST /files` saves a report, and it's the repair of the submitted subtitles, cuts and frame rate. It uses the style that was stored for that language, and the distance that was asked for, which is never more than the style's. The reply that's made on saving it has that same report and style.
-- A well-formed file gets a report unless it's out of order, its language has no style, or it asks for too large a distance. Saving it can still fail.
+- A well-formed file gets a report unless it's out of order, its language has no style, or it asks for too large a distance. It can still be stopped by a busy server's limits on time and memory, or fail to be saved.
 - The report and style that are looked up for `GET /files/:id` are the caller's stored ones. Nobody else's files make any difference to that answer, even to a refusal.
 - A stored file can be opened, added or deleted only on behalf of the member who submitted it. It's never edited, and its entry in the list comes and goes with its report.
 - Only a language's leads or an admin can change its style, and only an admin can appoint a lead.
@@ -113,6 +114,7 @@ Those proofs begin once a request has been read, and end at the functions that m
 
 - Reading a request, and that each route sends what those functions make. Drawn files in several languages go through the whole server.
 - That the other routes, such as the list of files, tell nobody about anyone else's. How long a reply takes isn't compared.
+- That a repaired file can be submitted again, and that a retry gets its first reply even if the style has changed.
 - That closing an account deletes its files and appointments.
 - That reports survive crashes, disk faults and requests that race, and that the largest file and a very crowded one go through the built server.
 
