@@ -12,7 +12,7 @@
 - **Do subtitles have markup, such as `<i>`?** They're taken as plain text, so tags count as characters. A tag in front of a dash also hides a new speaker, so two speakers' lines may be joined. Should tags be ignored, or refused?
 - **How else is a new speaker shown?** Here only on a line that starts with a dash. So "Are you there? - Yes" is one speaker, and may be broken after its dash, which would be wrong in a language that gives only the second speaker one.
 - **May a repair add marks of direction?** Here it adds nothing. So if a line that's wrapped in a pair of them is broken, each new line has only one of the pair, which some players may show with the punctuation on the wrong side.
-- **How much may one account cost?** Anyone who can reach the service may join and keep 1,000 files, and the largest takes over 10 MB of disk. Nor is there a limit on how many they submit at once. With 1 GB of memory, 12 of the largest at once went through, but of 40 about a quarter failed. Should joining need an invitation, or accounts have a quota in bytes?
+- **How much may one account cost?** Anyone who can reach the service may join and keep 1,000 files, and the largest takes over 10 MB of disk. Nor is there a limit on how many they submit at once. With 1 GB of memory, 12 of the largest at once went through, but of 40 about a third failed. Should joining need an invitation, or accounts have a quota in bytes?
 
 ## Rules that must always hold
 
