@@ -2,17 +2,9 @@
 
 ## Open questions about the spec
 
-- **When is straddling a cut awkward?** Here, when the subtitle starts fewer than `cut_margin_frames` before the cut, or ends fewer than that after it. Starting or ending on the cut is fine, and so is running well across it.
-- **Who sets the allowed distance?** The language lead does, and a translator may ask for less. It limits a subtitle's start and its end separately, so a subtitle can be stretched as well as moved.
-- **When is an overlap widened?** Here, when the two subtitles share more frames than they did. They needn't be the same frames, so a line that's under a sign can still slide off a cut. But it can't be stretched there, so if it's too fast it goes to a person. Should a sign be an exception?
 - **Does the least gap apply after a sign?** Here gaps are measured between neighbors in the list only. So a line that began two frames after a sign, with other lines listed between them, can be moved right up to its end. The sign is reported for its overlap, but not for that gap. Keeping the gap would leave such lines a little less time.
-- **How long may the search take on a pile of subtitles?** Each sign that stays up over later lines multiplies the timings to compare, so there's a limit for each file. At a distance of 12 it covers about 1,600 lines under one sign at a time, or 64 under two. At 60 it covers 68 under one, counting those that start within twice the distance of its end. Any overlap that stays may count as a sign. Overlaps that can be removed don't, unless making room for a sign would pile other lines up. Past the limit, later lines are timed as if the sign ended where it did. Nothing is made worse, but an overlap or a fault that could have been mended may stay, and is then reported. The limit never matters to a file that some timing would make pass. A sample film with 50 signs lost nothing to it at a distance of 24, but at 60 had 28 lines to shorten in place of 17. Is that worth a slower search?
-- **May words move from one subtitle to the next?** Not here, since they would drift from the speech. So the words that shouldn't end a line are looked for only at the breaks inside a subtitle, and not at its end.
-- **What is a word in Chinese, Japanese or Thai?** Here words are whatever stands between plain spaces, tabs and line breaks, so an overlong line with none of those goes to a person. Should a line also be broken at a full-width, thin or zero-width space?
 - **Do subtitles have markup, such as `<i>`?** They're taken as plain text, so tags count as characters. A tag in front of a dash also hides a new speaker, so two speakers' lines may be joined. Should tags be ignored, or refused?
 - **How else is a new speaker shown?** Here only on a line that starts with a dash. So "Are you there? - Yes" is one speaker, and may be broken after its dash, which would be wrong in a language that gives only the second speaker one.
-- **May a repair add marks of direction?** Here it adds nothing. So if a line that's wrapped in a pair of them is broken, each new line has only one of the pair, which some players may show with the punctuation on the wrong side.
-- **How much may one account cost?** Anyone who can reach the service may join and keep 1,000 files, and the largest takes over 10 MB of disk. Nor is there a limit on how many they submit at once. With 1 GB of memory, 12 of the largest at once went through, but of 40 about a third failed. Should joining need an invitation, or accounts have a quota in bytes?
 
 ## Rules that must always hold
 
@@ -27,6 +19,9 @@
 
 ## Other rules that a user would notice
 
+- Words are whatever stands between plain spaces, tabs and line breaks. A line isn't broken at a full-width, thin or zero-width space, so an overlong line of Chinese, Japanese or Thai may go to a person.
+- Words stay in their subtitle. So the words that shouldn't end a line are looked for only at the breaks inside a subtitle, and not at its end.
+- A repair adds no marks of direction. If a line that's wrapped in a pair of them is broken, each new line has only one of the pair.
 - A character is what a viewer sees as one, so a letter and its accent count once. One that can't be seen, such as a mark of direction or a soft hyphen, is kept, but no rule takes any notice of it. For reading speed, whatever stands between two words counts as one character, even a line break.
 - A listed word matches in any case, including Turkish İ and I, and with a straight or a curly apostrophe. It matches after an opening mark, any kind of space, a long dash or an ellipsis. It doesn't match at the end of "drive-in" or "jusqu'à", or with extra punctuation after it, so "to." may end a line. Accents count, so capitals that drop them, as in "ΑΠΟ", have to be listed too.
 - A line ends with LF or CR LF, and not with a lone CR or a Unicode line separator. Every space in it counts toward its length, even at its ends.
@@ -34,8 +29,13 @@
 - Fitting on the screen comes first, so a rebreak may end a line with a listed word if nothing else fits. That's then reported.
 - A line that starts with a dash is a new speaker, and is never joined to the one above. So is a dash after a sentence on such a line, even if closing quotation marks or brackets come between. A sentence may end with any script's mark, with a semicolon, which is how Greek asks, or by being cut off, as in "but--". No other dash is moved to the start of a line.
 - A mark that's set off by a space, such as a French "?" or "«", stays with its word. A straight quotation mark on its own stays with the words on both sides. A line is never broken at a no-break space, or at a space that's next to one, except before a new speaker.
+- Straddling a cut is awkward when the subtitle starts fewer than `cut_margin_frames` before the cut, or ends fewer than that after it. Starting or ending on the cut is fine, and so is running well across it.
+- The language lead sets the allowed distance, and a translator may ask for less. It limits a subtitle's start and its end separately, so a subtitle can be stretched as well as moved.
+- An overlap is widened when the two subtitles share more frames than they did, and signs are no exception. They needn't be the same frames, so a line that's under a sign can still slide off a cut. But it can't be stretched there, so if it's too fast it goes to a person.
 - New times never break a timing rule that a subtitle kept, or take time from one that's already short of it. Nor do they narrow a gap that's already too small.
 - When not everything can be mended, the times leave the fewest overlaps, then the fewest other faults, then the least missing time, and then move least. Any two subtitles that share a frame count as one overlap, whether or not they're neighbors.
+- The search for times has a limit for each file, since each sign that stays up over later lines multiplies the timings to compare. At a distance of 12 it covers about 1,600 lines under one sign at a time, or 64 under two. At 60 it covers 68 under one, counting those that start within twice the distance of its end. Any overlap that stays may count as a sign. Overlaps that can be removed don't, unless making room for a sign would pile other lines up.
+- Past that limit, later lines are timed as if the sign ended where it did. Nothing is made worse, but an overlap or a fault that could have been mended may stay, and is then reported. The limit never matters to a file that some timing would make pass.
 - A subtitle that can't be given enough time still gets all that can be spared, so that less has to be cut.
 - When two shifts are equally good, the later one is chosen.
 - An overlap in a submitted file is removed if the distance allows, and nothing else is made worse. Otherwise it's reported, and never widened.
@@ -45,4 +45,5 @@
 - A report keeps the style that it was made with. A later change of style doesn't alter it.
 - A submission that's repeated within a day under the same `idempotency-key` isn't saved again. It gets the first reply, even if the style has changed or the file has been deleted, or 409 `already_done` if that reply was too large to keep.
 - Language tags ignore case, and pt-BR doesn't fall back to pt.
+- Joining needs no invitation. The quota is 1,000 files for each member, with no limit on their bytes in all or on how many are submitted at once.
 - When someone closes their account, their files and appointments are deleted. The styles that they wrote stay.
