@@ -7,7 +7,11 @@ An HTTP service that checks subtitles against each language's reading and timing
     stet build
     ADMIN_NAME=boss ADMIN_PASSWORD='a long password' tmp/main
 
-It listens on 127.0.0.1:8080 and keeps its data in data/. Set `HOST`, `PORT` or `DATA` to change those. Anyone who can reach it may join as a translator.
+It listens on 127.0.0.1:8080 and keeps its data in data/. Set `HOST`, `PORT` or `DATA` to change those.
+
+The service is meant for a trusted network. Anyone who can reach it may join as a translator, store over 10 GB, and submit enough large files at once to use up its memory.
+
+The last admin can close their own account. To get an admin back, restart the service on the same data with `ADMIN_PASSWORD` and a new `ADMIN_NAME`. It has to be a name that no member has, and that has never been given as `ADMIN_NAME`, since each works only once.
 
 Here the admin makes Lea the lead for English, and she stores its style:
 

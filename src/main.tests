@@ -408,3 +408,19 @@ test "closing an account deletes its files, and leaves its styles" with scenario
     expect ann.get("/languages/en").body == english_json
   })
 }
+
+test "once the last admin has left, only a restart with a new name adds another" with scenarios {
+  with_server(() => {
+    ann = translator("ann")
+    expect log_in("boss").delete("/me").status() == 204
+    for name in ["boss", "ann", "chief"] {
+      kill()
+      start(["ADMIN_NAME={name}", "ADMIN_PASSWORD={name} password"])
+    }
+
+    expect anonymous().post("/login", "name=boss&password=boss+password", :form).status() == 401
+    expect ann.get("/leads").status() == 403
+    expect log_in("chief").get("/leads").status() == 200
+    expect ann.get("/languages/en").body == english_json
+  })
+}
