@@ -1,5 +1,5 @@
 import random
-import ./samples { english, shown }
+import ./samples { broadcast, english, shown }
 
 fn report_on(subtitles: [Subtitle], cuts: [Int] = []) -> Report {
   repair(subtitles, Checker(english, 24, cuts))
@@ -112,4 +112,44 @@ test "a mark that's set off by a space is read as no word at all" {
   (expected, found) = (report_on([shown(10, 50, text)]), report_on([shown(10, 50, marked)]))
   expect found.subtitles[0].as_seen() == expected.subtitles[0].as_seen()
   expect found.problems == expected.problems and found.excesses() == expected.excesses()
+}
+
+fn broadcast_report(subtitles: [Subtitle]) -> Report {
+  repair(subtitles, Checker(broadcast, 24, []))
+}
+
+// The text has two lines of 42 characters, and plenty of time.
+fn report_on_text(text: Str) -> Report { broadcast_report([shown(100, 300, text)]) }
+
+fn repaired_text(text: Str) -> Text { report_on_text(text).subtitles[0].text }
+
+test "tags take no room on a line, and no time to read" {
+  subtitle = each(
+    shown(100, 300, "<i>- Are you coming with us to the station?</i>\n<i>- No.</i>"),
+    shown(100, 300, `{\an8}We walked all the way back to the station.`),
+    shown(100, 124, "<I>Seventeen letters</I>"),
+  )
+
+  expect broadcast_report([subtitle]) == Report { outcome: :passed, subtitles: [subtitle] }
+}
+
+test "a tag doesn't hide a speaker's dash" {
+  text = "<i>- Are you coming with us to the old station?</i>\n<i>- No.</i>"
+  report = report_on_text(text)
+  expect report.subtitles == [shown(100, 300, text)]
+  expect report.problems == [Problem { index: 0, faults: [:line_too_long] }]
+  expect report.excesses() == [1]
+}
+
+test "a tag doesn't hide a listed word" {
+  report = report_on_text("We walked all the way back to <i>the</i>\nstation.")
+  expect report.subtitles[0].text == "We walked all the way back to <i>the</i> station."
+  expect report.repairs[0].fixed == [:bad_line_ending]
+}
+
+test "a tag's own spaces don't count, but other words in angle brackets do" {
+  colored = `<font color="#ffff00">back to the old station.</font>`
+  expect repaired_text("We walked all the way {colored}") == "We walked all the way\n{colored}"
+  expect repaired_text("<Whispering> We walked back to the station.")
+    == "<Whispering> We walked\nback to the station."
 }

@@ -11,4 +11,13 @@ pub const english = Style {
   no_break_after: ["a", "the", "to", "Mr."],
 }
 
+pub const broadcast = Style {
+  max_characters_per_second: 17,
+  max_line_length: 42,
+  min_gap_frames: 2,
+  cut_margin_frames: 12,
+  max_shift_frames: 12,
+  no_break_after: ["the", "to"],
+}
+
 pub fn shown(start: Int, end: Int, text: Str) -> Subtitle { Subtitle { start, end, text } }
