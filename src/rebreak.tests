@@ -1,3 +1,4 @@
+import random
 import unicode
 import ./samples { english }
 import ./style { LineCount, Style }
@@ -146,6 +147,76 @@ test "no other layout is better" (choices: Choices, max_lines: LineCount) {
     expect found == text
   } else {
     expect fitting.has(found) and fitting.all(other => rank(found) <= rank(other))
+  }
+}
+
+// A slow model of tags, which tries every part of a text against their definition.
+fn is_one_tag(part: Str) -> Bool {
+  lower = part.lower_ascii()
+  ["i", "b", "u", "font"].any(name => lower == "<{name}>" or lower == "</{name}>")
+    or (lower.starts_with("<font ") and part.find('>') == part.size - 1 and not part.has('\n'))
+    or (part.starts_with(`{\`) and part.find('}') == part.size - 1 and not part.has('\n'))
+}
+
+// Returns an ASCII text's tags, and the rest of it.
+fn part_tags(text: Str) -> (List<Text>, Text) {
+  var found = List<Text>(), rest = "", at = 0
+  while at < text.size {
+    var end = at + 1
+    while end <= text.size and not is_one_tag(text[at..end]) { end += 1 }
+    if end <= text.size {
+      found.push(text[at..end])
+      at = end
+    } else {
+      rest.add(text[at..at + 1])
+      at += 1
+    }
+  }
+
+  (found, rest)
+}
+
+// None of these has a space outside a tag, and a line has its closers before its openers. So they
+// make a new tag only if lines are joined.
+const closers: List<Text> = [
+  "x>",
+  "y}",
+  "<i>so",
+  "<font a  b>we",
+  `go{\a b}`,
+  "<em>",
+  `{so}`,
+  "home",
+]
+
+const openers: List<Text> = ["<font", "I<FONT", `{\an8`, `{\`, "<", `{`, "<i", "yesterday"]
+
+test "the best layout is chosen of those that break no tag and make none" (
+  seed: u64,
+  max_lines: LineCount,
+) {
+  var rng = random.new(seed), words = List<Text>(), lines = List<Text>()
+  for _ in 0..2 + rng.below(3) {
+    line = List.filled_by(rng.below(2), _ => copy closers[rng.below(closers.size)])
+      + [copy openers[rng.below(openers.size)]]
+    words.extend(line)
+    lines.push(line.join(" "))
+  }
+
+  text = lines.join("\n")
+  (kept, seen) = part_tags(text)
+  fitting = all_layouts(words).filter(layout => {
+    if layout.lines().size > max_lines { return false }
+    (own, rest) = part_tags(layout)
+    own == kept and fits(rest, 20, max_lines)
+  })
+
+  found = rebroken(text, Style { ..english, max_lines })
+  if fits(seen, 20, max_lines) or fitting.is_empty() {
+    expect found == text
+  } else {
+    expect fitting.has(found)
+    expect fitting.map(layout => rank(part_tags(layout).1)).min() == rank(part_tags(found).1)
   }
 }
 

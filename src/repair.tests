@@ -153,3 +153,57 @@ test "a tag's own spaces don't count, but other words in angle brackets do" {
   expect repaired_text("<Whispering> We walked back to the station.")
     == "<Whispering> We walked\nback to the station."
 }
+
+const sample_tags: List<Text> = [
+  "<i>",
+  "</I>",
+  "<b></b>",
+  "<U>",
+  "</u>",
+  "<font>",
+  "</Font>",
+  "<FONT face=\"the.  - A:\tb\" >",
+  `{\an8}`,
+  `{\fnComic Sans> }`,
+]
+
+fn without_sample_tags(text: Str) -> Text {
+  var plain = copy text
+  for tag in sample_tags { plain = plain.replace(tag, "") }
+  plain
+}
+
+// Each of a word's ends, and some place between them, gets a tag half of the time.
+fn with_sample_tags(word: Str, edit rng: random.Rng) -> Text {
+  tags = List.filled_by(3, _ => sample_tags[rng.below(sample_tags.size)].repeat(rng.below(2)))
+  front = word.first_chars(rng.below(word.char_count() + 1))
+  "{tags[0]}{front}{tags[1]}{word[front.size..]}{tags[2]}"
+}
+
+const spaces: List<Text> = [" ", " ", " ", "  ", "\n", " \r\n"]
+
+test "tags around words change no time, fault, excess or line break" (seed: u64) {
+  var rng = random.new(seed), plain = List<Subtitle>(), tagged = List<Subtitle>()
+  for start in 0..600 by 60 {
+    var text = ""
+    for position in 0..1 + rng.below(10) {
+      if position > 0 { text.add(spaces[rng.below(spaces.size)]) }
+      word = vocabulary[rng.below(vocabulary.size)]
+      text.add(with_sample_tags(word, edit rng))
+    }
+
+    end = start + 1 + rng.below(65)
+    tagged.push(shown(start, end, text))
+    plain.push(shown(start, end, without_sample_tags(text)))
+  }
+
+  (expected, found) = (report_on(plain), report_on(tagged))
+  for index, subtitle in found.subtitles {
+    expect Subtitle { ..subtitle, text: without_sample_tags(subtitle.text) }
+      == expected.subtitles[index]
+  }
+
+  expect found.outcome == expected.outcome and found.problems == expected.problems
+  expect found.repairs.map(each => each.fixed) == expected.repairs.map(each => each.fixed)
+  expect found.excesses() == expected.excesses()
+}
