@@ -3,7 +3,6 @@
 ## Open questions about the spec
 
 - **Does the least gap apply after a sign?** Here gaps are measured between neighbors in the list only. So a line that began two frames after a sign, with other lines listed between them, can be moved right up to its end. The sign is reported for its overlap, but not for that gap. Keeping the gap would leave such lines a little less time.
-- **Do subtitles have markup, such as `<i>`?** They're taken as plain text, so tags count as characters. A tag in front of a dash also hides a new speaker, so two speakers' lines may be joined. Should tags be ignored, or refused?
 - **How else is a new speaker shown?** Here only on a line that starts with a dash. So "Are you there? - Yes" is one speaker, and may be broken after its dash, which would be wrong in a language that gives only the second speaker one.
 
 ## Rules that must always hold
@@ -16,6 +15,8 @@
 6. Only a language's leads, or an admin, can change its rules.
 7. Nobody else can read or delete my files.
 8. The report that I'm sent and that's stored is the repair of my subtitles and cuts, under my language's style and with the distance that I asked for.
+9. Putting tags around my words changes no time, fault, excess or choice of line break.
+10. A repair never breaks a line inside a tag, or makes a tag out of what was text.
 
 ## Other rules that a user would notice
 
@@ -23,9 +24,11 @@
 - Words stay in their subtitle. So the words that shouldn't end a line are looked for only at the breaks inside a subtitle, and not at its end.
 - A repair adds no marks of direction. If a line that's wrapped in a pair of them is broken, each new line has only one of the pair.
 - A character is what a viewer sees as one, so a letter and its accent count once. One that can't be seen, such as a mark of direction or a soft hyphen, is kept, but no rule takes any notice of it. For reading speed, whatever stands between two words counts as one character, even a line break.
+- A tag that's set off by spaces isn't joined to a word, so it keeps one space when it's rebroken. That space takes room on the line, but moves a break only if it doesn't fit.
+- A `<font` or `{\` that isn't closed is never brought onto a line with a later `>` or `}` that would close it. If nothing else fits, the subtitle goes to a person.
 - A listed word matches in any case, including Turkish İ and I, and with a straight or a curly apostrophe. It matches after an opening mark, any kind of space, a long dash or an ellipsis. It doesn't match at the end of "drive-in" or "jusqu'à", or with extra punctuation after it, so "to." may end a line. Accents count, so capitals that drop them, as in "ΑΠΟ", have to be listed too.
 - A line ends with LF or CR LF, and not with a lone CR or a Unicode line separator. Every space in it counts toward its length, even at its ends.
-- A subtitle whose lines pass, or can't be improved, keeps its text byte for byte. One that's rebroken gets single spaces between its words.
+- A subtitle whose lines pass, or can't be improved, keeps its text byte for byte. One that's rebroken gets single spaces between its words, and its tags keep the spaces inside them.
 - Fitting on the screen comes first, so a rebreak may end a line with a listed word if nothing else fits. That's then reported.
 - A line that starts with a dash is a new speaker, and is never joined to the one above. So is a dash after a sentence on such a line, even if closing quotation marks or brackets come between. A sentence may end with any script's mark, with a semicolon, which is how Greek asks, or by being cut off, as in "but--". No other dash is moved to the start of a line.
 - A mark that's set off by a space, such as a French "?" or "«", stays with its word. A straight quotation mark on its own stays with the words on both sides. A line is never broken at a no-break space, or at a space that's next to one, except before a new speaker.

@@ -68,9 +68,15 @@ The first subtitle now starts on the cut and breaks after "way". The second move
 
 ### A file
 
-Subtitles are plain text, listed in the order that they start. Each is shown from frame `start` up to, but not including, frame `end`. A cut is the first frame of the new shot. A file may have its own `max_shift_frames`, up to the style's, and 0 leaves every time alone.
+Subtitles are listed in the order that they start. Each is shown from frame `start` up to, but not including, frame `end`. A cut is the first frame of the new shot. A file may have its own `max_shift_frames`, up to the style's, and 0 leaves every time alone.
 
 A file can have 10,000 subtitles of up to 2,000 bytes, and 4 MiB in all. A member can keep 1,000 files. A feature film takes well under a second, and the largest file with the largest distance takes a few seconds and about 200 MB.
+
+### Tags
+
+A tag is `<i>`, `<b>`, `<u>`, `<font>`, `<font …>`, `</i>`, `</b>`, `</u>` or `</font>`, in any case, or `{\…}`, such as `{\an8}`. It ends at its first `>` or `}` respectively, which must be on the same line. Anything else, such as `<Whispering>`, is text.
+
+A tag is kept in its place. It counts toward no length or reading speed, even if it has spaces, and hides no speaker, mark or listed word. Tags needn't be paired, and none is added, so a pair may end up on different lines.
 
 ### A report
 
@@ -96,12 +102,15 @@ These are proved of every report that the repair returns, for any file and style
 - The problems list exactly the subtitles that still break a rule, and name exactly their faults.
 - The passages to shorten list exactly the subtitles that are still too fast or don't fit, each with its repaired text.
 
-The last three rely on the code that counts characters and recognizes listed words, which is only tested. A repair that changed nothing would meet all of these, so these are tested:
+The last three rely on the code that finds tags, counts characters and recognizes listed words, which is only tested. That no line is broken inside a tag, and no tag is made out of text, is checked on every rebreak, by the same code for finding tags.
+
+A repair that changed nothing would meet all of these, so these are tested:
 
 - **The times are the best.** On drawn scenes of up to six subtitles, with distances of up to three frames, they're compared with every other timing, whether or not a fault has to stay. A very crowded file may get poorer times, as NOTES.md says.
 - **New times make nothing worse.** On longer drawn scenes, including some past that limit, they break no rule that was kept, and take no time from a subtitle or a gap that's short of it.
 - **The line breaks are the best,** with each speaker on their own lines, marks beside their words, and no break at a no-break space. On short drawn texts and dialogue, they're compared with every other layout.
 - **Invisible characters make no difference,** and listed words are found in any case, with all kinds of marks and spaces around them.
+- **Tags around words change nothing.** Drawn files get the same times, faults, excess and line breaks with them as without.
 - Which faults a repair says that it `fixed`, how subtitles are grouped into passages, and how many characters each has to lose.
 
 ### The service

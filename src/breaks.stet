@@ -6,7 +6,7 @@ pub type Break = allowed | required | forbidden
 
 // Whether a new line may begin at each word of one of the translator's lines. A word that can't be
 // seen stays with the one before it, or if it starts the line, with the one after.
-pub fn before_each_word(line: [Str]) -> List<Break> {
+pub fn before_each_word(line: [Text]) -> List<Break> {
   words = line.map(word => visible.part(word))
   seen_breaks = before_each_seen_word(words.filter(word => not word.is_empty()))
   var breaks = List<Break>(), seen_count = 0

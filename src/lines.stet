@@ -1,6 +1,7 @@
 // A style's rules for a subtitle's lines.
 import unicode
 import ./style { LineCount, LineLength, Style }
+import ./tags
 import ./visible
 
 pub type LineRules {
@@ -46,6 +47,7 @@ fn last_part(word: Str) -> Text {
   unicode.split_suffix_where(typeset, c => not c.is_space() and c is not '—' | '…').1
 }
 
+// The word has been stripped of its tags.
 pub fn LineRules.is_bad_ending(self, word: Str) -> Bool {
   seen = visible.part(word)
   whole = unicode.trim(seen)
@@ -55,7 +57,7 @@ pub fn LineRules.is_bad_ending(self, word: Str) -> Bool {
 
 // Counts the line breaks that follow a word which shouldn't end a line.
 pub fn LineRules.count_bad_endings(self, text: Str) -> Int {
-  lines = text.lines()
+  lines = tags.strip(text).lines()
   if lines.is_empty() { return 0 }
   lines[..lines.size - 1].count(line => {
     line.words().list().last_where(word => not visible.is_blank(word)) is some(word)
@@ -64,10 +66,12 @@ pub fn LineRules.count_bad_endings(self, text: Str) -> Int {
 }
 
 pub fn LineRules.has_long_line(self, text: Str) -> Bool {
-  text.lines().any(line => visible.length(line) > @max_length)
+  tags.strip(text).lines().any(line => visible.length(line) > @max_length)
 }
 
-pub fn LineRules.has_too_many_lines(self, text: Str) -> Bool { text.lines().size > @max_lines }
+pub fn LineRules.has_too_many_lines(self, text: Str) -> Bool {
+  tags.strip(text).lines().size > @max_lines
+}
 
 pub fn LineRules.fits(self, text: Str) -> Bool {
   not @has_long_line(text) and not @has_too_many_lines(text)

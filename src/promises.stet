@@ -3,12 +3,20 @@
 import ./faults { Checker, Fault }
 import ./reading { character_count, is_readable }
 import ./subtitles { Subtitle }
+import ./tags
 import ./visible
 
 // Each subtitle has the same words, byte for byte and in the same order.
 spec fn keeps_every_word(before: [Subtitle], after: [Subtitle]) -> Bool {
   after.size == before.size
     and every i, subtitle in after { subtitle.text.word_list() == before[i].text.word_list() }
+}
+
+// A tag holds its word together, spaces and all. So breaking a line inside a tag, or making one out
+// of what was text, would change these words.
+spec fn keeps_every_tag(before: [Subtitle], after: [Subtitle]) -> Bool {
+  after.size == before.size
+    and every i, subtitle in after { tags.words(subtitle.text) == tags.words(before[i].text) }
 }
 
 pub spec fn is_within_distance(before: Subtitle, start: Int, end: Int, distance: Int) -> Bool {
@@ -47,6 +55,7 @@ spec fn widens_no_overlap(before: [Subtitle], after: [Subtitle]) -> Bool {
 
 pub spec fn does_no_harm(before: [Subtitle], after: [Subtitle], distance: Int) -> Bool {
   keeps_every_word(before, after)
+    and keeps_every_tag(before, after)
     and stays_within(distance, before, after)
     and adds_no_overlap(before, after)
     and widens_no_overlap(before, after)
@@ -57,8 +66,8 @@ spec fn straddles_awkwardly(subtitle: Subtitle, cut: Int, margin: Int) -> Bool {
   subtitle.start < cut < subtitle.end and min(cut - subtitle.start, subtitle.end - cut) < margin
 }
 
-// Whether the subtitle at `index` follows every rule. This does share the code that counts
-// characters and looks for listed words, which is only tested.
+// Whether the subtitle at `index` follows every rule. This does share the code that finds tags,
+// counts characters and looks for listed words, which is only tested.
 pub spec fn passes(subtitles: [Subtitle], index: Int, checker: Checker) -> Bool {
   require 0 <= index < subtitles.size
 
@@ -71,8 +80,8 @@ pub spec fn passes(subtitles: [Subtitle], index: Int, checker: Checker) -> Bool 
     and not checker.cuts.frames.any(
       cut => straddles_awkwardly(subtitle, cut, style.cut_margin_frames)
     )
-    and text.lines().size <= style.max_lines
-    and text.lines().all(line => visible.length(line) <= style.max_line_length)
+    and tags.strip(text).lines().size <= style.max_lines
+    and tags.strip(text).lines().all(line => visible.length(line) <= style.max_line_length)
     and checker.lines.count_bad_endings(text) == 0
 }
 
@@ -96,8 +105,9 @@ pub spec fn has_fault(subtitles: [Subtitle], index: Int, fault: Fault, checker: 
     :gap_too_small => has_next and end <= subtitles[index + 1].start < end + style.min_gap_frames
     :starts_just_before_cut => cuts.any(cut => start < cut < end and cut - start < margin)
     :ends_just_after_cut => cuts.any(cut => start < cut < end and end - cut < margin)
-    :line_too_long => text.lines().any(line => visible.length(line) > style.max_line_length)
-    :too_many_lines => text.lines().size > style.max_lines
+    :line_too_long =>
+      tags.strip(text).lines().any(line => visible.length(line) > style.max_line_length)
+    :too_many_lines => tags.strip(text).lines().size > style.max_lines
     :bad_line_ending => checker.lines.count_bad_endings(text) > 0
   }
 }

@@ -1,13 +1,14 @@
 // How long a text takes to read.
 import ./style { ReadingSpeed }
 import ./subtitles { FrameRate }
+import ./tags
 import ./visible
 
 // Counts the characters that a viewer sees, with one space between each pair of words. So the count
 // is the same wherever the lines break.
 pub fn character_count(text: Str) -> Int {
   var count = 0
-  for word in text.words() {
+  for word in tags.strip(text).words() {
     length = visible.length(word)
     if length > 0 { count += Int(count > 0) + length }
   }

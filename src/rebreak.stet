@@ -1,12 +1,14 @@
 // Choosing new line breaks for a subtitle.
 import ./breaks { Break }
 import ./lines { LineRules }
+import ./tags
 import ./visible
 
 // Returns the text with better line breaks, or just as it is if none are better. Fitting on the
 // screen matters more than how the lines end.
 pub fn rebreak(text: Str, rules: LineRules) -> Text {
   claim result.word_list() == text.word_list()
+  claim tags.words(result) == tags.words(text)
 
   fits = rules.fits(text)
   bad_endings = rules.count_bad_endings(text)
@@ -14,7 +16,10 @@ pub fn rebreak(text: Str, rules: LineRules) -> Text {
 
   layout = best_layout(measure_words(text, rules), rules) else return text
   if fits and layout.bad_endings >= bad_endings { return text }
-  with_line_starts(text, layout.line_starts)
+
+  // The layout makes no new tag if the search is right. This keeps a mistake there harmless.
+  rebroken = with_line_starts(text, layout.line_starts)
+  if tags.words(rebroken) == tags.words(text) { rebroken } else { text }
 }
 
 // Puts a line feed before each word whose position is listed, and a space between the others.
@@ -22,7 +27,7 @@ fn with_line_starts(text: Str, line_starts: [Int]) -> Text {
   claim result.word_list() == text.word_list()
 
   var output = ""
-  for position, word in text.words().list() {
+  for position, word in tags.words(text) {
     if position > 0 {
       output.push(if line_starts.has(position) { '\n' } else { ' ' })
     }
@@ -33,12 +38,19 @@ fn with_line_starts(text: Str, line_starts: [Int]) -> Text {
   output
 }
 
-data Word { length: Int, is_bad_ending: Bool, break_before: Break }
+data Word {
+  length: Int,
+  is_only_tags: Bool,
+  is_bad_ending: Bool,
+  break_before: Break,
+  earliest_line_start: Int,
+}
 
 fn measure_words(text: Str, rules: LineRules) -> List<Word> {
+  earliest_line_starts = tags.earliest_line_starts(tags.words(text))
   var measured = List<Word>()
   for line in text.split('\n') {
-    words = line.words().list()
+    words = tags.words(line).map(word => tags.strip(word))
     breaks_before = breaks.before_each_word(words)
     for position, word in words {
       // After a blank word, the line still seems to end with the one before.
@@ -48,10 +60,14 @@ fn measure_words(text: Str, rules: LineRules) -> List<Word> {
         rules.is_bad_ending(word)
       }
 
+      // Tags on a line of their own are nobody's speech, so the first speaker can join them.
+      is_first = position == 0 and measured.all(each => each.is_only_tags)
       measured.push(Word {
         length: visible.length(word),
+        is_only_tags: word.is_empty(),
         is_bad_ending,
-        break_before: breaks_before[position],
+        break_before: if is_first { :allowed } else { breaks_before[position] },
+        earliest_line_start: earliest_line_starts[measured.size],
       })
     }
   }
@@ -60,6 +76,8 @@ fn measure_words(text: Str, rules: LineRules) -> List<Word> {
 }
 
 // `unevenness` is the sum of the squares of the lines' lengths, which is least when they're equal.
+// It leaves out the space that sets off a tag, so that only moves a break if there's no room for
+// it.
 data Layout { line_starts: List<Int> = [], bad_endings: Int = 0, unevenness: Int = 0 }
 
 // Prefers the fewest bad endings, then the fewest lines, and then the most even ones. Returns none
@@ -82,12 +100,14 @@ fn best_layout(words: [Word], rules: LineRules) -> Layout? {
 // the longer.
 fn add_line(shorter: [Layout?], words: [Word], rules: LineRules) -> Layout? {
   var best: (Int, Int, Int)? = none, length = -1  // The line's first word has no space before it.
+  var untagged_length = -1
   for start, word in reverse words {
     length += word.length + 1
-    if length > rules.max_length { break }
+    untagged_length += word.length + Int(not word.is_only_tags)
+    if length > rules.max_length or start < words[words.size - 1].earliest_line_start { break }
     if word.break_before is not :forbidden and shorter[start] is some(above) {
       bad_endings = above.bad_endings + Int(start > 0 and words[start - 1].is_bad_ending)
-      candidate = (bad_endings, above.unevenness + length * length, start)
+      candidate = (bad_endings, above.unevenness + untagged_length * untagged_length, start)
       best = min(best else candidate, candidate)
     }
 

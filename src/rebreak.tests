@@ -150,6 +150,24 @@ test "no other layout is better" (choices: Choices, max_lines: LineCount) {
   }
 }
 
+test "a tab that would make a tag if it became a space becomes a line break" {
+  expect rebroken("A <font\tb> is\nnot\none") == "A <font\nb> is not one"
+}
+
+test "what looks like a tag once a tag is taken out of it is still text" {
+  expect rebroken("Eighteen letters, <<i>b>") == "Eighteen\nletters, <<i>b>"
+}
+
+test "a tag that's set off by a space moves a break only if there's no room for the space" {
+  expect rebroken("Nothing nothing nothing </i>") == "Nothing\nnothing nothing </i>"
+  expect rebroken("<i> Twenty letters long.") == "<i> Twenty\nletters long."
+}
+
+test "a tag on a line of its own costs the speakers no line" {
+  expect rebroken("<i>\n- Yes.\n- No.\n</i>") == "<i> - Yes.\n- No. </i>"
+  expect rebroken("<i>- Yes.\n- No.\n</i>") == "<i>- Yes.\n- No.\n</i>"
+}
+
 // A slow model of tags, which tries every part of a text against their definition.
 fn is_one_tag(part: Str) -> Bool {
   lower = part.lower_ascii()

@@ -1,4 +1,5 @@
 // What a viewer sees of a text. Marks of direction, soft hyphens and the like can't be seen.
+// Callers strip the text's tags first.
 import unicode
 
 // A letter and its accent are one character, and so is an emoji that's joined from several.
