@@ -45,6 +45,7 @@ test "each speaker keeps their own lines" {
 
 test "two speakers on one long line are parted" {
   expect rebroken("- Well? - No, not just now.") == "- Well?\n- No, not just now."
+  expect rebroken("Are you there? - Yes, right here") == "Are you there?\n- Yes, right here"
 }
 
 test "a speaker is parted from one whose sentence ends in a quotation" {
@@ -69,7 +70,6 @@ test "a second speaker's dash isn't left on a line of its own" {
 
 test "a dash inside a line isn't made to look like a new speaker" {
   expect rebroken("Wait right here - or come along") == "Wait right here -\nor come along"
-  expect rebroken("Are you there? - Yes, right here") == "Are you there? -\nYes, right here"
   expect rebroken(`- " - Well, come along then`) == "- \" - Well,\ncome along then"
 }
 

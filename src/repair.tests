@@ -207,3 +207,10 @@ test "tags around words change no time, fault, excess or line break" (seed: u64)
   expect found.repairs.map(each => each.fixed) == expected.repairs.map(each => each.fixed)
   expect found.excesses() == expected.excesses()
 }
+
+test "a second speaker's dash starts a line, even if the first speaker has none" {
+  expect repaired_text("Are you coming tonight? - No, I'm staying at home.")
+    == "Are you coming tonight?\n- No, I'm staying at home."
+  expect repaired_text("Are you coming - or not - with all of us tonight?")
+    == "Are you coming - or not -\nwith all of us tonight?"
+}
