@@ -28,6 +28,7 @@ test "a bad ending is accepted if nothing else fits" {
 test "a text that passes, or can't be improved, keeps even its spacing" {
   text = each(
     "Yes,\n I  know that ",
+    "Well? - No.",
     "Everybody  wants the\ninternational prize",
     "There is far too much here  for two short lines",
     "Donaudampfschifffahrtsgesellschaft",
@@ -71,6 +72,14 @@ test "a second speaker's dash isn't left on a line of its own" {
 test "a dash inside a line isn't made to look like a new speaker" {
   expect rebroken("Wait right here - or come along") == "Wait right here -\nor come along"
   expect rebroken(`- " - Well, come along then`) == "- \" - Well,\ncome along then"
+}
+
+test "after a speaker with no dash, a dash has to stand alone between a sentence and a word" {
+  line =
+    each("Go? -No", "Go?- No", "Go? -\u{a0}No", "Go, - no", "Go? -", "Go? - </i>", "Go? - \u{a0}")
+  expect rebroken("So\nso\n{line}") == "So so {line}"
+  expect rebroken("So\nGo? -\nNo") == "So Go? - No"
+  expect rebroken("So\nso\n<i>Go?</i> <b>-</b> No") == "So so <i>Go?</i>\n<b>-</b> No"
 }
 
 test "a mark that's set off by a space stays with its word" {
@@ -316,6 +325,32 @@ test "speakers get their own lines, and marks stay with their words" (
     })
   }
 
+  expect_best_of(layouts, text, width, max_lines)
+}
+
+table Dash | text: Str {
+  hyphen   | "-"
+  short    | "–"
+  long     | "—"
+  typed    | "--"
+}
+
+test "a speaker with no dash is parted from the next, however their sentence ends" (
+  question: Phrases,
+  ending: Ending,
+  dash: Dash,
+  reply: Phrases,
+  width: Width,
+  max_lines: LineCount,
+) {
+  first = question.map(phrase => copy phrase.text) + ["go{ending.text}"]
+  second: List<Text> = ["{dash.text} no"] + reply.map(phrase => copy phrase.text)
+  layouts = all_layouts(first).flat_map(above => all_layouts(second).map(own => "{above}\n{own}"))
+  expect_best_of(layouts, (first + second).join(" "), width, max_lines)
+}
+
+// `layouts` are all the ways in which the text may be broken.
+fn expect_best_of(layouts: [Text], text: Str, width: Width, max_lines: LineCount) {
   fitting = layouts.filter(layout => fits(layout, width, max_lines))
   style = Style { ..english, max_line_length: width, max_lines, no_break_after: [] }
   found = rebroken(text, style)
