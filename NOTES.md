@@ -2,8 +2,8 @@
 
 ## Open questions about the spec
 
+None.
 - **Does the least gap apply after a sign?** Here gaps are measured between neighbors in the list only. So a line that began two frames after a sign, with other lines listed between them, can be moved right up to its end. The sign is reported for its overlap, but not for that gap. Keeping the gap would leave such lines a little less time.
-- **How else is a new speaker shown?** Here only on a line that starts with a dash. So "Are you there? - Yes" is one speaker, and may be broken after its dash, which would be wrong in a language that gives only the second speaker one.
 
 ## Rules that must always hold
 
@@ -30,7 +30,6 @@
 - A line ends with LF or CR LF, and not with a lone CR or a Unicode line separator. Every space in it counts toward its length, even at its ends.
 - A subtitle whose lines pass, or can't be improved, keeps its text byte for byte. One that's rebroken gets single spaces between its words, and its tags keep the spaces inside them.
 - Fitting on the screen comes first, so a rebreak may end a line with a listed word if nothing else fits. That's then reported.
-- A line that starts with a dash is a new speaker, and is never joined to the one above. So is a dash after a sentence on such a line, even if closing quotation marks or brackets come between. A sentence may end with any script's mark, with a semicolon, which is how Greek asks, or by being cut off, as in "but--". No other dash is moved to the start of a line.
 - A mark that's set off by a space, such as a French "?" or "«", stays with its word. A straight quotation mark on its own stays with the words on both sides. A line is never broken at a no-break space, or at a space that's next to one, except before a new speaker.
 - Straddling a cut is awkward when the subtitle starts fewer than `cut_margin_frames` before the cut, or ends fewer than that after it. Starting or ending on the cut is fine, and so is running well across it.
 - The language lead sets the allowed distance, and a translator may ask for less. It limits a subtitle's start and its end separately, so a subtitle can be stretched as well as moved.

@@ -78,6 +78,15 @@ A tag is `<i>`, `<b>`, `<u>`, `<font>`, `<font …>`, `</i>`, `</b>`, `</u>` or 
 
 A tag is kept in its place. It counts toward no length or reading speed, even if it has spaces, and hides no speaker, mark or listed word. Tags needn't be paired, and none is added, so a pair may end up on different lines.
 
+### Speakers
+
+When a subtitle is rebroken, each new speaker starts a line. If the lines then don't fit, its text is left as it was. Speakers never make a passing subtitle fail, so two can stay on one short line. A new speaker is:
+
+- A line that starts with a dash, or a dash after a sentence on such a line.
+- On any other line, a dash that stands alone between plain spaces or tabs, follows a sentence, and has a word after it on that line, as in `Coming? - No.` So `Coming? -No.` is one speaker, and so is a line that ends with its dash. No other dash is moved to the start of a line.
+
+A sentence may end with any script's mark, with a semicolon, which is how Greek asks, or by being cut off, as in `but--`. Closing quotation marks or brackets may follow. Only the marks are read, so the aside in `Bring pens, etc. - all of them` is taken for a second speaker.
+
 ### A report
 
 | Field | Meaning |

@@ -50,8 +50,15 @@ fn before_each_seen_word(line: [Text]) -> List<Break> {
 }
 
 fn starts_speech(line: [Text], position: Size) -> Bool {
+  if position == 0 { return starts_with_dash(line[0]) }
   starts_with_dash(line[position])
-    and (position == 0 or (starts_with_dash(line[0]) and ends_sentence(line[..position])))
+    and (starts_with_dash(line[0]) or is_lone_dash_before_word(line[position..]))
+    and ends_sentence(line[..position])
+}
+
+// Some languages give only the second speaker a dash.
+fn is_lone_dash_before_word(rest: [Text]) -> Bool {
+  rest[0].chars.all(is_dash) and rest[1..].any(word => not visible.is_blank(word))
 }
 
 fn is_attached(previous: Str, before_previous: Break, word: Str) -> Bool {
