@@ -214,3 +214,16 @@ test "a second speaker's dash starts a line, even if the first speaker has none"
   expect repaired_text("Are you coming - or not - with all of us tonight?")
     == "Are you coming - or not -\nwith all of us tonight?"
 }
+
+test "a named speaker isn't joined to the line above" {
+  expect repaired_text("JOHN: Are you\ncoming tonight?\nMARY: No.")
+    == "JOHN: Are you coming tonight?\nMARY: No."
+  expect repaired_text("JOHN: Are you\ncoming with us this evening?\nMAN 2: No.")
+    == "JOHN: Are you coming with us this evening?\nMAN 2: No."
+}
+
+test "named speakers who don't fit on their own lines go to a person" {
+  text = "JOHN: Are you coming with us to the old station?\nMARY: No."
+  expect repaired_text(text) == text
+  expect report_on_text(text).problems == [Problem { index: 0, faults: [:line_too_long] }]
+}
