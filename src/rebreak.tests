@@ -82,6 +82,17 @@ test "after a speaker with no dash, a dash has to stand alone between a sentence
   expect rebroken("So\nso\n<i>Go?</i> <b>-</b> No") == "So so <i>Go?</i>\n<b>-</b> No"
 }
 
+test "a label is found behind tags and invisible marks, and with a space before its colon" {
+  label = each(
+    "<i>ANN:</i>",
+    `{\an8} A B C:`,
+    "<font a b c d>ANN</font>:",
+    "\u{202b}ANN:\u{200f}",
+    "ZOÉ :",
+  )
+  expect rebroken("So\nso\n{label} No") == "So so\n{label} No"
+}
+
 test "a mark that's set off by a space stays with its word" {
   expect rebroken("Tu viens demain ? Oui, bien sûr") == "Tu viens demain ?\nOui, bien sûr"
   expect rebroken("Elle a dit « absolument »") == "Elle a dit\n« absolument »"
@@ -345,8 +356,52 @@ test "a speaker with no dash is parted from the next, however their sentence end
 ) {
   first = question.map(phrase => copy phrase.text) + ["go{ending.text}"]
   second: List<Text> = ["{dash.text} no"] + reply.map(phrase => copy phrase.text)
-  layouts = all_layouts(first).flat_map(above => all_layouts(second).map(own => "{above}\n{own}"))
-  expect_best_of(layouts, (first + second).join(" "), width, max_lines)
+  expect_best_of(layouts_apart(first, second), (first + second).join(" "), width, max_lines)
+}
+
+table Heading | text: Str       | is_label: Bool {
+  single      | "ANN:"          | true
+  initial     | "A:"            | true
+  numbered    | "MAN 2:"        | true
+  three_words | "2º OLD MAN:"   | true
+  bracketed   | "ANN (V.O.):"   | true
+  no_break    | "ZOÉ\u{a0}:"    | true
+  cyrillic    | "ЮЛЯ:"          | true
+  mixed       | "男 A:"         | true
+  four_words  | "MY OLD MAN 2:" | false
+  small       | "Ann:"          | false
+  small_first | "old MAN:"      | false
+  small_greek | "Aβ:"           | false
+  digits      | "10:"           | false
+  caseless    | "男:"           | false
+  no_colon    | "ANN"           | false
+  inner_colon | "ANN:SO"        | false
+}
+
+test "a line is kept from the one above just when it starts with a label" (
+  above: Phrases,
+  below: Phrases,
+  has_own_line: Bool,
+  width: Width,
+  max_lines: LineCount,
+) {
+  first = above.map(phrase => copy phrase.text) + ["go"]
+  for heading in Heading.all {
+    second = heading.text.words().map(word => copy word) + below.map(phrase => copy phrase.text)
+    layouts = if heading.is_label and has_own_line {
+      layouts_apart(first, second)
+    } else {
+      all_layouts(first + second)
+    }
+
+    // The blank lines see to it that the text has to be rebroken.
+    space = if has_own_line { "\n" } else { " " }
+    expect_best_of(layouts, "\n\n\n\n{first.join(" ")}{space}{second.join(" ")}", width, max_lines)
+  }
+}
+
+fn layouts_apart(first: [Text], second: [Text]) -> List<Text> {
+  all_layouts(first).flat_map(above => all_layouts(second).map(below => "{above}\n{below}"))
 }
 
 // `layouts` are all the ways in which the text may be broken.

@@ -75,7 +75,9 @@ const unseen: List<Text> = [
   "\u{feff}",
 ]
 
-const vocabulary: List<Text> = ["-", "-So", "the", "(to", "home", "yesterday", "go.", "?", "«", "»"]
+const vocabulary: List<Text> = [
+  "-", "-So", "the", "(to", "home", "yesterday", "go.", "JO:", "?", "«", "»",
+]
 
 // A subtitle's times, and the words that a viewer sees on each of its lines.
 fn Subtitle.as_seen(self) -> (Int, Int, List<Text>) {
