@@ -84,6 +84,7 @@ When a subtitle is rebroken, each new speaker starts a line. If the lines then d
 
 - A line that starts with a dash, or a dash after a sentence on such a line.
 - On any other line, a dash that stands alone between plain spaces or tabs, follows a sentence, and has a word after it on that line, as in `Coming? - No.` So `Coming? -No.` is one speaker, and so is a line that ends with its dash. No other dash is moved to the start of a line.
+- A line that starts with a label, such as `JOHN:` or `MAN 2:`. That's one to three words, the last ending in `:`, which between them have a capital letter and no small one. So `John:`, `JOHN:Hi` and a name in a script without capitals are missed, and `WARNING:` is taken for a speaker. In the middle of a line a label is ordinary words, which a rebreak may bring to the start of one. A line may be broken inside a label or after it.
 
 A sentence may end with any script's mark, with a semicolon, which is how Greek asks, or by being cut off, as in `but--`. Closing quotation marks or brackets may follow. Only the marks are read, so the aside in `Bring pens, etc. - all of them` is taken for a second speaker.
 

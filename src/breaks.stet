@@ -1,4 +1,4 @@
-// Where a line may be broken, going by the dashes and other marks around its words.
+// Where a line may be broken, going by its speakers and the marks around its words.
 import unicode
 import ./visible
 
@@ -50,10 +50,18 @@ fn before_each_seen_word(line: [Text]) -> List<Break> {
 }
 
 fn starts_speech(line: [Text], position: Size) -> Bool {
-  if position == 0 { return starts_with_dash(line[0]) }
+  if position == 0 { return starts_with_dash(line[0]) or starts_with_label(line) }
   starts_with_dash(line[position])
     and (starts_with_dash(line[0]) or is_lone_dash_before_word(line[position..]))
     and ends_sentence(line[..position])
+}
+
+// A label is up to three words that name a speaker, as "JOHN:" and "MAN 2:" do.
+fn starts_with_label(line: [Text]) -> Bool {
+  last = line.first_items(3).find_where(word => word.ends_with(":")) else return false
+  label = line[..last + 1].join(" ")
+  label.chars.any(c => unicode.category(c) is :uppercase_letter)
+    and not label.chars.any(c => unicode.category(c) is :lowercase_letter)
 }
 
 // Some languages give only the second speaker a dash.
