@@ -229,3 +229,15 @@ test "named speakers who don't fit on their own lines go to a person" {
   expect repaired_text(text) == text
   expect report_on_text(text).problems == [Problem { index: 0, faults: [:line_too_long] }]
 }
+
+test "the gap after a sign is kept" {
+  report = broadcast_report([
+    shown(0, 100, "A sign"),
+    shown(10, 50, "Hi"),
+    shown(104, 112, "Much too fast to be read"),
+  ])
+  expect report.subtitles.map(each => (each.start, each.end)) == [(0, 90), (10, 50), (92, 124)]
+  expect report.problems
+    == [Problem { index: 0, faults: [:overlaps_next] }, Problem { index: 2, faults: [:too_fast] }]
+  expect report.excesses() == [2]
+}

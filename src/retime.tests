@@ -49,7 +49,7 @@ test "two speakers who share the screen are left alone" {
 
 test "a subtitle doesn't grow into a long one that isn't its neighbor" {
   subtitles = [shown(0, 100, "A sign"), shown(10, 30, "Hi"), shown(102, 110, needs_20)]
-  expect retimed(subtitles) == [(0, 97), (10, 30), (97, 115)]
+  expect retimed(subtitles) == [(0, 95), (10, 30), (97, 115)]
 }
 
 fn retimed_briskly(subtitles: [Subtitle]) -> List<(Int, Int)> {
