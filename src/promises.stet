@@ -53,12 +53,23 @@ spec fn widens_no_overlap(before: [Subtitle], after: [Subtitle]) -> Bool {
   }
 }
 
-pub spec fn does_no_harm(before: [Subtitle], after: [Subtitle], distance: Int) -> Bool {
+// This too is about any two subtitles. A gap that was already too small may only grow.
+spec fn keeps_every_gap(before: [Subtitle], after: [Subtitle], min_gap: Int) -> Bool {
+  after.size == before.size and every j in 0..after.size {
+    every i in 0..j {
+      (old_gap, gap) = (before[j].start - before[i].end, after[j].start - after[i].end)
+      if 0 <= old_gap and gap < old_gap { gap >= min_gap }
+    }
+  }
+}
+
+pub spec fn does_no_harm(before: [Subtitle], after: [Subtitle], distance: Int, min_gap: Int) -> Bool {
   keeps_every_word(before, after)
     and keeps_every_tag(before, after)
     and stays_within(distance, before, after)
     and adds_no_overlap(before, after)
     and widens_no_overlap(before, after)
+    and keeps_every_gap(before, after, min_gap)
     and every i in 1..after.size { after[i - 1].start <= after[i].start }
 }
 

@@ -103,7 +103,7 @@ data Scene {
   lines: List<Line>,
   cuts: List<CutFrame>,
   min_duration: Tiny,
-  min_gap: Tiny,
+  min_gap: Length,
   margin: Tiny,
   shift: Tiny,
 }
@@ -205,7 +205,7 @@ test "no rule of timing is broken that wasn't before" (scene: Scene, limit: Smal
   }
 }
 
-test "no time is taken from a subtitle or a gap that's already short of it" (
+test "no subtitle, and no gap between any two, loses time that it needs" (
   scene: Scene,
   limit: SmallLimit,
 ) {
@@ -214,9 +214,13 @@ test "no time is taken from a subtitle or a gap that's already short of it" (
     expect scene.missing_frames(index, after[index]) <= scene.missing_frames(index, before[index])
   }
 
-  for index in 1..before.size {
-    gap = before[index].start - before[index - 1].end
-    if 0 <= gap < scene.min_gap { expect after[index].start - after[index - 1].end >= gap }
+  for j in 0..before.size {
+    for i in 0..j {
+      gap = before[j].start - before[i].end
+      if gap >= 0 {
+        expect after[j].start - after[i].end >= min(gap, scene.min_gap)
+      }
+    }
   }
 }
 
@@ -251,13 +255,11 @@ fn Scene.score(self, before: [Span], spans: [Span]) -> Score? {
       shared = shared_frames(spans[i], span)
       if span.start < spans[i].start or shared > shared_frames(before[i], before[j]) { return none }
       overlaps += Int(shared > 0)
+      (old_gap, gap) = (before[j].start - before[i].end, span.start - spans[i].end)
+      if 0 <= old_gap and gap < old_gap and gap < @min_gap { return none }
     }
 
-    if j > 0 {
-      (old_gap, gap) = (before[j].start - before[j - 1].end, span.start - spans[j - 1].end)
-      if 0 <= old_gap < @min_gap and gap < old_gap { return none }
-      faults -= Int(gap < 0)  // It's been counted as an overlap.
-    }
+    faults -= Int(j > 0 and span.start < spans[j - 1].end)  // It's been counted as an overlap.
   }
 
   (overlaps, faults, missing, moved)
@@ -305,7 +307,7 @@ test "no other timing is better in a pile of subtitles" (seed: u64) {
     lines,
     cuts: List.filled_by(rng.below(4), _ => CutFrame(rng.below(20))),
     min_duration: rng.below(4),
-    min_gap: rng.below(4),
+    min_gap: rng.below(each(4, 13)),
     margin: rng.below(4),
     shift,
   }.expect_best_timing()
