@@ -3,7 +3,6 @@
 ## Open questions about the spec
 
 None.
-- **Does the least gap apply after a sign?** Here gaps are measured between neighbors in the list only. So a line that began two frames after a sign, with other lines listed between them, can be moved right up to its end. The sign is reported for its overlap, but not for that gap. Keeping the gap would leave such lines a little less time.
 
 ## Rules that must always hold
 
@@ -17,6 +16,7 @@ None.
 8. The report that I'm sent and that's stored is the repair of my subtitles and cuts, under my language's style and with the distance that I asked for.
 9. Putting tags around my words changes no time, fault, excess or choice of line break.
 10. A repair never breaks a line inside a tag, or makes a tag out of what was text.
+11. A repair never narrows the gap between any two subtitles to less than the least gap.
 
 ## Other rules that a user would notice
 
@@ -34,9 +34,10 @@ None.
 - Straddling a cut is awkward when the subtitle starts fewer than `cut_margin_frames` before the cut, or ends fewer than that after it. Starting or ending on the cut is fine, and so is running well across it.
 - The language lead sets the allowed distance, and a translator may ask for less. It limits a subtitle's start and its end separately, so a subtitle can be stretched as well as moved.
 - An overlap is widened when the two subtitles share more frames than they did, and signs are no exception. They needn't be the same frames, so a line that's under a sign can still slide off a cut. But it can't be stretched there, so if it's too fast it goes to a person.
-- New times never break a timing rule that a subtitle kept, or take time from one that's already short of it. Nor do they narrow a gap that's already too small.
+- New times never break a timing rule that a subtitle kept, or take time from one that's already short of it.
+- Any two subtitles that didn't overlap keep the least gap, or the gap that they had if that's smaller. Only a gap between neighbors is reported or opened up, so a line that's moved out from under a sign may start just as the sign ends.
 - When not everything can be mended, the times leave the fewest overlaps, then the fewest other faults, then the least missing time, and then move least. Any two subtitles that share a frame count as one overlap, whether or not they're neighbors.
-- The search for times has a limit for each file, since each sign that stays up over later lines multiplies the timings to compare. At a distance of 12 it covers about 1,600 lines under one sign at a time, or 64 under two. At 60 it covers 68 under one, counting those that start within twice the distance of its end. Any overlap that stays may count as a sign. Overlaps that can be removed don't, unless making room for a sign would pile other lines up.
+- The search for times has a limit for each file, since each sign that stays up over later lines multiplies the timings to compare. At a distance of 12 it covers about 1,600 lines under one sign at a time, or 64 under two. At 60 it covers 68 under one, counting those that start within the least gap and twice the distance of its end. Any overlap that stays may count as a sign, and so may a subtitle that would otherwise come too close to one beyond its neighbor. Other overlaps and small gaps don't, unless making room for a sign would pile other lines up.
 - Past that limit, later lines are timed as if the sign ended where it did. Nothing is made worse, but an overlap or a fault that could have been mended may stay, and is then reported. The limit never matters to a file that some timing would make pass.
 - A subtitle that can't be given enough time still gets all that can be spared, so that less has to be cut.
 - When two shifts are equally good, the later one is chosen.

@@ -107,6 +107,7 @@ These are proved of every report that the repair returns, for any file and style
 - Each subtitle keeps the same words in the same order.
 - No start or end moves further than the allowed distance, and the subtitles stay in order.
 - No two subtitles overlap unless they did before, or share more frames than they did, whether or not they're neighbors.
+- Any two that didn't overlap keep the least gap, or the gap that they had if that's smaller, whether or not they're neighbors.
 - The repairs list exactly the subtitles that changed, each as it was and as it is.
 - A file that passes comes back unchanged.
 - The problems list exactly the subtitles that still break a rule, and name exactly their faults.
@@ -138,7 +139,7 @@ Those proofs begin once a request has been read, and end at the functions that m
 - Reading a request, and that each route sends what those functions make. Drawn files in several languages go through the whole server.
 - That the other routes, such as the list of files, tell nobody about anyone else's. How long a reply takes isn't compared.
 - That a repaired file can be submitted again, and that a retry gets its first reply even if the style has changed.
-- That closing an account deletes its files and appointments.
+- That closing an account deletes its files and appointments, and that a restart can add a new admin.
 - That reports survive crashes, disk faults and requests that race, and that the largest file and a very crowded one go through the built server.
 
 The limit of 1,000 files is checked on every change.

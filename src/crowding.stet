@@ -1,7 +1,10 @@
-// Subtitles that stay on screen past their neighbor, as a sign does over several lines of dialogue.
-// The best times for those lines depend on where the sign ends, so the search plans each of them
-// once for every end that it could have. Each such plan is called a row.
+// Subtitles that reach past their neighbor, as a sign does over several lines of dialogue. The
+// least gap after a subtitle is part of its reach. The best times for those lines depend on where
+// the sign ends, so the search plans each of them once for every end that it could have. Each such
+// plan is called a row.
+import ./style { Style }
 import ./subtitles { Span, Subtitle }
+import ./timing_costs { narrows_gap }
 
 // How the search treats a subtitle, when it places those beyond its neighbor.
 pub type Role =
@@ -18,23 +21,32 @@ pub type Crowding {
   pub readonly roles: List<Role>,
   followed_by: List<List<Int>>,  // For each subtitle, the earlier ones whose ends it has rows for.
   shift: Int,
+  min_gap: Int,
 }
 
 // Follows every suspect that could reach past its neighbor, as long as `limit` allows.
-pub fn Crowding.new(subtitles: [Subtitle], is_suspect: [Bool], shift: Int, limit: Int) -> Crowding {
+pub fn Crowding.new(
+  subtitles: [Subtitle],
+  is_suspect: [Bool],
+  style: Style,
+  limit: Int,
+) -> Crowding {
+  (shift, min_gap) = (style.max_shift_frames, style.min_gap_frames)
   var spare = limit
   var crowding = Crowding {
     roles: List.filled(subtitles.size, Role.ignored),
     followed_by: List.filled(subtitles.size, List<Int>()),
     shift,
+    min_gap,
   }
 
   for index, subtitle in subtitles {
     if not is_suspect[index] { continue }
 
-    // No new overlap is made, so only one that overlaps its neighbor can reach any further.
-    out_of_reach = subtitles.partition_point(later => later.start - shift < subtitle.end + shift)
-    if out_of_reach <= index + 2 or subtitle.end <= subtitles[index + 1].start { continue }
+    // One that has the least gap before its neighbor keeps it, and so reaches no further.
+    reach = subtitle.end + min_gap
+    out_of_reach = subtitles.partition_point(later => later.start - shift < reach + shift)
+    if out_of_reach <= index + 2 or reach <= subtitles[index + 1].start { continue }
 
     crowding.roles[index] = :fixed
     if shift == 0 { continue }  // It can only end where it did.
@@ -86,17 +98,43 @@ pub fn only_suspects_crowd(spans: [Span], is_suspect: [Bool]) -> Bool {
   }
 }
 
+// The subtitles that `spans` bring too close to a later one.
+pub fn with_narrowed_gap(submitted: [Span], spans: [Span], min_gap: Int) -> List<Int> {
+  var found = List<Int>()
+  for index, span in spans {
+    out_of_reach = spans.partition_point(later => later.start < span.end + min_gap)
+    is_narrowed = any later in index + 1..out_of_reach {
+      narrows_gap(
+        spans[later].start - span.end,
+        submitted[later].start - submitted[index].end,
+        min_gap,
+      )
+    }
+
+    if is_narrowed { found.push(index) }
+  }
+
+  found
+}
+
 // What earlier subtitles, other than its neighbor, mean for one that starts at some frame: how many
-// are still on screen, and how long it may last without widening an overlap.
+// are still on screen, and how long it may last without widening an overlap. That's no time at all
+// if it would narrow a gap by starting there.
 pub data Crowd { overlaps: Int = 0, max_duration: Int = Int.max_value() }
 
 // `ends` are those of the fixed subtitles, in order. Of the ones that are still on screen, the
-// first to end had the narrowest overlap, and the last to end could have the widest.
-pub fn Crowd.of_fixed(ends: [Int], original: Span, start: Int) -> Crowd {
+// first to end had the narrowest overlap, and the last to end could have the widest. Of the ones
+// that it didn't overlap, the last to end is the closest.
+pub fn Crowd.of_fixed(ends: [Int], original: Span, start: Int, min_gap: Int) -> Crowd {
   showing = ends[ends.partition_point(end => end <= start)..]
   var crowd = Crowd { overlaps: showing.size }
   for end in showing.first_items(1) + showing.last_items(1) {
     crowd.hold_to(Span { start: 0, end }.overlap(original), end - start)
+  }
+
+  if ends[..ends.partition_point(end => end <= original.start)].last() is some(closest)
+      and narrows_gap(start - closest, original.start - closest, min_gap) {
+    crowd.max_duration = 0
   }
 
   crowd
@@ -112,8 +150,11 @@ pub fn Crowding.add_followed(
   end_offsets: [u8],
 ) -> Crowd {
   for earlier in @followed_by[index] {
+    if earlier == index - 1 { continue }
     frames_left = subtitles[earlier].end - @shift + end_offsets[earlier] - start
-    if earlier == index - 1 or frames_left <= 0 { continue }
+    original_gap = subtitles[index].start - subtitles[earlier].end
+    if narrows_gap(-frames_left, original_gap, @min_gap) { crowd.max_duration = 0 }
+    if frames_left <= 0 { continue }
     crowd.overlaps += 1
     crowd.hold_to(subtitles[earlier].span().overlap(subtitles[index].span()), frames_left)
   }

@@ -63,7 +63,12 @@ spec fn keeps_every_gap(before: [Subtitle], after: [Subtitle], min_gap: Int) -> 
   }
 }
 
-pub spec fn does_no_harm(before: [Subtitle], after: [Subtitle], distance: Int, min_gap: Int) -> Bool {
+pub spec fn does_no_harm(
+  before: [Subtitle],
+  after: [Subtitle],
+  distance: Int,
+  min_gap: Int,
+) -> Bool {
   keeps_every_word(before, after)
     and keeps_every_tag(before, after)
     and stays_within(distance, before, after)

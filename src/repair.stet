@@ -26,7 +26,9 @@ pub Report is Json
 
 pub fn repair(submitted: [Subtitle], checker: Checker) -> Report {
   require is_in_order(submitted)
-  claim does_no_harm(submitted, result.subtitles, checker.style.max_shift_frames, checker.style.min_gap_frames)
+  claim does_no_harm(
+    submitted, result.subtitles, checker.style.max_shift_frames, checker.style.min_gap_frames,
+  )
 
   // A file that passes comes back unchanged.
   claim (result.outcome is :passed)
@@ -61,7 +63,9 @@ pub fn repair(submitted: [Subtitle], checker: Checker) -> Report {
 // Line breaks don't change how long a text takes to read, so they and the times are chosen apart.
 fn propose(submitted: [Subtitle], checker: Checker) -> List<Subtitle> {
   require is_in_order(submitted)
-  claim does_no_harm(submitted, result, checker.style.max_shift_frames, checker.style.min_gap_frames)
+  claim does_no_harm(
+    submitted, result, checker.style.max_shift_frames, checker.style.min_gap_frames,
+  )
 
   spans = retime(submitted, checker)
   List.filled_by(submitted.size, index => Subtitle {

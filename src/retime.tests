@@ -138,7 +138,7 @@ type SmallLimit = Int where 0 <= it <= 2_000
 // This is the search's own answer, which has to be safe without being held back.
 fn Scene.retimed(self, limit: Int) -> List<Span> {
   spans = timing_search.best_times(@subtitles(), @checker(), limit)
-  expect nearest_safe_times(@subtitles(), spans, @shift) == spans
+  expect nearest_safe_times(@subtitles(), spans, @shift, @min_gap) == spans
   spans
 }
 
@@ -319,6 +319,13 @@ test "past the limit, a sign keeps its end, and a line still moves out from unde
   expect spans.map(span => (span.start, span.end)) == [(0, 100), (10, 30), (100, 112)]
 }
 
+test "past the limit, a line still keeps its gap after a sign" {
+  (start, earliest) = each((100, 100), (101, 101), (104, 102))
+  subtitles = [shown(0, 100, "A sign"), shown(10, 30, "Hi"), shown(start, 110, needs_20)]
+  spans = timing_search.best_times(subtitles, Checker(english, 24, []), limit: 0)
+  expect spans.map(span => (span.start, span.end)) == [(0, 100), (10, 30), (earliest, 115)]
+}
+
 test "slight overlaps are mended just as well when the film has a sign" {
   checker = Checker(Style { ..english, max_shift_frames: 24 }, 24, [])
 
@@ -334,7 +341,15 @@ test "slight overlaps are mended just as well when the film has a sign" {
 }
 
 test "overlaps that are removed use up none of the limit" (long_scene: Scene) {
-  scene = Scene { ..long_scene, lines: long_scene.lines.first_items(6) }
+  var scene = Scene { ..long_scene, lines: long_scene.lines.first_items(6) }
+
+  // A line that may last less than the least gap does use some, to keep its two neighbors apart.
+  for index in 1..scene.lines.size - 1 {
+    line = scene.lines[index]
+    needed = max(max(2 * line.letters, scene.min_duration), 1)
+    scene.min_gap = min(scene.min_gap, min(needed, 1 + line.duration))
+  }
+
   (lines, checker) = (scene.subtitles(), scene.checker())
   alone = retime(lines, checker)
   if any i in 1..alone.size { alone[i - 1].end > alone[i].start } { return }

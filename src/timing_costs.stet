@@ -79,9 +79,14 @@ pub fn Needs.cost(self, start: Edge, end: Edge) -> Cost? {
   }
 }
 
+// Two subtitles that didn't overlap keep the least gap, or the gap that they had if that's smaller.
+pub fn narrows_gap(gap: Int, original_gap: Int, min_gap: Int) -> Bool {
+  original_gap >= 0 and gap < min(min_gap, original_gap)
+}
+
 // The cost of the gap between two neighbors, which is negative if they overlap. How wide an overlap
 // is depends on where the second one ends too, so the search sees to that.
 pub fn gap_cost(gap: Int, original_gap: Int, min_gap: Int) -> Cost? {
-  if original_gap >= 0 and gap < min(min_gap, original_gap) { return none }
+  if narrows_gap(gap, original_gap, min_gap) { return none }
   if gap < 0 { Cost { overlaps: 1 } } else { Cost { faults: Int(gap < min_gap) } }
 }

@@ -13,23 +13,29 @@ import ./timing_costs { Cost, gap_cost, Needs }
 
 // Most files can be timed by looking at neighbors alone. That leaves out some costs and limits, so
 // if the answer meets with none of them, it's the best there is. If it does meet some, the next try
-// looks further from the subtitles whose overlaps stayed, and the last from all of them.
+// looks further from the subtitles whose overlaps stayed or whose gaps were narrowed. If others
+// still pile up, it looks from all that had an overlap. The last try looks from every subtitle.
 pub fn best_times(
   subtitles: [Subtitle],
   checker: Checker,
   limit: Int = crowding.max_extra_starts,
 ) -> List<Span> {
-  shift = checker.style.max_shift_frames
+  (style, submitted) = (checker.style, subtitles.map(subtitle => subtitle.span()))
   var is_suspect = List.filled(subtitles.size, false)
-  for _ in 0..2 {
-    spans = search(subtitles, checker, Crowding(subtitles, is_suspect, shift, limit))
-    if crowding.only_suspects_crowd(spans, is_suspect) { return spans }
-    for index in 1..spans.size {
-      if spans[index - 1].end > spans[index].start { is_suspect[index - 1] = true }
+  for attempt in 0..3 {
+    spans = search(subtitles, checker, Crowding(subtitles, is_suspect, style, limit))
+    narrowed = crowding.with_narrowed_gap(submitted, spans, style.min_gap_frames)
+    others_pile_up = not crowding.only_suspects_crowd(spans, is_suspect)
+    if narrowed.is_empty() and not others_pile_up { return spans }
+
+    for index in narrowed { is_suspect[index] = true }
+    times = if others_pile_up and attempt > 0 { submitted[..] } else { spans[..] }
+    for index in 1..times.size {
+      if times[index - 1].end > times[index].start { is_suspect[index - 1] = true }
     }
   }
 
-  search(subtitles, checker, Crowding(subtitles, List.filled(subtitles.size, true), shift, limit))
+  search(subtitles, checker, Crowding(subtitles, List.filled(subtitles.size, true), style, limit))
 }
 
 // Where a subtitle ends, and how the next one begins. That one `is_held` if it starts so far inside
@@ -90,7 +96,7 @@ fn make_plans(subtitles: [Subtitle], checker: Checker, crowded: Crowding) -> Pla
     for row in 0..crowded.row_count(index) {
       crowded.read_row(index, row, edit end_offsets)
       crowds = slot.needs.starts.map(start => {
-        fixed = Crowd.of_fixed(fixed_ends, subtitle.span(), start.frame)
+        fixed = Crowd.of_fixed(fixed_ends, subtitle.span(), start.frame, slot.min_gap)
         crowded.add_followed(fixed, subtitles, index, start.frame, end_offsets)
       })
 
@@ -200,7 +206,7 @@ fn Slot.ways_after(self, end: Int, next: Span, onward: Row<Way>) -> List<Way?> {
   var ways = List<Way?>.filled(onward.size, none), best: Way? = none
   for offset, choices in reverse onward {
     gap = next.start - @shift + offset - end
-    if @role is :fixed and gap < 0 and end > original.end { break }
+    if @role is :fixed and gap < @min_gap and end > original.end { break }
     next_is_held = -gap > shared
     if gap_cost(gap, next.start - original.end, @min_gap) is some(cost)
         and choices.get(next_is_held) is some(rest) {
