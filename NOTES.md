@@ -2,7 +2,8 @@
 
 ## Open questions about the spec
 
-None.
+- **May a repair drop the space beside a tag that stands alone, as in `Hello </i>`?** Not here, since it never joins what was apart. That space takes room on the line, as it does beside an invisible mark. So despite rule 9, it can move a break or send a subtitle to a person, but only if there's no room for it.
+- **Which comes first, rule 9 or rule 10?** Here rule 10. A `<font` or `{\` that isn't closed is never brought onto a line with a later `>` or `}` that would close it, even one that ends a tag. If nothing else fits, the subtitle goes to a person.
 
 ## Rules that must always hold
 
@@ -24,12 +25,11 @@ None.
 - Words stay in their subtitle. So the words that shouldn't end a line are looked for only at the breaks inside a subtitle, and not at its end.
 - A repair adds no marks of direction. If a line that's wrapped in a pair of them is broken, each new line has only one of the pair.
 - A character is what a viewer sees as one, so a letter and its accent count once. One that can't be seen, such as a mark of direction or a soft hyphen, is kept, but no rule takes any notice of it. For reading speed, whatever stands between two words counts as one character, even a line break.
-- A tag that's set off by spaces isn't joined to a word, so it keeps one space when it's rebroken. That space takes room on the line, but moves a break only if it doesn't fit.
-- A `<font` or `{\` that isn't closed is never brought onto a line with a later `>` or `}` that would close it. If nothing else fits, the subtitle goes to a person.
 - A listed word matches in any case, including Turkish İ and I, and with a straight or a curly apostrophe. It matches after an opening mark, any kind of space, a long dash or an ellipsis. It doesn't match at the end of "drive-in" or "jusqu'à", or with extra punctuation after it, so "to." may end a line. Accents count, so capitals that drop them, as in "ΑΠΟ", have to be listed too.
 - A line ends with LF or CR LF, and not with a lone CR or a Unicode line separator. Every space in it counts toward its length, even at its ends.
 - A subtitle whose lines pass, or can't be improved, keeps its text byte for byte. One that's rebroken gets single spaces between its words, and its tags keep the spaces inside them.
 - Fitting on the screen comes first, so a rebreak may end a line with a listed word if nothing else fits. That's then reported.
+- Dashes in a row, as in "--", count as one dash when they show a new speaker.
 - A mark that's set off by a space, such as a French "?" or "«", stays with its word. A straight quotation mark on its own stays with the words on both sides. A line is never broken at a no-break space, or at a space that's next to one, except before a new speaker.
 - Straddling a cut is awkward when the subtitle starts fewer than `cut_margin_frames` before the cut, or ends fewer than that after it. Starting or ending on the cut is fine, and so is running well across it.
 - The language lead sets the allowed distance, and a translator may ask for less. It limits a subtitle's start and its end separately, so a subtitle can be stretched as well as moved.
