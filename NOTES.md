@@ -2,8 +2,7 @@
 
 ## Open questions about the spec
 
-- **May a repair drop the space beside a tag that stands alone, as in `Hello </i>`?** Not here, since it never joins what was apart. That space takes room on the line, as it does beside an invisible mark. So despite rule 9, it can move a break or send a subtitle to a person, but only if there's no room for it.
-- **Which comes first, rule 9 or rule 10?** Here rule 10. A `<font` or `{\` that isn't closed is never brought onto a line with a later `>` or `}` that would close it, even one that ends a tag. If nothing else fits, the subtitle goes to a person.
+- **May a download be too large to send again?** It may here, since the limit of 4 MiB on a request stays. A moved time can gain hours and a space can become a line ending, so a file that only just fitted can outgrow the limit. It then gets 413, despite rule 13.
 
 ## Rules that must always hold
 
@@ -13,11 +12,14 @@
 4. A file that already passes comes back unchanged.
 5. Whatever is still wrong after a repair is reported to me.
 6. Only a language's leads, or an admin, can change its rules.
-7. Nobody else can read or delete my files.
+7. Nobody else can read, download or delete my files.
 8. The report that I'm sent and that's stored is the repair of my subtitles and cuts, under my language's style and with the distance that I asked for.
-9. Putting tags around my words changes no time, fault, excess or choice of line break.
+9. Putting tags around my words changes no time, fault, excess or choice of line break, except that a WebVTT voice begins a new speaker, and that rule 10 comes first.
 10. A repair never breaks a line inside a tag, or makes a tag out of what was text.
 11. A repair never narrows the gap between any two subtitles to less than the least gap.
+12. My download differs from what I sent only in the times and texts that the report changed, so a passing file comes back byte for byte.
+13. If I send my download again, it reads as exactly the report's subtitles.
+14. My download has no overlap that my file didn't have, even of a millisecond.
 
 ## Other rules that a user would notice
 
@@ -28,6 +30,10 @@
 - A listed word matches in any case, including Turkish İ and I, and with a straight or a curly apostrophe. It matches after an opening mark, any kind of space, a long dash or an ellipsis. It doesn't match at the end of "drive-in" or "jusqu'à", or with extra punctuation after it, so "to." may end a line. Accents count, so capitals that drop them, as in "ΑΠΟ", have to be listed too.
 - A line ends with LF or CR LF, and not with a lone CR or a Unicode line separator. Every space in it counts toward its length, even at its ends.
 - A subtitle whose lines pass, or can't be improved, keeps its text byte for byte. One that's rebroken gets single spaces between its words, and its tags keep the spaces inside them.
+- A repair never joins what was apart, so a tag that stands alone, as in `Hello </i>`, keeps its space. That space takes room on the line, as it does beside an invisible mark. It moves a break or sends a subtitle to a person only if there's no room for it.
+- A `<font` or `{\` that isn't closed, or in WebVTT any such `<`, is never brought onto a line with a later `>` or `}` that would close it, even one that ends a tag. If nothing else fits, the subtitle goes to a person.
+- A voice is a tag whose name is a small `v`, with or without a speaker's name. It's at the start of a word if only tags and invisible marks come before it there. One that stands alone begins a speaker too, and stays with the next word on its line.
+- WebVTT's six escapes are read once, in small letters, and not across a tag. So `&amp;lt;` is four characters, and `&AMP;` and `&#38;` are five.
 - Fitting on the screen comes first, so a rebreak may end a line with a listed word if nothing else fits. That's then reported.
 - Dashes in a row, as in "--", count as one dash when they show a new speaker.
 - A mark that's set off by a space, such as a French "?" or "«", stays with its word. A straight quotation mark on its own stays with the words on both sides. A line is never broken at a no-break space, or at a space that's next to one, except before a new speaker.
@@ -45,7 +51,12 @@
 - The distance is measured from the submitted times, so a file that's submitted again with its repairs may move further.
 - A small gap or an overlap is a fault of the earlier subtitle. If only the later one moves to mend it, no repair lists it as `fixed`.
 - A passage is a run of consecutive overlong subtitles with less than a second between them.
-- A report keeps the style that it was made with. A later change of style doesn't alter it.
+- A file may start with blank lines, even before `WEBVTT`, and may have no subtitles. A line of spaces is text in WebVTT only once its block's time line has gone by.
+- A block that starts with `NOTE`, `STYLE` or `REGION` and has a time line next is a subtitle of that name. The `WEBVTT` block is never a subtitle.
+- A file's order is judged in frames, so two starts on one frame may come in either order. The 2,000 bytes of a text are counted with its lines joined by LF.
+- `bad_file` points at a block's first line if its text is too long or it's the 10,001st subtitle, unless its time line or a stray `-->` is at fault too.
+- If a text of nothing but spaces is rebroken to nothing, the download has an empty line in its place.
+- A report keeps the style that it was made with. A later change of style alters neither it nor its download.
 - A submission that's repeated within a day under the same `idempotency-key` isn't saved again. It gets the first reply, even if the style has changed or the file has been deleted, or 409 `already_done` if that reply was too large to keep.
 - Language tags ignore case, and pt-BR doesn't fall back to pt.
 - Joining needs no invitation. The quota is 1,000 files for each member, with no limit on their bytes in all or on how many are submitted at once.
