@@ -5,6 +5,7 @@ import ./promises
 import ./reading
 import ./style { Style }
 import ./subtitles { FrameRate, Subtitle }
+import ./tags { Markup }
 
 // An overlap or a small gap is a fault of the earlier of the two subtitles.
 pub type Fault =
@@ -28,15 +29,25 @@ pub type Checker {
   claim @cuts.margin == @style.cut_margin_frames
   claim @lines.max_length == @style.max_line_length and @lines.max_lines == @style.max_lines
 
-pub fn Checker.new(style: Style, frame_rate: FrameRate, cuts: [Int]) -> Checker {
-  claim result.style == style and result.frame_rate == frame_rate
+pub fn Checker.new(
+  style: Style,
+  frame_rate: FrameRate,
+  cuts: [Int],
+  markup: Markup = :common,
+) -> Checker {
+  claim result.style == style and result.frame_rate == frame_rate and result.lines.markup == markup
   claim is_permutation(result.cuts.frames, cuts)
 
-  Checker { style, frame_rate, cuts: Cuts(cuts, style.cut_margin_frames), lines: LineRules(style) }
+  Checker {
+    style,
+    frame_rate,
+    cuts: Cuts(cuts, style.cut_margin_frames),
+    lines: LineRules(style, markup),
+  }
 }
 
 pub fn Checker.frames_to_read(self, text: Str) -> Int {
-  characters = reading.character_count(text)
+  characters = reading.character_count(text, @lines.markup)
   reading.frames_to_read(characters, @frame_rate, @style.max_characters_per_second)
 }
 

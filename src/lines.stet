@@ -1,19 +1,21 @@
 // A style's rules for a subtitle's lines.
 import unicode
 import ./style { LineCount, LineLength, Style }
-import ./tags
+import ./tags { Markup }
 import ./visible
 
 pub type LineRules {
   pub readonly max_length: LineLength,
   pub readonly max_lines: LineCount,
+  pub readonly markup: Markup,
   bad_endings: Set<Text>,  // by `word_keys`
 }
 
-pub fn LineRules.new(style: Style) -> LineRules {
+pub fn LineRules.new(style: Style, markup: Markup = :common) -> LineRules {
   LineRules {
     max_length: style.max_line_length,
     max_lines: style.max_lines,
+    markup,
     bad_endings: Set.of(style.no_break_after.flat_map(word => word_keys(visible.part(word)))),
   }
 }
@@ -57,7 +59,7 @@ pub fn LineRules.is_bad_ending(self, word: Str) -> Bool {
 
 // Counts the line breaks that follow a word which shouldn't end a line.
 pub fn LineRules.count_bad_endings(self, text: Str) -> Int {
-  lines = tags.strip(text).lines()
+  lines = tags.strip(text, @markup).lines()
   if lines.is_empty() { return 0 }
   lines[..lines.size - 1].count(line => {
     line.words().list().last_where(word => not visible.is_blank(word)) is some(word)
@@ -66,11 +68,11 @@ pub fn LineRules.count_bad_endings(self, text: Str) -> Int {
 }
 
 pub fn LineRules.has_long_line(self, text: Str) -> Bool {
-  tags.strip(text).lines().any(line => visible.length(line) > @max_length)
+  tags.strip(text, @markup).lines().any(line => visible.length(line) > @max_length)
 }
 
 pub fn LineRules.has_too_many_lines(self, text: Str) -> Bool {
-  tags.strip(text).lines().size > @max_lines
+  tags.strip(text, @markup).lines().size > @max_lines
 }
 
 pub fn LineRules.fits(self, text: Str) -> Bool {

@@ -61,7 +61,7 @@ fn Passage.runs_into(self, index: Int, subtitle: Subtitle, checker: Checker) -> 
 // Returns 0 if the subtitle fits on the screen, and can be read in its time.
 fn excess(subtitle: Subtitle, checker: Checker) -> Int {
   style = checker.style
-  characters = reading.character_count(subtitle.text)
+  characters = reading.character_count(subtitle.text, checker.lines.markup)
   frames = subtitle.end - subtitle.start
   readable =
     reading.readable_characters(frames, checker.frame_rate, style.max_characters_per_second)

@@ -3,7 +3,7 @@
 import ./faults { Checker, Fault }
 import ./reading { character_count, is_readable }
 import ./subtitles { Subtitle }
-import ./tags
+import ./tags { Markup }
 import ./visible
 
 // Each subtitle has the same words, byte for byte and in the same order.
@@ -14,9 +14,10 @@ spec fn keeps_every_word(before: [Subtitle], after: [Subtitle]) -> Bool {
 
 // A tag holds its word together, spaces and all. So breaking a line inside a tag, or making one out
 // of what was text, would change these words.
-spec fn keeps_every_tag(before: [Subtitle], after: [Subtitle]) -> Bool {
-  after.size == before.size
-    and every i, subtitle in after { tags.words(subtitle.text) == tags.words(before[i].text) }
+spec fn keeps_every_tag(before: [Subtitle], after: [Subtitle], markup: Markup) -> Bool {
+  after.size == before.size and every i, subtitle in after {
+    tags.words(subtitle.text, markup) == tags.words(before[i].text, markup)
+  }
 }
 
 pub spec fn is_within_distance(before: Subtitle, start: Int, end: Int, distance: Int) -> Bool {
@@ -68,9 +69,10 @@ pub spec fn does_no_harm(
   after: [Subtitle],
   distance: Int,
   min_gap: Int,
+  markup: Markup,
 ) -> Bool {
   keeps_every_word(before, after)
-    and keeps_every_tag(before, after)
+    and keeps_every_tag(before, after, markup)
     and stays_within(distance, before, after)
     and adds_no_overlap(before, after)
     and widens_no_overlap(before, after)
@@ -87,17 +89,22 @@ spec fn straddles_awkwardly(subtitle: Subtitle, cut: Int, margin: Int) -> Bool {
 pub spec fn passes(subtitles: [Subtitle], index: Int, checker: Checker) -> Bool {
   require 0 <= index < subtitles.size
 
-  (subtitle, style) = (subtitles[index], checker.style)
+  (subtitle, style, markup) = (subtitles[index], checker.style, checker.lines.markup)
   (frames, text) = (subtitle.end - subtitle.start, subtitle.text)
-  is_readable(character_count(text), frames, checker.frame_rate, style.max_characters_per_second)
+  is_readable(
+    character_count(text, markup),
+    frames,
+    checker.frame_rate,
+    style.max_characters_per_second,
+  )
     and frames >= style.min_duration_frames
     and (index + 1 == subtitles.size
       or subtitles[index + 1].start - subtitle.end >= style.min_gap_frames)
     and not checker.cuts.frames.any(
       cut => straddles_awkwardly(subtitle, cut, style.cut_margin_frames)
     )
-    and tags.strip(text).lines().size <= style.max_lines
-    and tags.strip(text).lines().all(line => visible.length(line) <= style.max_line_length)
+    and tags.strip(text, markup).lines().size <= style.max_lines
+    and tags.strip(text, markup).lines().all(line => visible.length(line) <= style.max_line_length)
     and checker.lines.count_bad_endings(text) == 0
 }
 
@@ -105,13 +112,13 @@ pub spec fn passes(subtitles: [Subtitle], index: Int, checker: Checker) -> Bool 
 pub spec fn has_fault(subtitles: [Subtitle], index: Int, fault: Fault, checker: Checker) -> Bool {
   require 0 <= index < subtitles.size
 
-  (subtitle, style) = (subtitles[index], checker.style)
+  (subtitle, style, markup) = (subtitles[index], checker.style, checker.lines.markup)
   (start, end, text) = (subtitle.start, subtitle.end, subtitle.text)
   (cuts, margin) = (checker.cuts.frames, style.cut_margin_frames)
   has_next = index + 1 < subtitles.size
   match fault {
     :too_fast => not is_readable(
-      character_count(text),
+      character_count(text, markup),
       end - start,
       checker.frame_rate,
       style.max_characters_per_second,
@@ -122,8 +129,8 @@ pub spec fn has_fault(subtitles: [Subtitle], index: Int, fault: Fault, checker: 
     :starts_just_before_cut => cuts.any(cut => start < cut < end and cut - start < margin)
     :ends_just_after_cut => cuts.any(cut => start < cut < end and end - cut < margin)
     :line_too_long =>
-      tags.strip(text).lines().any(line => visible.length(line) > style.max_line_length)
-    :too_many_lines => tags.strip(text).lines().size > style.max_lines
+      tags.strip(text, markup).lines().any(line => visible.length(line) > style.max_line_length)
+    :too_many_lines => tags.strip(text, markup).lines().size > style.max_lines
     :bad_line_ending => checker.lines.count_bad_endings(text) > 0
   }
 }

@@ -1,14 +1,14 @@
 // How long a text takes to read.
 import ./style { ReadingSpeed }
 import ./subtitles { FrameRate }
-import ./tags
+import ./tags { Markup }
 import ./visible
 
 // Counts the characters that a viewer sees, with one space between each pair of words. So the count
 // is the same wherever the lines break.
-pub fn character_count(text: Str) -> Int {
+pub fn character_count(text: Str, markup: Markup) -> Int {
   var count = 0
-  for word in tags.strip(text).words() {
+  for word in tags.strip(text, markup).words() {
     length = visible.length(word)
     if length > 0 { count += Int(count > 0) + length }
   }
@@ -16,8 +16,8 @@ pub fn character_count(text: Str) -> Int {
   count
 }
 
-expect character_count(each("It is so", "It is\nso", " It  is \r\nso\n")) == 8
-expect character_count(each("caf\u{e9}", "cafe\u{301}")) == 4
+expect character_count(each("It is so", "It is\nso", " It  is \r\nso\n"), :common) == 8
+expect character_count(each("caf\u{e9}", "cafe\u{301}"), :common) == 4
 
 // Characters per second are `characters * rate / frames`, and a rate's units are thousandths.
 pub spec fn is_readable(characters: Int, frames: Int, rate: FrameRate, speed: Int) -> Bool {

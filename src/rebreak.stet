@@ -1,14 +1,14 @@
 // Choosing new line breaks for a subtitle.
 import ./breaks { Break }
 import ./lines { LineRules }
-import ./tags
+import ./tags { Markup }
 import ./visible
 
 // Returns the text with better line breaks, or just as it is if none are better. Fitting on the
 // screen matters more than how the lines end.
 pub fn rebreak(text: Str, rules: LineRules) -> Text {
   claim result.word_list() == text.word_list()
-  claim tags.words(result) == tags.words(text)
+  claim tags.words(result, rules.markup) == tags.words(text, rules.markup)
 
   fits = rules.fits(text)
   bad_endings = rules.count_bad_endings(text)
@@ -18,16 +18,16 @@ pub fn rebreak(text: Str, rules: LineRules) -> Text {
   if fits and layout.bad_endings >= bad_endings { return text }
 
   // The layout makes no new tag if the search is right. This keeps a mistake there harmless.
-  rebroken = with_line_starts(text, layout.line_starts)
-  if tags.words(rebroken) == tags.words(text) { rebroken } else { text }
+  rebroken = with_line_starts(text, layout.line_starts, rules.markup)
+  if tags.words(rebroken, rules.markup) == tags.words(text, rules.markup) { rebroken } else { text }
 }
 
 // Puts a line feed before each word whose position is listed, and a space between the others.
-fn with_line_starts(text: Str, line_starts: [Int]) -> Text {
+fn with_line_starts(text: Str, line_starts: [Int], markup: Markup) -> Text {
   claim result.word_list() == text.word_list()
 
   var output = ""
-  for position, word in tags.words(text) {
+  for position, word in tags.words(text, markup) {
     if position > 0 {
       output.push(if line_starts.has(position) { '\n' } else { ' ' })
     }
@@ -47,10 +47,10 @@ data Word {
 }
 
 fn measure_words(text: Str, rules: LineRules) -> List<Word> {
-  earliest_line_starts = tags.earliest_line_starts(tags.words(text))
+  earliest_line_starts = tags.earliest_line_starts(tags.words(text, rules.markup), rules.markup)
   var measured = List<Word>()
   for line in text.split('\n') {
-    words = tags.words(line).map(word => tags.strip(word))
+    words = tags.words(line, rules.markup).map(word => tags.strip(word, rules.markup))
     breaks_before = breaks.before_each_word(words)
     for position, word in words {
       // After a blank word, the line still seems to end with the one before.

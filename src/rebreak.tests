@@ -4,7 +4,9 @@ import ./samples { english }
 import ./style { LineCount, Style }
 
 // English has two lines of 20 characters.
-fn rebroken(text: Str, style: Style = english) -> Text { rebreak(text, LineRules(style)) }
+fn rebroken(text: Str, style: Style = english, markup: Markup = :common) -> Text {
+  rebreak(text, LineRules(style, markup))
+}
 
 test "a long line is broken evenly, with the longer part below in a tie" {
   expect rebroken("We should have left an hour ago") == "We should have\nleft an hour ago"
@@ -189,19 +191,23 @@ test "a tag on a line of its own costs the speakers no line" {
 }
 
 // A slow model of tags, which tries every part of a text against their definition.
-fn is_one_tag(part: Str) -> Bool {
+fn is_one_tag(part: Str, markup: Markup) -> Bool {
   lower = part.lower_ascii()
   ["i", "b", "u", "font"].any(name => lower == "<{name}>" or lower == "</{name}>")
     or (lower.starts_with("<font ") and part.find('>') == part.size - 1 and not part.has('\n'))
+    or (markup is :webvtt
+      and part.starts_with("<")
+      and part.find('>') == part.size - 1
+      and not part.has('\n'))
     or (part.starts_with(`{\`) and part.find('}') == part.size - 1 and not part.has('\n'))
 }
 
 // Returns an ASCII text's tags, and the rest of it.
-fn part_tags(text: Str) -> (List<Text>, Text) {
+fn part_tags(text: Str, markup: Markup) -> (List<Text>, Text) {
   var found = List<Text>(), rest = "", at = 0
   while at < text.size {
     var end = at + 1
-    while end <= text.size and not is_one_tag(text[at..end]) { end += 1 }
+    while end <= text.size and not is_one_tag(text[at..end], markup) { end += 1 }
     if end <= text.size {
       found.push(text[at..end])
       at = end
@@ -233,6 +239,7 @@ test "the best layout is chosen of those that break no tag and make none" (
   seed: u64,
   max_lines: LineCount,
 ) {
+  markup = each(Markup.all)
   var rng = random.new(seed), words = List<Text>(), lines = List<Text>()
   for _ in 0..2 + rng.below(3) {
     line = List.filled_by(rng.below(2), _ => copy closers[rng.below(closers.size)])
@@ -242,19 +249,20 @@ test "the best layout is chosen of those that break no tag and make none" (
   }
 
   text = lines.join("\n")
-  (kept, seen) = part_tags(text)
+  (kept, seen) = part_tags(text, markup)
   fitting = all_layouts(words).filter(layout => {
     if layout.lines().size > max_lines { return false }
-    (own, rest) = part_tags(layout)
+    (own, rest) = part_tags(layout, markup)
     own == kept and fits(rest, 20, max_lines)
   })
 
-  found = rebroken(text, Style { ..english, max_lines })
+  found = rebroken(text, Style { ..english, max_lines }, markup)
   if fits(seen, 20, max_lines) or fitting.is_empty() {
     expect found == text
   } else {
     expect fitting.has(found)
-    expect fitting.map(layout => rank(part_tags(layout).1)).min() == rank(part_tags(found).1)
+    expect fitting.map(layout => rank(part_tags(layout, markup).1)).min()
+      == rank(part_tags(found, markup).1)
   }
 }
 

@@ -28,6 +28,7 @@ pub fn repair(submitted: [Subtitle], checker: Checker) -> Report {
   require is_in_order(submitted)
   claim does_no_harm(
     submitted, result.subtitles, checker.style.max_shift_frames, checker.style.min_gap_frames,
+    checker.lines.markup,
   )
 
   // A file that passes comes back unchanged.
@@ -65,6 +66,7 @@ fn propose(submitted: [Subtitle], checker: Checker) -> List<Subtitle> {
   require is_in_order(submitted)
   claim does_no_harm(
     submitted, result, checker.style.max_shift_frames, checker.style.min_gap_frames,
+    checker.lines.markup,
   )
 
   spans = retime(submitted, checker)

@@ -1,8 +1,9 @@
 import random
 import ./samples { broadcast, english, shown }
+import ./tags { Markup }
 
-fn report_on(subtitles: [Subtitle], cuts: [Int] = []) -> Report {
-  repair(subtitles, Checker(english, 24, cuts))
+fn report_on(subtitles: [Subtitle], cuts: [Int] = [], markup: Markup = :common) -> Report {
+  repair(subtitles, Checker(english, 24, cuts, markup))
 }
 
 test "a file that passes comes back unchanged" {
@@ -199,7 +200,7 @@ test "tags around words change no time, fault, excess or line break" (seed: u64)
     plain.push(shown(start, end, without_sample_tags(text)))
   }
 
-  (expected, found) = (report_on(plain), report_on(tagged))
+  (expected, found) = (report_on(plain), report_on(tagged, markup: each(Markup.all)))
   for index, subtitle in found.subtitles {
     expect Subtitle { ..subtitle, text: without_sample_tags(subtitle.text) }
       == expected.subtitles[index]
@@ -240,4 +241,64 @@ test "the gap after a sign is kept" {
   expect report.problems
     == [Problem { index: 0, faults: [:overlaps_next] }, Problem { index: 2, faults: [:too_fast] }]
   expect report.excesses() == [2]
+}
+
+fn webvtt_report(text: Str) -> Report {
+  repair([shown(25, 225, text)], Checker(broadcast, 25, [], :webvtt))
+}
+
+fn webvtt_text(text: Str) -> Text { webvtt_report(text).subtitles[0].text }
+
+test "only in WebVTT is any tag unseen, and an escape one character" {
+  text = "<c.yellow>Tom &amp; Jerry walked back to the old bridge.</c>"
+  expect webvtt_report(text).outcome is :passed
+  expect repaired_text(text) == text.replace("walked ", "walked\n")
+  expect webvtt_text("&lt;i&gt;We walked all the way back to the bridge")
+    == "&lt;i&gt;We walked all the way\nback to the bridge"
+}
+
+const escaped_words: List<Text> = [
+  "&amp;", "R&amp;B:", "&lt;", "go&gt;", "&rlm;-", "the&lrm;", "&lrm;", "so&nbsp;", "&nbsp;?",
+]
+
+// Turns WebVTT into common markup. The signs stand in for angle brackets, which could make a tag.
+fn without_webvtt(text: Str) -> Text {
+  var plain = copy text
+  for (written, meaning) in [
+    ("<c.a b>", ""),
+    ("</c>", ""),
+    ("&amp;", "&"),
+    ("&lt;", "≤"),
+    ("&gt;", "≥"),
+    ("&nbsp;", "\u{a0}"),
+    ("&lrm;", "\u{200e}"),
+    ("&rlm;", "\u{200f}"),
+  ] {
+    plain = plain.replace(written, meaning)
+  }
+
+  plain
+}
+
+test "every rule takes WebVTT's escapes as their characters, and sees through its tags" (
+  seed: u64,
+) {
+  var rng = random.new(seed), written = List<Subtitle>()
+  words = vocabulary + escaped_words
+  for start in 0..600 by 60 {
+    var text = ""
+    for position in 0..1 + rng.below(10) {
+      if position > 0 { text.add(spaces[rng.below(spaces.size)]) }
+      word = words[rng.below(words.size)]
+      text.add("<c.a b>".repeat(rng.below(2)) + word + "</c>".repeat(rng.below(2)))
+    }
+
+    written.push(shown(start, start + 1 + rng.below(65), text))
+  }
+
+  expected = report_on(written.map(each => Subtitle { ..each, text: without_webvtt(each.text) }))
+  found = report_on(written, markup: :webvtt)
+  expect found.subtitles.map(each => Subtitle { ..each, text: without_webvtt(each.text) })
+    == expected.subtitles
+  expect found.problems == expected.problems and found.excesses() == expected.excesses()
 }

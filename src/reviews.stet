@@ -49,7 +49,9 @@ spec fn is_review_of(review: Review, sent: Submission, language_style: Style) ->
     and is_in_order(subtitles)
     and review.report
       == repair(subtitles, Checker(review.style, sent.frame_rate, sent.cut_frames()))
-    and does_no_harm(subtitles, review.report.subtitles, distance, language_style.min_gap_frames)
+    and does_no_harm(
+      subtitles, review.report.subtitles, distance, language_style.min_gap_frames, :common,
+    )
 }
 
 // Fails with 400 if the file can't be checked.

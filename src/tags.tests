@@ -14,8 +14,9 @@ test "every kind of tag is stripped, in any case, and is never split into words"
     `{\fnComic Sans<i>}`,
   )
 
-  expect strip("{tag}é{tag}>\n}{tag}") == "é>\n}"
-  expect words(" a{tag}b {tag}\n") == ["a{tag}b", tag]
+  markup = each(Markup.all)
+  expect strip("{tag}é{tag}>\n}{tag}", markup) == "é>\n}"
+  expect words(" a{tag}b {tag}\n", markup) == ["a{tag}b", tag]
 }
 
 test "anything else is text" {
@@ -36,10 +37,28 @@ test "anything else is text" {
     "\{\\an8\r\n}",
   )
 
-  expect strip(text) == text and words(text) == text.words().list()
+  expect strip(text, :common) == text and words(text, :common) == text.words().list()
 }
 
 test "a tag that isn't closed doesn't hide one that is" {
-  expect strip(`{\a <i>b`) == `{\a b`
-  expect strip("<font a\n<i>b") == "<font a\nb"
+  expect strip(`{\a <i>b`, each(Markup.all)) == `{\a b`
+  expect strip("<font a\n<i>b", each(Markup.all)) == "<font a\nb"
+}
+
+test "in WebVTT, anything up to the first > on its line is a tag" {
+  tag = each("<c.yellow>", "</c>", "<v Ann Lee>", "<00:01.500>", "<>", "< a <i>", "<v A&amp;B>")
+  expect strip("{tag}é>{tag}", :webvtt) == "é>"
+  expect words("a{tag}b {tag}", :webvtt) == ["a{tag}b", tag]
+  expect strip("a < b\nc > d", :webvtt) == "a < b\nc > d"
+}
+
+test "only WebVTT has escapes" {
+  text = "&amp;&lt;&gt;&nbsp;&lrm;&rlm;"
+  expect strip(text, :webvtt) == "&<>\u{a0}\u{200e}\u{200f}"
+  expect strip(text, :common) == text
+}
+
+test "an escape is read once, and never makes a tag" {
+  expect strip("&lt;i&gt; &lt;b> &amp;lt;", :webvtt) == "<i> <b> &lt;"
+  expect strip("&am<i>p; &AMP; &#38; &amp &", :webvtt) == "&amp; &AMP; &#38; &amp &"
 }
