@@ -4,36 +4,42 @@ import ./visible
 
 pub type Break = allowed | required | forbidden
 
-// Whether a new line may begin at each word of one of the translator's lines. A word that can't be
-// seen stays with the one before it, or if it starts the line, with the one after.
-pub fn before_each_word(line: [Text]) -> List<Break> {
-  words = line.map(word => visible.part(word))
-  seen_breaks = before_each_seen_word(words.filter(word => not word.is_empty()))
-  var breaks = List<Break>(), seen_count = 0
-  for position, word in words {
-    breaks.push(
-      if position == 0 {
-        seen_breaks.first() else :allowed
-      } else if word.is_empty() or seen_count == 0 {
-        :forbidden
-      } else {
-        seen_breaks[seen_count]
-      }
-    )
-
-    seen_count += Int(not word.is_empty())
+// Whether a new line may begin at each word of one of the translator's lines, which have been
+// stripped of their tags. A word that can't be seen stays with the one before it, or if it starts
+// the line or has a voice, with the one after.
+pub fn before_each_word(line: [Text], has_voice: [Bool]) -> List<Break> {
+  // A group has at most one word that can be seen, and a line can only begin at its first.
+  var starts = List<Int>(), seen = List<Text>(), is_voiced = List<Bool>()
+  for position, word in line {
+    part = visible.part(word)
+    if edit seen.last() is some(group)
+        and (group.is_empty() or (part.is_empty() and not has_voice[position])) {
+      group.add(part)
+      if has_voice[position] { is_voiced[is_voiced.size - 1] = true }
+    } else {
+      starts.push(position)
+      seen.push(part)
+      is_voiced.push(has_voice[position])
+    }
   }
 
+  var breaks = List.filled(line.size, Break.forbidden)
+  for group, before in before_each_seen_word(seen, is_voiced) { breaks[starts[group]] = before }
   breaks
 }
 
 // A dash at the start of a line shows a new speaker, so a speaker's dash has to be there and no
 // other may. A mark that's set off by a space, as in French, stays with its word.
-fn before_each_seen_word(line: [Text]) -> List<Break> {
+fn before_each_seen_word(line: [Text], has_voice: [Bool]) -> List<Break> {
   var breaks = List<Break>()
   for position, word in line {
+    // In "- <v Ann>No", the dash and the voice show the same speaker.
+    follows_speaker_dash = position > 0
+      and breaks[position - 1] is :required
+      and not has_voice[position - 1]
+      and line[position - 1].chars.all(is_dash)
     breaks.push(
-      if starts_speech(line, position) {
+      if starts_speech(line, position) or (has_voice[position] and not follows_speaker_dash) {
         :required
       } else if position == 0 {
         :allowed

@@ -48,10 +48,12 @@ data Word {
 
 fn measure_words(text: Str, rules: LineRules) -> List<Word> {
   earliest_line_starts = tags.earliest_line_starts(tags.words(text, rules.markup), rules.markup)
-  var measured = List<Word>()
+  var measured = List<Word>(), has_spoken = false
   for line in text.split('\n') {
-    words = tags.words(line, rules.markup).map(word => tags.strip(word, rules.markup))
-    breaks_before = breaks.before_each_word(words)
+    written = tags.words(line, rules.markup)
+    words = written.map(word => tags.strip(word, rules.markup))
+    has_voice = written.map(word => tags.starts_with_voice(word, rules.markup))
+    breaks_before = breaks.before_each_word(words, has_voice)
     for position, word in words {
       // After a blank word, the line still seems to end with the one before.
       is_bad_ending = if visible.is_blank(word) {
@@ -60,8 +62,10 @@ fn measure_words(text: Str, rules: LineRules) -> List<Word> {
         rules.is_bad_ending(word)
       }
 
-      // Tags on a line of their own are nobody's speech, so the first speaker can join them.
-      is_first = position == 0 and measured.all(each => each.is_only_tags)
+      // Tags on a line of their own are nobody's speech, so the first speaker can join them, and so
+      // can the one whose voice they give.
+      is_first = position == 0 and not has_spoken
+      has_spoken = not word.is_empty() or (has_spoken and not has_voice[position])
       measured.push(Word {
         length: visible.length(word),
         is_only_tags: word.is_empty(),

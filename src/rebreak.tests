@@ -408,6 +408,51 @@ test "a line is kept from the one above just when it starts with a label" (
   }
 }
 
+fn voiced(text: Str) -> Text { rebroken(text, markup: :webvtt) }
+
+test "a voice that stands alone stays with the word after it" {
+  expect voiced("Well then </v> <v Bob> No, not now.") == "Well then </v>\n<v Bob> No, not now."
+  expect voiced("So\nso\n<i> <v Bob>No") == "So so\n<i> <v Bob>No"
+  expect voiced("So\nso <v Bob>\nNo") == "So so\n<v Bob> No"
+}
+
+test "a voice and a dash or a label beside it are one speaker" {
+  reply = each("- <v Bob>No", "<v Bob>- No", "<v Bob> - No", "<v Bob>BOB: No")
+  expect voiced("So\nso\n{reply}") == "So so\n{reply}"
+  expect voiced("\nSo\nso? {reply}") == "So so?\n{reply}"
+  expect voiced("<v Ann>\n- Yes\n<v Bob>\n- No") == "<v Ann> - Yes\n<v Bob> - No"
+}
+
+test "a voice is parted from any word before it" {
+  last = each("the", "wait -", "ten&nbsp;", "<v Ann>-")
+  expect voiced("\n\n{last} <v Bob>No") == "{last}\n<v Bob>No"
+}
+
+type Speeches = List<(Phrases, Bool)> where 1 <= it.size <= 3
+
+test "each voice gets its own lines" (speeches: Speeches, width: Width, max_lines: LineCount) {
+  voice = each("<v Ann Lee>", "<i><v.loud Bob>")
+  var text = "\n\n\n\n", layouts: List<Text> = [""]
+  for index, (phrases, has_own_line) in speeches {
+    parts: List<Text> = ["{voice}go"] + phrases.map(phrase => copy phrase.text)
+    text.add("{if has_own_line { "\n" } else { " " }}{parts.join(" ")}")
+    layouts = layouts.flat_map(above => {
+      all_layouts(parts).map(own => if index == 0 { copy own } else { "{above}\n{own}" })
+    })
+  }
+
+  fitting = layouts.filter(layout => fits(layout.replace(voice, ""), width, max_lines))
+  style = Style { ..english, max_line_length: width, max_lines, no_break_after: [] }
+  found = rebroken(text, style, :webvtt)
+  if fitting.is_empty() {
+    expect found == text
+  } else {
+    expect fitting.has(found)
+    expect fitting.map(layout => rank(layout.replace(voice, ""))).min()
+      == rank(found.replace(voice, ""))
+  }
+}
+
 fn layouts_apart(first: [Text], second: [Text]) -> List<Text> {
   all_layouts(first).flat_map(above => all_layouts(second).map(below => "{above}\n{below}"))
 }

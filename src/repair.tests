@@ -302,3 +302,9 @@ test "every rule takes WebVTT's escapes as their characters, and sees through it
     == expected.subtitles
   expect found.problems == expected.problems and found.excesses() == expected.excesses()
 }
+
+test "a voice begins a new speaker, but never makes a passing subtitle fail" {
+  expect webvtt_text("<v Ann>Are you\ncoming tonight?\n<v Bob>No.")
+    == "<v Ann>Are you coming tonight?\n<v Bob>No."
+  expect webvtt_report("<v Ann>Coming? <v Bob>No.").outcome is :passed
+}

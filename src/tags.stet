@@ -1,4 +1,5 @@
 // Tags such as <i>, <font color="red"> and {\an8}, which a player obeys and doesn't show.
+import ./visible
 
 // WebVTT has all the common tags. It also takes anything in angle brackets for one, and has
 // escapes.
@@ -100,6 +101,23 @@ pub fn words(text: Str, markup: Markup) -> List<Str> {
 
   if start < text.size { found.push(text[start..]) }
   found
+}
+
+// Whether the word has a voice, such as <v Ann> or <v.loud Ann>, with nothing to be seen before it.
+pub fn starts_with_voice(word: Str, markup: Markup) -> Bool {
+  if markup is not :webvtt { return false }
+  var at = 0
+  while at < word.size {
+    rest = word.bytes[at..]
+    size = tag_size(rest, markup)
+    if size is not none and rest.starts_with("<v") and rest[2] is ' ' | '\t' | '.' | '>' {
+      return visible.part(strip(word[..at], markup)).is_empty()
+    }
+
+    at += size else 1
+  }
+
+  false
 }
 
 // For each of a text's words, the position of the first that can share a line with it. An opening

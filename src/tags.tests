@@ -62,3 +62,15 @@ test "an escape is read once, and never makes a tag" {
   expect strip("&lt;i&gt; &lt;b> &amp;lt;", :webvtt) == "<i> <b> &lt;"
   expect strip("&am<i>p; &AMP; &#38; &amp &", :webvtt) == "&amp; &AMP; &#38; &amp &"
 }
+
+test "a voice starts a word even behind tags and invisible marks, but only in WebVTT" {
+  front = each("", "<i>", "</v><c.a>", "&lrm;", "\u{202b}<b>")
+  word = front + each("<v Ann>", "<v.loud Ann Lee>", "<v\tAnn>", "<v>") + each("", "Hi")
+  expect starts_with_voice(word, :webvtt) and not starts_with_voice(word, :common)
+}
+
+test "nothing else is a voice at the start of a word" {
+  word =
+    each("a<v Ann>", "&amp;<v Ann>", "<video>", "<V Ann>", "</v>", "<v", "&lt;v.a>", "<c <v Ann>")
+  expect not starts_with_voice(word, :webvtt)
+}
