@@ -6,11 +6,11 @@ import ./promises { does_no_harm }
 import ./repair { repair }
 import ./state { Review }
 import ./style { LanguageTag, Shift, Style }
-import ./subtitles { Frame, FrameRate, is_in_order, Subtitle }
+import ./subtitles { Frame, FrameRate, is_in_order, max_subtitles, max_text_bytes, Subtitle }
 
 type Title = Text where 1 <= it.char_count() <= 200
-type SentText = Text where it.size <= 2_000
-type SentSubtitles = List<SentSubtitle> where it.size <= 10_000
+type SentText = Text where it.size <= max_text_bytes
+type SentSubtitles = List<SentSubtitle> where it.size <= max_subtitles
 
 pub data SentSubtitle { start: Frame, end: Frame, text: SentText }
   where start < end, "must end after it starts"

@@ -4,6 +4,9 @@ import json { Json }
 // Frames per second, such as 25 or 23.976.
 pub type FrameRate = Decimal(3) where 1 <= it <= 1_000
 
+pub const max_subtitles = 10_000
+pub const max_text_bytes = 2_000
+
 pub const last_frame = 1_000_000_000
 pub type Frame = Int where 0 <= it <= last_frame
 

@@ -1,0 +1,135 @@
+// Reading an SRT or WebVTT file, and noting where its times and texts are.
+import ./subtitles { FrameRate, last_frame, max_subtitles, max_text_bytes, Span, Subtitle }
+import ./tags { Markup }
+import ./times { frame_at }
+
+pub table Format | markup: Markup {
+  srt            | :common
+  vtt            | :webvtt
+}
+
+// The bytes of a file from `from` up to, but not including, `to`.
+pub data Place { from: Int, to: Int }
+
+// A subtitle as it's written. Its text's place leaves out the ending of the last line.
+pub data Cue { milliseconds: Span, start: Place, end: Place, text: Place, ends_lines_in_crlf: Bool }
+
+pub type Source {
+  pub readonly format: Format,
+  pub readonly text: Text,
+  pub readonly frame_rate: FrameRate,
+  pub readonly subtitles: List<Subtitle>,
+  pub readonly cues: List<Cue>,
+}
+  claim @cues.size == @subtitles.size
+
+// Lines are counted from 1.
+pub data BadFile { line: Int, reason: Literal }
+
+pub fn parse(text: Str, format: Format, frame_rate: FrameRate) -> Source {
+  blocks = split_blocks(text, format)
+  if format is :vtt and blocks.first()?.first.word(text) != "WEBVTT" {
+    fail BadFile { line: blocks.first()?.first.number else 1, reason: "must begin with WEBVTT" }
+  }
+
+  var subtitles = List<Subtitle>(), cues = List<Cue>()
+  for index, block in blocks {
+    time_line = block.time_line else {
+      block.check_no_stray_arrow()
+      if format is :vtt and (index == 0 or block.first.word(text) is "NOTE" | "STYLE" | "REGION") {
+        continue
+      }
+
+      fail block.first.bad("this block has no time line")
+    }
+
+    cue = read_cue(text, time_line, block.to)
+    start = frame_at(cue.milliseconds.start, frame_rate)
+    end = frame_at(cue.milliseconds.end, frame_rate)
+    if max(start, end) > last_frame { fail time_line.bad(too_late) }
+    if end <= start { fail time_line.bad("this subtitle lasts no frames") }
+    if subtitles.last() is some(previous) and start < previous.start {
+      fail time_line.bad("this subtitle starts before the one above")
+    }
+
+    block.check_no_stray_arrow()
+    words = text[cue.text.from..cue.text.to].replace("\r\n", "\n")
+    if words.size > max_text_bytes { fail block.first.bad("this subtitle's text is too long") }
+    if subtitles.size == max_subtitles { fail block.first.bad("there are too many subtitles") }
+    subtitles.push(Subtitle { start, end, text: words })
+    cues.push(cue)
+  }
+
+  Source { format, text, frame_rate, subtitles, cues }
+}
+
+const too_late: Literal = "a time is beyond the last frame"
+const not_a_time_line: Literal = "a time line must be like 00:01:02,345 --> 00:01:04,567"
+
+// `block_end` is where the subtitle's last line ends.
+fn read_cue(text: Str, time_line: Line, block_end: Int) -> Cue {
+  (from, to) = (time_line.from, time_line.to)
+  (start, some(rest)) = text[from..to].cut_text(" --> ") else fail time_line.bad(not_a_time_line)
+  end = rest[..rest.find_in(blanks) else rest.size]
+  milliseconds = Span { start: times.parse(start), end: times.parse(end) } catch e {
+    fail time_line.bad(if e is :too_late { too_late } else { not_a_time_line })
+  }
+
+  ends_lines_in_crlf = text.bytes[to..].starts_with("\r\n")
+  Cue {
+    milliseconds,
+    start: Place { from, to: from + start.size },
+    end: Place { from: to - rest.size, to: to - rest.size + end.size },
+    text: Place { from: min(to + 1 + Int(ends_lines_in_crlf), block_end), to: block_end },
+    ends_lines_in_crlf,
+  }
+}
+
+// A line's bytes leave out its ending.
+data Line { number: Int, from: Int, to: Int }
+
+fn Line.word(self, text: Str) -> Str { text[@from..@to].words().first() else "" }
+
+fn Line.bad(self, reason: Literal) -> BadFile { BadFile { line: @number, reason } }
+
+// The time line is whichever of the first two lines has an arrow first. It may not be a good one.
+data Block { first: Line, to: Int, time_line: Line? = none, stray_arrow: Line? = none }
+
+fn Block.check_no_stray_arrow(self) {
+  if @stray_arrow is some(line) { fail line.bad("--> may only be in a time line") }
+}
+
+const blanks = ascii_set(" \t")
+
+fn split_blocks(text: Str, format: Format) -> List<Block> {
+  var blocks = List<Block>(), is_in_block = false, is_in_subtitle = false
+  var from = text.size - text.trim_prefix("\u{feff}").size, number = 0
+  for piece in text[from..].split('\n') {
+    content = if from + piece.size < text.size { piece.trim_suffix("\r") } else { piece }
+    number += 1
+    line = Line { number, from, to: from + content.size }
+    from += piece.size + 1
+
+    keeps_spaces = format is :vtt and is_in_subtitle
+    if content.is_empty() or (content.skip(0, blanks) == content.size and not keeps_spaces) {
+      is_in_block = false
+      is_in_subtitle = false
+      continue
+    }
+
+    if not is_in_block { blocks.push(Block { first: line, to: line.to }) }
+    is_in_block = true
+    is_header = format is :vtt and blocks.size == 1
+    edit block = blocks[blocks.size - 1]
+    block.to = line.to
+    if not content.contains("-->") { continue }
+    if not is_header and not is_in_subtitle and number <= block.first.number + 1 {
+      block.time_line = line
+      is_in_subtitle = true
+    } else if block.stray_arrow is none {
+      block.stray_arrow = line
+    }
+  }
+
+  blocks
+}
