@@ -23,6 +23,8 @@ pub type Source {
 }
   claim @cues.size == @subtitles.size
 
+pub fn Source.at(self, place: Place) -> Str { @text[place.from..place.to] }
+
 // Lines are counted from 1.
 pub data BadFile { line: Int, reason: Literal }
 
