@@ -9,9 +9,9 @@ import server/scenarios {
 import server/two_worlds
 import ./faults { Checker }
 import ./repair { repair }
-import ./samples { english, shown }
+import ./samples { broadcast, english, shown }
 import ./style { Style }
-import ./subtitles { FrameRate, Subtitle }
+import ./subtitles { FrameRate, Span, Subtitle }
 
 fn with_server(scenario: fn()) {
   scenarios.run(main, settings: ["ADMIN_NAME=boss", "ADMIN_PASSWORD=boss password"], scenario)
@@ -244,6 +244,117 @@ test "a file that makes no sense is refused, and the reply says why" with scenar
     reply = ann.post("/files", film.replace(good, bad))
     expect reply.status() == 400 and reply.contains(reason)
     expect ann.get("/files").int_at("files.size") == 0
+  })
+}
+
+// Signs up a translator, and gives English two lines of 42 characters.
+fn broadcaster(name: Str) -> TestClient {
+  _ = log_in("boss").put("/languages/en", json.encode(broadcast))
+  sign_up(name)
+}
+
+fn file_json(field: Str, text: Str, frame_rate: Str = "25") -> Text {
+  """
+    \{"title":"Film","language":"en","frame_rate":{frame_rate},"cuts":[],
+      "{field}":{json.quote(text)}}
+    """
+}
+
+const station_srt = "1\r\n00:00:01,010 --> 00:00:05,010\r\n"
+  + "We walked all the way back to the old station.\r\n\r\n"
+  + "2\r\n00:00:05,010 --> 00:00:07,010\r\nYes.\r\n"
+
+test "an SRT gets the report that its subtitles would" with scenarios {
+  with_server(() => {
+    ann = broadcaster("ann")
+    subtitles = [
+      shown(25, 125, "We walked all the way back to the old station."),
+      shown(125, 175, "Yes."),
+    ]
+    listed = SentFile {
+      language: "en",
+      frame_rate: 25,
+      cuts: [],
+      subtitles,
+      max_shift_frames: none,
+    }
+
+    reply = ann.post("/files", file_json("srt", station_srt))
+    expect reply.status() == 201 and reply.text_at("report.outcome") == "repaired"
+    expect reply.json_at("report") == ann.post("/files", json.encode(listed)).json_at("report")
+  })
+}
+
+test "only a file that's sent as WebVTT is judged as WebVTT" with scenarios {
+  with_server(() => {
+    ann = broadcaster("ann")
+    block = "00:01.000 --> 00:09.000\n<c.yellow>Tom &amp; Jerry walked back to the old bridge.</c>"
+    expect ann.post("/files", file_json("vtt", "WEBVTT\n\n{block}")).text_at("report.outcome")
+      == "passed"
+    expect ann.post("/files", file_json("srt", block)).text_at("report.subtitles.0.text")
+      == "<c.yellow>Tom &amp; Jerry walked\nback to the old bridge.</c>"
+  })
+}
+
+test "a problem has its subtitle's start as the download writes it" with scenarios {
+  with_server(() => {
+    ann = broadcaster("ann")
+    text = "00:01,000 --> 00:03,000\nHi.\n\n0:00:04.001 --> 00:09,000"
+      + "\n{"m".repeat(43)}\n\n"
+      + "1\n01:00:00,000 --> 01:00:00,500\nMuch too fast to be read in the time\n"
+    reply = ann.post("/files", file_json("srt", text, "23.976"))
+    expect reply.json_at("report.problems.0")
+      == `{"index":1,"faults":["line_too_long"],"time":"0:00:04.001"}`
+    expect reply.json_at("report.problems.1")
+      == `{"index":2,"faults":["too_fast"],"time":"00:59:59,516"}`
+    expect json.decode<Subtitle>(reply.json_at("report.repairs.0.before")).span()
+      == Span { start: 86_314, end: 86_326 }
+    expect json.decode<Subtitle>(reply.json_at("report.subtitles.2")).span()
+      == Span { start: 86_302, end: 86_338 }
+    expect ann.get("/files/{reply.text_at("id")}").body == reply.body
+  })
+}
+
+test "a bad file is refused with its line, and nothing is stored" with scenarios {
+  with_server(() => {
+    ann = broadcaster("ann")
+    for (field, text, line) in [
+      ("srt", "1\n00:00:01,000 --> 00:00:02,000\nHi.\n2\n00:00:03,000 --> 00:00:04,000\nYes.", 5),
+      ("srt", "1\n00:00:61,000 --> 00:01:02,000\nHi.", 2),
+      ("srt", "1\n00:00:01,000 --> 00:00:01,010\nHi.", 2),
+      (
+        "vtt",
+        "1\n00:00:01,000 --> 00:00:02,015\nHi.\n\n2\n00:00:01,900 --> 00:00:04,000\nYes.\n",
+        1,
+      ),
+      ("srt", "Hello\n", 1),
+      ("srt", "\n".repeat(12_344) + "Hello", 12_345),
+    ] {
+      reply = ann.post("/files", file_json(field, text))
+      expect reply.status() == 400 and reply.text_at("error") == "bad_file"
+      expect reply.text_at("message").starts_with("line {line}: ")
+    }
+
+    expect ann.get("/files").int_at("files.size") == 0
+  })
+}
+
+test "a request needs exactly one of subtitles, srt and vtt" with scenarios {
+  with_server(() => {
+    ann = broadcaster("ann")
+    for fields in [
+      "",
+      `,"srt":null`,
+      `,"srt":"","subtitles":[]`,
+      `,"vtt":"WEBVTT","subtitles":[]`,
+      `,"srt":"","vtt":"WEBVTT"`,
+    ] {
+      reply = ann.post(
+        "/files",
+        `{"title":"Film","language":"en","frame_rate":25,"cuts":[]` + fields + "}",
+      )
+      expect reply.status() == 400 and reply.text_at("error") == "bad_request"
+    }
   })
 }
 

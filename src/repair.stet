@@ -12,7 +12,9 @@ pub type Outcome = passed | repaired | needs_a_person
 // An index is a subtitle's position in the file, from 0. `fixed` is empty if the subtitle only
 // moved to help a neighbor, or was improved but not cured.
 pub data Repair { index: Int, before: Subtitle, after: Subtitle, fixed: List<Fault> }
-pub data Problem { index: Int, faults: List<Fault> }
+
+// In an SRT or WebVTT file, `time` is the subtitle's start as the download writes it.
+pub data Problem { index: Int, faults: List<Fault>, time: Text? = none }
 
 pub data Report {
   outcome: Outcome,

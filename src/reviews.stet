@@ -3,10 +3,13 @@ import error
 import json { Json }
 import ./faults { Checker }
 import ./promises { does_no_harm }
-import ./repair { repair }
+import ./repair { Problem, repair, Report }
+import ./rewrite { rewrite }
+import ./source { Source }
 import ./state { Review }
 import ./style { LanguageTag, Shift, Style }
 import ./subtitles { Frame, FrameRate, is_in_order, max_subtitles, max_text_bytes, Subtitle }
+import ./tags { Markup }
 
 type Title = Text where 1 <= it.char_count() <= 200
 type SentText = Text where it.size <= max_text_bytes
@@ -20,17 +23,27 @@ pub data Submission is Json {
   language: LanguageTag,
   frame_rate: FrameRate,
   cuts: List<Frame>,
-  subtitles: SentSubtitles,
+  subtitles: SentSubtitles?,
+  srt: Text?,
+  vtt: Text?,
   max_shift_frames: Shift?,
 }
+  where Int(subtitles is not none) + Int(srt is not none) + Int(vtt is not none) == 1,
+    "must have exactly one of subtitles, srt and vtt"
 
-fn Submission.timed_subtitles(self) -> List<Subtitle> {
-  claim result.size == @subtitles.size
-  claim every i, sent in @subtitles {
+// Reads the SRT or WebVTT file, if one was sent.
+fn Submission.read_file(self) -> Source? {
+  if @srt is some(text) { return source.parse(text, :srt, @frame_rate) }
+  source.parse(try @vtt, :vtt, @frame_rate)
+}
+
+fn timed_subtitles(listed: [SentSubtitle]) -> List<Subtitle> {
+  claim result.size == listed.size
+  claim every i, sent in listed {
     result[i].start == sent.start and result[i].end == sent.end and result[i].text == sent.text
   }
 
-  @subtitles.map(each => Subtitle { start: each.start, end: each.end, text: each.text })
+  listed.map(each => Subtitle { start: each.start, end: each.end, text: each.text })
 }
 
 fn Submission.cut_frames(self) -> List<Int> {
@@ -40,38 +53,74 @@ fn Submission.cut_frames(self) -> List<Int> {
 }
 
 // Whether `review` is the repair of what was sent, under its language's style and with the distance
-// that was asked for.
-spec fn is_review_of(review: Review, sent: Submission, language_style: Style) -> Bool {
-  (subtitles, distance) =
-    (sent.timed_subtitles(), sent.max_shift_frames else language_style.max_shift_frames)
+// that was asked for. `file` is what was read from it, if it's SRT or WebVTT.
+spec fn is_review_of(
+  review: Review,
+  sent: Submission,
+  file: Source?,
+  language_style: Style,
+) -> Bool {
+  distance = sent.max_shift_frames else language_style.max_shift_frames
+  subtitles = file?.subtitles else timed_subtitles(sent.subtitles else [])
+  markup: Markup = if sent.vtt is none { :common } else { :webvtt }
   distance <= language_style.max_shift_frames
     and review.style == Style { ..language_style, max_shift_frames: distance }
     and is_in_order(subtitles)
-    and review.report
-      == repair(subtitles, Checker(review.style, sent.frame_rate, sent.cut_frames()))
-    and does_no_harm(
-      subtitles, review.report.subtitles, distance, language_style.min_gap_frames, :common,
+    and is_report(
+      review.report,
+      repair(subtitles, Checker(review.style, sent.frame_rate, sent.cut_frames(), markup)),
+      file,
     )
+    and does_no_harm(
+      subtitles, review.report.subtitles, distance, language_style.min_gap_frames, markup,
+    )
+}
+
+// A file's report differs from the repair's only in that its problems have times.
+spec fn is_report(report: Report, repaired: Report, file: Source?) -> Bool {
+  if file is none { return report == repaired }
+  report == Report { ..repaired, problems: report.problems }
+    and report.problems.size == repaired.problems.size
+    and every i, problem in report.problems {
+      problem.index == repaired.problems[i].index and problem.faults == repaired.problems[i].faults
+    }
 }
 
 // Fails with 400 if the file can't be checked.
 pub fn Submission.review(self, language_style: Style?) -> Review {
   claim if succeeds {
-    language_style is some(style) and is_review_of(result, self, style)
+    language_style is some(style)
+      and any Submission.read_file(_) returned file { is_review_of(result, self, file, style) }
   }
 
   claim succeeds
     == (language_style is some(style)
       and (@max_shift_frames else 0) <= style.max_shift_frames
-      and every i in 1..@subtitles.size { @subtitles[i - 1].start <= @subtitles[i].start })
+      and Submission.read_file(_) returned _
+      and (if @subtitles is some(listed) {
+        every i in 1..listed.size { listed[i - 1].start <= listed[i].start }
+      }))
 
-  subtitles = @timed_subtitles()
+  file = @read_file() catch bad {
+    fail error.bad_request("line {bad.line}: {bad.reason}", code: "bad_file")
+  }
+
+  subtitles = file?.subtitles else timed_subtitles(@subtitles else [])
   if not is_in_order(subtitles) {
     fail error.bad_request("List the subtitles in the order that they start.", code: "out_of_order")
   }
 
   style = @narrowed(error.check_field("language", language_style, "has no style yet"))
-  Review { style, report: repair(subtitles, Checker(style, @frame_rate, @cut_frames())) }
+  markup = file?.format.markup else :common
+  report = repair(subtitles, Checker(style, @frame_rate, @cut_frames(), markup))
+  sent = file else return Review { style, report }
+
+  written = rewrite(sent, report.subtitles)
+  problems = report.problems.map(problem => {
+    Problem { ..problem, time: written.at(written.cues[problem.index].start) }
+  })
+
+  Review { style, report: Report { ..report, problems } }
 }
 
 // The language's style, with the translator's own allowed distance if they gave one.
