@@ -358,6 +358,89 @@ test "a request needs exactly one of subtitles, srt and vtt" with scenarios {
   })
 }
 
+fn download_path(reply: Reply) -> Text { "/files/{reply.text_at("id")}/download" }
+
+test "a download is the repaired file, whatever the outcome" with scenarios {
+  passing =
+    "\u{feff}7\r\n00:00:01,019 --> 00:00:03,020 X1:40\r\n<i>Hello</i>\r\nthere.\r\n \r\n\r\n"
+      + "9\r\n0:00:04.000 --> 0:00:05.000\r\nBye."
+  rushed = "WEBVTT\n\n00:01.000 --> 00:01.040\nBeaucoup trop pressé pour être lu\n"
+  with_server(() => {
+    ann = broadcaster("ann")
+    first = ann.post("/files", file_json("srt", passing))
+    expect first.text_at("report.outcome") == "passed"
+    srt = ann.get(download_path(first))
+    expect srt.status() == 200 and srt.body == passing
+    expect srt.header("content-type") == "application/x-subrip; charset=utf-8"
+
+    second = ann.post("/files", file_json("vtt", rushed))
+    expect second.text_at("report.outcome") == "needs_a_person"
+    vtt = ann.get(download_path(second))
+    expect vtt.body == rushed.replace("00:01.000 --> 00:01.040", "00:00:00.520 --> 00:00:01.520")
+    expect vtt.header("content-type") == "text/vtt; charset=utf-8"
+  })
+}
+
+test "a download passes when it's sent again, and outlasts a change of style and a crash"
+    with scenarios {
+  with_server(() => {
+    ann = broadcaster("ann")
+    first = ann.post("/files", file_json("srt", station_srt))
+    repaired = station_srt.replace("way ", "way\r\n").replace("05,010 -->", "05,080 -->")
+    expect ann.get(download_path(first)).body == repaired
+
+    second = ann.post("/files", file_json("srt", repaired))
+    expect second.text_at("report.outcome") == "passed"
+    expect second.json_at("report.subtitles") == first.json_at("report.subtitles")
+
+    expect log_in("boss").put("/languages/en", english_json).status() == 200
+    kill()
+    start([])
+    expect ann.get(download_path(first)).body == repaired
+  })
+}
+
+test "a download is its translator's alone, and is erased with the file" with scenarios {
+  with_server(() => {
+    ann = broadcaster("ann")
+    reply = ann.post("/files", file_json("vtt", "WEBVTT\n\nNOTE Ann's secret"))
+    path = download_path(reply)
+    expect sign_up("bo").get(path).status() == 404 and log_in("boss").get(path).status() == 404
+    expect anonymous().get(path).status() == 401
+    expect count_files_containing("Ann's secret") > 0
+
+    expect ann.delete("/files/{reply.text_at("id")}").status() == 204
+    expect ann.get(path).status() == 404
+    wait(day)
+    expect count_files_containing("Ann's secret") == 0
+  })
+}
+
+test "a download that races with its deletion is whole, or isn't found" with scenarios {
+  with_server(() => {
+    ann = broadcaster("ann")
+    file = ann.post("/files", file_json("srt", station_srt))
+    whole = ann.get(download_path(file)).body
+    replies = simulate(only: [], () => tasks.map_index(3, i => {
+      if i == 0 { ann.delete("/files/{file.text_at("id")}") } else { ann.get(download_path(file)) }
+    }))
+
+    expect replies[0].status() == 204
+    expect replies[1..].all(reply => reply.status() == 404 or reply.body == whole)
+  })
+}
+
+test "a file that was sent as a list has no download, and only its translator is told"
+    with scenarios {
+  with_server(() => {
+    ann = translator("ann")
+    path = download_path(ann.post("/files", film))
+    refusal = ann.get(path)
+    expect refusal.status() == 409 and refusal.text_at("error") == "no_source"
+    expect sign_up("bo").get(path).status() == 404 and log_in("boss").get(path).status() == 404
+  })
+}
+
 test "a report stays the same after a crash and a change of style" with scenarios {
   with_server(() => {
     ann = translator("ann")
@@ -473,6 +556,11 @@ fn set_up_customer(name: Str) -> Customer {
   _ = admin.put("/leads/en/{name}", "")
   _ = owner.put("/languages/en", english_json)
   _ = owner.post("/files", film.replace("Film", name).replace("station", name))
+
+  // This is the film's last subtitle. The access test would take new frames or words for ids.
+  srt = "{name}\n00:08,000 --> 00:08,320\nTen a side"
+  _ = owner.post("/files", file_json("srt", srt).replace("Film", name))
+  _ = owner.post("/files", file_json("vtt", "WEBVTT\n\n{srt}").replace("Film", name))
   Customer {
     people: [owner],
     staff: [admin],

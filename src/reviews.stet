@@ -6,7 +6,7 @@ import ./promises { does_no_harm }
 import ./repair { Problem, repair, Report }
 import ./rewrite { rewrite }
 import ./source { Source }
-import ./state { Review }
+import ./state { Download, Review }
 import ./style { LanguageTag, Shift, Style }
 import ./subtitles { Frame, FrameRate, is_in_order, max_subtitles, max_text_bytes, Subtitle }
 import ./tags { Markup }
@@ -120,7 +120,8 @@ pub fn Submission.review(self, language_style: Style?) -> Review {
     Problem { ..problem, time: written.at(written.cues[problem.index].start) }
   })
 
-  Review { style, report: Report { ..report, problems } }
+  download = Download { format: written.format, text: written.text }
+  Review { style, report: Report { ..report, problems }, download }
 }
 
 // The language's style, with the translator's own allowed distance if they gave one.

@@ -3,9 +3,9 @@ import ./subtitles { FrameRate, last_frame, max_subtitles, max_text_bytes, Span,
 import ./tags { Markup }
 import ./times { frame_at }
 
-pub table Format | markup: Markup {
-  srt            | :common
-  vtt            | :webvtt
+pub table Format | markup: Markup | media_type: Str {
+  srt            | :common        | "application/x-subrip"
+  vtt            | :webvtt        | "text/vtt"
 }
 
 // The bytes of a file from `from` up to, but not including, `to`.

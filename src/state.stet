@@ -3,6 +3,7 @@ import server/private_rows { Private }
 import server/saved_state { Tx }
 import server/store
 import ./repair { Outcome, Report }
+import ./source { Format }
 import ./style { Style }
 
 pub const admin_role = 1
@@ -11,7 +12,10 @@ pub data Appointment { since: Moment }
 
 // A submitted file has two rows: a small one for lists, and a large one that stays on disk.
 pub data Summary { title: Text, language: Text, submitted_at: Moment, outcome: Outcome }
-pub data Review { style: Style, report: Report }
+pub data Review { style: Style, report: Report, download: Download? = none }
+
+// The repaired file, if one was sent as SRT or WebVTT.
+pub data Download { format: Format, text: Text }
 
 // In a key, a language is its tag in lower case.
 pub type State {

@@ -1,4 +1,6 @@
-// The routes where translators submit subtitle files, and read the reports on them.
+// The routes where translators submit subtitle files, read the reports on them, and download
+// them repaired.
+import error
 import json { Json }
 import server/http { Created, Reply, Request, Response, SignedIn }
 import server/private_rows { Private }
@@ -7,7 +9,7 @@ import server/verbs { Verbs }
 import ./access
 import ./repair { Outcome, Report }
 import ./reviews { Submission }
-import ./state { database, Review, State, Summary }
+import ./state { database, Download, Review, State, Summary }
 import ./style { Style }
 
 pub fn add_routes(edit router: http.Router<Text>) {
@@ -16,6 +18,7 @@ pub fn add_routes(edit router: http.Router<Text>) {
   router.with(http.Options { max_body: 4 << 20, cpu: 2s, time_limit: 60s }, group => {
     group.write("POST /files", submit)
     group.read("GET /files/:id", show)
+    group.read("GET /files/:id/download", download)
   })
 }
 
@@ -108,12 +111,32 @@ fn show(caller: SignedIn<Text>, request: Request, id: Str) -> FileResponse {
 
 pub fn stored_file(state: State, caller: SignedIn<Text>, id: Str) -> FileResponse {
   claim if succeeds {
-    review = Review { style: result.style, report: result.report }
-    result.id == id and state.reviews.row((caller.id, id)) == Private(caller.id, review)
+    result.id == id and any access.Viewer.review(_, _, _) returned review {
+      result.style == review.style
+        and result.report == review.report
+        and state.reviews.row((caller.id, id)) == Private(caller.id, review)
+    }
   }
 
   viewer = access.viewer_for(caller)
   FileResponse(id, viewer.summary(state, id), viewer.review(state, id))
+}
+
+fn download(caller: SignedIn<Text>, request: Request, id: Str) -> Response {
+  file = database.read(request, state => stored_download(state, caller, id))
+  http.bytes(200, "{file.format.media_type}; charset=utf-8", copy file.text.bytes)
+}
+
+pub fn stored_download(state: State, caller: SignedIn<Text>, id: Str) -> Download {
+  claim if succeeds {
+    any access.Viewer.review(_, _, _) returned review {
+      review.download == result and state.reviews.row((caller.id, id)) == Private(caller.id, review)
+    }
+  }
+
+  review = access.viewer_for(caller).review(state, id)
+  review.download
+    else fail error.conflict("This file wasn't sent as SRT or WebVTT.", code: "no_source")
 }
 
 type PageSize = Int where 1 <= it <= 200
