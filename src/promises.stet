@@ -34,7 +34,7 @@ spec fn stays_within(distance: Int, before: [Subtitle], after: [Subtitle]) -> Bo
 spec fn share_a_frame(a: Subtitle, b: Subtitle) -> Bool { a.start < b.end and b.start < a.end }
 
 // This is about any two subtitles, and not just neighbors.
-spec fn adds_no_overlap(before: [Subtitle], after: [Subtitle]) -> Bool {
+pub spec fn adds_no_overlap(before: [Subtitle], after: [Subtitle]) -> Bool {
   after.size == before.size and every j in 0..after.size {
     every i in 0..j {
       if share_a_frame(after[i], after[j]) { share_a_frame(before[i], before[j]) }

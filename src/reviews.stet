@@ -4,7 +4,7 @@ import json { Json }
 import ./faults { Checker }
 import ./promises { does_no_harm }
 import ./repair { Problem, repair, Report }
-import ./rewrite { rewrite }
+import ./rewrite { overlaps_only_where_it_did, rewrite }
 import ./source { Source }
 import ./state { Download, Review }
 import ./style { LanguageTag, Shift, Style }
@@ -33,6 +33,16 @@ pub data Submission is Json {
 
 // Reads the SRT or WebVTT file, if one was sent.
 fn Submission.read_file(self) -> Source? {
+  claim if succeeds {
+    match result {
+      some(file) => file.frame_rate == @frame_rate
+        and file.text == (if file.format is :srt { @srt } else { @vtt })
+      none => @subtitles is not none
+    }
+  }
+
+  claim if @subtitles is not none { succeeds and result is none }
+
   if @srt is some(text) { return source.parse(text, :srt, @frame_rate) }
   source.parse(try @vtt, :vtt, @frame_rate)
 }
@@ -86,11 +96,31 @@ spec fn is_report(report: Report, repaired: Report, file: Source?) -> Bool {
     }
 }
 
+// Whether the review's download is `written`, and that's the sent file with the report's subtitles.
+spec fn has_download(review: Review, sent: Source, written: Source) -> Bool {
+  report = review.report
+  review.download == Download { format: sent.format, text: written.text }
+    and written.format == sent.format
+    and written.frame_rate == sent.frame_rate
+    and written.subtitles == report.subtitles
+    and (if report.outcome is :passed { written.text == sent.text })
+    and overlaps_only_where_it_did(sent.cues, written.cues)
+}
+
 // Fails with 400 if the file can't be checked.
 pub fn Submission.review(self, language_style: Style?) -> Review {
   claim if succeeds {
     language_style is some(style)
       and any Submission.read_file(_) returned file { is_review_of(result, self, file, style) }
+  }
+
+  claim if succeeds {
+    any Submission.read_file(_) returned file {
+      match file {
+        some(sent) => any rewrite(_, _) returned written { has_download(result, sent, written) }
+        none => result.download is none
+      }
+    }
   }
 
   claim succeeds

@@ -1,11 +1,32 @@
 // Writing a repair into the file that was sent.
-import ./source { Place, Source }
+import ./promises { adds_no_overlap }
+import ./source { Cue, Place, Source }
 import ./subtitles { Span, Subtitle }
 import ./times
+
+spec fn share_a_millisecond(a: Span, b: Span) -> Bool { a.start < b.end and b.start < a.end }
+
+pub spec fn overlaps_only_where_it_did(before: [Cue], after: [Cue]) -> Bool {
+  after.size == before.size and every j in 0..after.size {
+    every i in 0..j {
+      if share_a_millisecond(after[i].milliseconds, after[j].milliseconds) {
+        share_a_millisecond(before[i].milliseconds, before[j].milliseconds)
+      }
+    }
+  }
+}
 
 // Returns the file with these subtitles in place of its own, as it reads if it's sent again.
 pub fn rewrite(sent: Source, repaired: [Subtitle]) -> Source {
   require repaired.size == sent.subtitles.size
+  claim result.subtitles == repaired
+    and result.format == sent.format
+    and result.frame_rate == sent.frame_rate
+  claim any source.parse(_, _, _) returned again { again == result }
+  claim if repaired == sent.subtitles { result.text == sent.text }
+  claim if adds_no_overlap(sent.subtitles, repaired) {
+    overlaps_only_where_it_did(sent.cues, result.cues)
+  }
 
   milliseconds = new_times(sent, repaired)
   text = with_edits(sent.text, list_edits(sent, repaired, milliseconds))
@@ -26,9 +47,34 @@ pub fn rewrite(sent: Source, repaired: [Subtitle]) -> Source {
 // moves to that frame gives way to it, or the two subtitles could overlap.
 fn new_times(sent: Source, repaired: [Subtitle]) -> List<Span> {
   require repaired.size == sent.subtitles.size
+  claim result.size == repaired.size
+
+  // If one ends on the frame where another starts, they overlap only as they did.
+  claim every i, ending in repaired {
+    every j, starting in repaired {
+      if ending.end == starting.start and result[j].start < result[i].end {
+        ending.end == sent.subtitles[i].end
+          and starting.start == sent.subtitles[j].start
+          and sent.cues[j].milliseconds.start < sent.cues[i].milliseconds.end
+      }
+    }
+  }
 
   var first_starts = Map<Int, Int>(), last_ends = Map<Int, Int>()  // unmoved ones, by frame
   for index, after in repaired {
+    invariant every i in 0..index {
+      if repaired[i].start == sent.subtitles[i].start {
+        first_starts.get(repaired[i].start) is some(first)
+          and first <= sent.cues[i].milliseconds.start
+      }
+    }
+
+    invariant every i in 0..index {
+      if repaired[i].end == sent.subtitles[i].end {
+        last_ends.get(repaired[i].end) is some(last) and last >= sent.cues[i].milliseconds.end
+      }
+    }
+
     (before, was) = (sent.subtitles[index], sent.cues[index].milliseconds)
     if after.start == before.start {
       first_starts[after.start] = min(first_starts.get(after.start) else was.start, was.start)
@@ -62,6 +108,8 @@ data Edit { place: Place, text: Text }
 
 // The edits are in the order of their places.
 fn list_edits(sent: Source, repaired: [Subtitle], milliseconds: [Span]) -> List<Edit> {
+  claim if repaired == sent.subtitles { result.is_empty() }
+
   var edits = List<Edit>()
   for index, cue in sent.cues {
     (before, after, span) = (sent.subtitles[index], repaired[index], milliseconds[index])

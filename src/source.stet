@@ -1,7 +1,9 @@
 // Reading an SRT or WebVTT file, and noting where its times and texts are.
-import ./subtitles { FrameRate, last_frame, max_subtitles, max_text_bytes, Span, Subtitle }
+import ./subtitles {
+  FrameRate, is_in_order, last_frame, max_subtitles, max_text_bytes, Span, Subtitle,
+}
 import ./tags { Markup }
-import ./times { frame_at }
+import ./times { frame_at, is_on_frame }
 
 pub table Format | markup: Markup | media_type: Str {
   srt            | :common        | "application/x-subrip"
@@ -21,7 +23,11 @@ pub type Source {
   pub readonly subtitles: List<Subtitle>,
   pub readonly cues: List<Cue>,
 }
-  claim @cues.size == @subtitles.size
+  claim is_in_order(@subtitles)
+  claim @cues.size == @subtitles.size and every i, cue in @cues {
+    is_on_frame(cue.milliseconds.start, @subtitles[i].start, @frame_rate)
+      and is_on_frame(cue.milliseconds.end, @subtitles[i].end, @frame_rate)
+  }
 
 pub fn Source.at(self, place: Place) -> Str { @text[place.from..place.to] }
 
@@ -29,6 +35,10 @@ pub fn Source.at(self, place: Place) -> Str { @text[place.from..place.to] }
 pub data BadFile { line: Int, reason: Literal }
 
 pub fn parse(text: Str, format: Format, frame_rate: FrameRate) -> Source {
+  claim if succeeds {
+    result.text == text and result.format == format and result.frame_rate == frame_rate
+  }
+
   blocks = split_blocks(text, format)
   if format is :vtt and blocks.first()?.first.word(text) != "WEBVTT" {
     fail BadFile { line: blocks.first()?.first.number else 1, reason: "must begin with WEBVTT" }

@@ -9,9 +9,13 @@ const million = 1_000_000
 // This is beyond the last frame at any rate.
 const max_hours = 1_000_000
 
-// The nearest frame, with a half going up.
+// Whether the frame is the one nearest the time, with a half going up.
+pub spec fn is_on_frame(time: Int, frame: Int, rate: FrameRate) -> Bool {
+  -million <= 2 * (time * rate.units - frame * million) < million
+}
+
 pub fn frame_at(time: Int, rate: FrameRate) -> Int {
-  claim -million <= 2 * (time * rate.units - result * million) < million
+  claim is_on_frame(time, result, rate)
 
   (time * rate.units + million / 2).floor_div(million)
 }
@@ -19,7 +23,7 @@ pub fn frame_at(time: Int, rate: FrameRate) -> Int {
 // The nearest millisecond, with a half going up.
 pub fn time_of(frame: Int, rate: FrameRate) -> Int {
   claim -rate.units <= 2 * (frame * million - result * rate.units) < rate.units
-  claim frame_at(result, rate) == frame
+  claim is_on_frame(result, frame, rate)
 
   (2 * frame * million + rate.units).floor_div(2 * rate.units)
 }
