@@ -31,7 +31,7 @@
 - A line ends with LF or CR LF, and not with a lone CR or a Unicode line separator. Every space in it counts toward its length, even at its ends.
 - A subtitle whose lines pass, or can't be improved, keeps its text byte for byte. One that's rebroken gets single spaces between its words, and its tags keep the spaces inside them.
 - A repair never joins what was apart, so a tag that stands alone, as in `Hello </i>`, keeps its space. That space takes room on the line, as it does beside an invisible mark. It moves a break or sends a subtitle to a person only if there's no room for it.
-- A `<font` or `{\` that isn't closed, or in WebVTT any such `<`, is never brought onto a line with a later `>` or `}` that would close it, even one that ends a tag. If nothing else fits, the subtitle goes to a person.
+- A `<font` or `{\` that isn't closed, or in WebVTT any `<` that isn't, is never brought onto a line with a later `>` or `}` that would close it, even one that ends a tag. If nothing else fits, the subtitle goes to a person.
 - A voice is a tag whose name is a small `v`, with or without a speaker's name. It's at the start of a word if only tags and invisible marks come before it there. One that stands alone begins a speaker too, and stays with the next word on its line.
 - WebVTT's six escapes are read once, in small letters, and not across a tag. So `&amp;lt;` is four characters, and `&AMP;` and `&#38;` are five.
 - Fitting on the screen comes first, so a rebreak may end a line with a listed word if nothing else fits. That's then reported.

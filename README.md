@@ -1,6 +1,6 @@
 # Subtitle Style Repair
 
-An HTTP service that checks subtitles against each language's reading and timing rules. It proposes new line breaks and small timing shifts that keep every word, and lists the passages that a person must shorten.
+An HTTP service that checks subtitles against each language's reading and timing rules. It proposes new line breaks and small timing shifts that keep every word, and lists the passages that a person must shorten. It takes SRT and WebVTT files, and gives them back repaired.
 
 ## Running it
 
@@ -38,6 +38,16 @@ curl -s $api/files --oauth2-bearer $ann --json '{
 
 The first subtitle now starts on the cut and breaks after "way". The second moves along to leave a gap, and stays up as long as it may, but still has to lose nine characters.
 
+An SRT file goes from disk to the service and back like this. For WebVTT, write `vtt` in place of `srt`.
+
+```sh
+jq -n --rawfile srt reel1.srt \
+  '{title: "Reel 1", language: "en", frame_rate: 25, cuts: [], srt: $srt}' |
+  curl -s $api/files --oauth2-bearer $ann --json @- > reply.json
+jq '.report.problems // .message' reply.json
+curl -sf $api/files/$(jq -r .id reply.json)/download --oauth2-bearer $ann -o reel1.repaired.srt
+```
+
 ## Routes
 
 | Route | Who | What it does |
@@ -50,7 +60,8 @@ The first subtitle now starts on the cut and breaks after "way". The second move
 | `PUT /languages/:language` | Its leads, or an admin | Stores its style |
 | `POST /files` | A member | Checks and repairs a file, and stores the report |
 | `GET /files?from=&limit=` | A member | Lists their files, newest first. Pass `next` as `from` for more |
-| `GET`, `DELETE /files/:id` | Its translator | Shows or deletes the report |
+| `GET`, `DELETE /files/:id` | Its translator | Shows the report, or deletes it and the download |
+| `GET /files/:id/download` | Its translator | Returns the repaired SRT or WebVTT file |
 | `GET /healthz` | Anyone | Says that the service is up |
 
 ### A style
@@ -68,13 +79,31 @@ The first subtitle now starts on the cut and breaks after "way". The second move
 
 ### A file
 
-Subtitles are listed in the order that they start. Each is shown from frame `start` up to, but not including, frame `end`. A cut is the first frame of the new shot. A file may have its own `max_shift_frames`, up to the style's, and 0 leaves every time alone.
+A file has exactly one of `subtitles`, `srt` and `vtt`. Subtitles are listed in the order that they start. Each is shown from frame `start` up to, but not including, frame `end`. A cut is the first frame of the new shot. A file may have its own `max_shift_frames`, up to the style's, and 0 leaves every time alone.
 
-A file can have 10,000 subtitles of up to 2,000 bytes, and 4 MiB in all. A member can keep 1,000 files. A feature film takes well under a second, and the largest file with the largest distance takes a few seconds and about 200 MB.
+A file can have 10,000 subtitles of up to 2,000 bytes, and 4 MiB in all. A member can keep 1,000 files. A feature film takes well under a second, and the largest file with the largest distance takes a few seconds and 200 to 250 MB.
+
+### SRT and WebVTT
+
+`srt` or `vtt` holds a file's whole text. It may start with a byte-order mark, and its lines end in LF or CR LF. Blank lines part its blocks. A line of only spaces or tabs is blank, except within a WebVTT subtitle, where it's text.
+
+A subtitle's block has an optional line for its number or name, a time line, and any lines of text, which the report joins by LF. A time line is two times with ` --> ` between, perhaps followed by a space or tab and any settings. A time is like `01:02:03,456` or `01:02:03.456`, with hours of any length or none. WebVTT begins with a block whose first word is `WEBVTT`, and may have others without times whose first word is `NOTE`, `STYLE` or `REGION`.
+
+Anything else gets 400 `bad_file`, including `-->` outside a time line, and a subtitle that's out of order, beyond a limit, or lasts no frames. The message begins like `line 7:`. It points into the first bad block, at the time line or stray `-->` that's at fault, or else at its first line.
+
+A time becomes the nearest frame, a half going up, at `frame_rate` exactly as given. Every rule judges frames.
+
+### A download
+
+The download is the repaired file, whatever the outcome, as UTF-8 `application/x-subrip` or `text/vtt`. A file that was sent as `subtitles` gets 409 `no_source`.
+
+Only moved times and rebroken texts are rewritten, and all else stays byte for byte. A rebroken text's breaks copy its time line's line ending. A moved time keeps its comma or full stop, and gets hours of at least two digits. It's the millisecond nearest its frame, a half going up. But a moved start is never before an unmoved end on the same frame, nor a moved end after an unmoved start on the same frame.
 
 ### Tags
 
 A tag is `<i>`, `<b>`, `<u>`, `<font>`, `<font …>`, `</i>`, `</b>`, `</u>` or `</font>`, in any case, or `{\…}`, such as `{\an8}`. It ends at its first `>` or `}` respectively, which must be on the same line. Anything else, such as `<Whispering>`, is text.
+
+In WebVTT only, anything from `<` to the first `>` on its line is also a tag. There `&amp;`, `&lt;`, `&gt;`, `&nbsp;`, `&lrm;` and `&rlm;` are kept as written, but every rule takes them as the characters that they stand for. They never make a tag.
 
 A tag is kept in its place. It counts toward no length or reading speed, even if it has spaces, and hides no speaker, mark or listed word. Tags needn't be paired, and none is added, so a pair may end up on different lines.
 
@@ -85,6 +114,7 @@ When a subtitle is rebroken, each new speaker starts a line. If the lines then d
 - A line that starts with a dash, or a dash after a sentence on such a line.
 - On any other line, a dash that stands alone between plain spaces or tabs, follows a sentence, and has a word after it on that line, as in `Coming? - No.` So `Coming? -No.` is one speaker, and so is a line that ends with its dash. No other dash is moved to the start of a line.
 - A line that starts with a label, such as `JOHN:` or `MAN 2:`. That's one to three words, the last ending in `:`, which between them have a capital letter and no small one. So `John:`, `JOHN:Hi` and a name in a script without capitals are missed, and `WARNING:` is taken for a speaker. In the middle of a line a label is ordinary words, which a rebreak may bring to the start of one. A line may be broken inside a label or after it.
+- In WebVTT, a voice at the start of a word, such as `<v Ann>` or `<v.loud Ann>`. One that comes just after a speaker's dash, as in `- <v Ann>No.`, is that same speaker.
 
 A sentence may end with any script's mark, with a semicolon, which is how Greek asks, or by being cut off, as in `but--`. Closing quotation marks or brackets may follow. Only the marks are read, so the aside in `Bring pens, etc. - all of them` is taken for a second speaker.
 
@@ -95,7 +125,7 @@ A sentence may end with any script's mark, with a semicolon, which is how Greek 
 | `outcome` | `passed` (nothing was wrong), `repaired` (nothing is now) or `needs_a_person` |
 | `subtitles` | The whole file with the repairs made, ready to submit again |
 | `repairs` | Each changed subtitle's `index` (from 0), `before`, `after` and the faults that were `fixed` |
-| `problems` | The `index` and `faults` of each subtitle that still breaks a rule |
+| `problems` | The `index` and `faults` of each subtitle that still breaks a rule. For SRT and WebVTT, also its `time`, which is its start as the download writes it |
 | `passages_to_shorten` | Runs of subtitles that are still too fast or don't fit. Each has to lose at least its `excess_characters` |
 
 ## What's proved, and what's tested
@@ -113,7 +143,7 @@ These are proved of every report that the repair returns, for any file and style
 - The problems list exactly the subtitles that still break a rule, and name exactly their faults.
 - The passages to shorten list exactly the subtitles that are still too fast or don't fit, each with its repaired text.
 
-The last three rely on the code that finds tags, counts characters and recognizes listed words, which is only tested. That no line is broken inside a tag, and no tag is made out of text, is checked on every rebreak, by the same code for finding tags.
+The last three rely on the code that finds tags and escapes, counts characters and recognizes listed words, which is only tested. That no line is broken inside a tag, and no tag is made out of text, is checked on every rebreak, by the same code for finding tags.
 
 A repair that changed nothing would meet all of these, so these are tested:
 
@@ -121,16 +151,29 @@ A repair that changed nothing would meet all of these, so these are tested:
 - **New times make nothing worse.** On longer drawn scenes, including some past that limit, they break no rule that was kept, and take no time from a subtitle or a gap that's short of it.
 - **The line breaks are the best,** with each speaker on their own lines, marks beside their words, and no break at a no-break space. On short drawn texts and dialogue, they're compared with every other layout.
 - **Invisible characters make no difference,** and listed words are found in any case, with all kinds of marks and spaces around them.
-- **Tags around words change nothing.** Drawn files get the same times, faults, excess and line breaks with them as without.
+- **Tags around words change nothing.** Drawn files get the same times, faults, excess and line breaks with them as without, apart from voices. In WebVTT they get the same with escapes as with the characters.
 - Which faults a repair says that it `fixed`, how subtitles are grouped into passages, and how many characters each has to lose.
+
+### SRT and WebVTT files
+
+These are proved of every download that's saved. src/rewrite.stet and src/reviews.stet have their exact terms.
+
+- A file that passes is saved byte for byte as it was sent.
+- Each time that's read becomes the nearest frame.
+- No two subtitles overlap in the download, even by a millisecond, unless they did in the file.
+
+That a download reads as exactly the report's subtitles, and with the milliseconds that were worked out for it, is checked on every call, by reading it again before it's saved. The proof about overlaps relies on that check. Both rely on the code that reads a file, which is only tested, as are these:
+
+- **A download has just the repairs.** Drawn files, with all kinds of line endings, names, notes and ways to write a time, are compared byte for byte with a slow model's download.
+- Which files are refused, and at which line, and each problem's `time`.
 
 ### The service
 
 These are proved, trusting the library's sign-in and store.
 
-- Only `POST /files` saves a report, and it's the repair of the submitted subtitles, cuts and frame rate. It uses the style that was stored for that language, and the distance that was asked for, which is never more than the style's. The reply that's made on saving it has that same report and style.
-- A well-formed file gets a report unless it's out of order, its language has no style, or it asks for too large a distance. It can still be stopped by a busy server's limits on time and memory, or fail to be saved.
-- The report and style that are looked up for `GET /files/:id` are the caller's stored ones. Nobody else's files make any difference to that answer, even to a refusal.
+- Only `POST /files` saves a report, and it's the repair of the submitted subtitles, or those read from the file, with its cuts and frame rate. It uses the style that was stored for that language, and the distance that was asked for, which is never more than the style's. The reply that's made on saving it has that same report and style.
+- A well-formed request gets a report unless its SRT or WebVTT can't be read, it's out of order, its language has no style, or it asks for too large a distance. It can still be stopped by the check of its download or a busy server's limits on time and memory, or fail to be saved.
+- The report and style that are looked up for `GET /files/:id` are the caller's stored ones, and so is the download. Nobody else's files make any difference to those answers, even to a refusal.
 - A stored file can be opened, added or deleted only on behalf of the member who submitted it. It's never edited, and its entry in the list comes and goes with its report.
 - Only a language's leads or an admin can change its style, and only an admin can appoint a lead.
 
@@ -140,6 +183,6 @@ Those proofs begin once a request has been read, and end at the functions that m
 - That the other routes, such as the list of files, tell nobody about anyone else's. How long a reply takes isn't compared.
 - That a repaired file can be submitted again, and that a retry gets its first reply even if the style has changed.
 - That closing an account deletes its files and appointments, and that a restart can add a new admin.
-- That reports survive crashes, disk faults and requests that race, and that the largest file and a very crowded one go through the built server.
+- That reports survive crashes, disk faults and requests that race, and that the largest file, as a list and as WebVTT, and a very crowded one go through the built server.
 
 The limit of 1,000 files is checked on every change.

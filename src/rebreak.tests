@@ -252,6 +252,10 @@ test "the best layout is chosen of those that break no tag and make none" (
   (kept, seen) = part_tags(text, markup)
   fitting = all_layouts(words).filter(layout => {
     if layout.lines().size > max_lines { return false }
+
+    // In WebVTT this is a tag that stands alone at the start of its line, so it stays with its
+    // word.
+    if markup is :webvtt and layout.contains("<em>\n") { return false }
     (own, rest) = part_tags(layout, markup)
     own == kept and fits(rest, 20, max_lines)
   })
@@ -261,9 +265,17 @@ test "the best layout is chosen of those that break no tag and make none" (
     expect found == text
   } else {
     expect fitting.has(found)
-    expect fitting.map(layout => rank(part_tags(layout, markup).1)).min()
-      == rank(part_tags(found, markup).1)
+    expect fitting.map(layout => rank_as_seen(layout, markup)).min() == rank_as_seen(found, markup)
   }
+}
+
+// The space that sets off a tag takes room, but doesn't make lines any less even.
+fn rank_as_seen(layout: Str, markup: Markup) -> (Int, Int, Int) {
+  rank(part_tags(layout, markup).1.lines().map(line => line.words().list().join(" ")).join("\n"))
+}
+
+test "a WebVTT tag that stands alone stays with its word" {
+  expect voiced("go \{\\an8\n<em> I<FONT\n<font") == "go \{\\an8\n<em> I<FONT <font"
 }
 
 // The rest of this file builds dialogue from parts that mustn't be broken, so it knows where a line

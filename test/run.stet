@@ -54,6 +54,25 @@ fn most_crowded_submission() -> Submission {
   Submission { cuts: [], subtitles }
 }
 
+data FileSubmission is Json {
+  title: Text = "The longest film",
+  language: Text = "en",
+  frame_rate: Int = 24,
+  cuts: List<Int>,
+  vtt: Text,
+}
+
+fn time_at(frame: Int) -> Text {
+  time = (frame * 1_000 + 12) / 24
+  clock = [time / 3_600_000, time / 60_000 % 60, time / 1_000 % 60].map(part => part.zero_pad(2))
+  "{clock.join(":")}.{(time % 1_000).zero_pad(3)}"
+}
+
+fn as_webvtt(subtitles: [Subtitle]) -> Text {
+  blocks = subtitles.map(each => "{time_at(each.start)} --> {time_at(each.end)}\n{each.text}\n\n")
+  "\u{feff}WEBVTT\n\n{blocks.join("")}".replace("\n", "\r\n")
+}
+
 // Starts the server, and waits until it says that it's ready.
 fn start() -> exec.Child {
   program = settings.program("PROGRAM") else panic("PROGRAM isn't set")
@@ -74,7 +93,9 @@ fn start() -> exec.Child {
 
 fn main() {
   url = settings.url("URL") else panic("URL isn't set")
-  var api = web.Client { site: web.site(url) }, server = start()
+
+  // This waits as long as the route may take, since a build that isn't optimized is slow.
+  var api = web.Client { site: web.site(url), timeout: 60s }, server = start()
   token = api.post_json<Session>("/login", json.encode(admin)).token
   api.auth = web.bearer_from_secret(copy token, url)
   _ = api.request("/languages/en", web.Request {
@@ -98,10 +119,16 @@ fn main() {
     panic("overlaps that can't be removed weren't left alone and reported")
   }
 
-  // The report is really on the disk.
+  webvtt = FileSubmission { cuts: submission.cuts, vtt: as_webvtt(submission.subtitles) }
+  webvtt_file = api.post_json<File>("/files", json.encode(webvtt))
+  if webvtt_file.report != file.report { panic("the same subtitles got another report as WebVTT") }
+
+  // The report and the download are really on the disk.
   _ = exec.stop(server, :kill, 0s)
   server = start()
   if api.get_json<File>("/files/{file.id}") != file { panic("the report is lost") }
+  download = api.request("/files/{webvtt_file.id}/download", web.Request {}).body
+  if download != as_webvtt(file.report.subtitles).bytes { panic("the download isn't the repair") }
 
   // On Windows, :term is a kill.
   stopped = exec.stop(server, :term, 10s)
