@@ -2,7 +2,8 @@
 
 ## Open questions about the spec
 
-- **May a download be too large to send again?** It may here, since the limit of 4 MiB on a request stays. A moved time can gain hours and a space can become a line ending, so a file that only just fitted can outgrow the limit. It then gets 413, despite rule 13.
+- **May a snap undo a repair?** Not here: it never brings back an overlap or a small gap that the new times removed. Take subtitles at 100–200 and 200–300, a cut at 200 and a least gap of 2. The second moves to 202 and stays there, since snapping it back would send the file to a person.
+- **Which time gets the cut, when there's room for only one of two snaps?** Here it's the one that comes first in the file. So with a cut at 200 and a least gap of 2, an end at 198 goes on to the cut, and the next start stays at 202.
 
 ## Rules that must always hold
 
@@ -18,8 +19,10 @@
 10. A repair never breaks a line inside a tag, or makes a tag out of what was text.
 11. A repair never narrows the gap between any two subtitles to less than the least gap.
 12. My download differs from what I sent only in the times and texts that the report changed, so a passing file comes back byte for byte.
-13. If I send my download again, it reads as exactly the report's subtitles.
+13. If I send my download again, and it's within the limit of 4 MiB, it reads as exactly the report's subtitles.
 14. My download has no overlap that my file didn't have, even of a millisecond.
+15. A snap only ever puts a time on a cut that it missed by `snap_frames` or fewer, and never shortens my subtitle.
+16. With `snap_frames` at 0, nothing is snapped, so I get the same repairs and download as before there were snaps.
 
 ## Other rules that a user would notice
 
@@ -49,6 +52,7 @@
 - When two shifts are equally good, the later one is chosen.
 - An overlap in a submitted file is removed if the distance allows, and nothing else is made worse. Otherwise it's reported, and never widened.
 - The distance is measured from the submitted times, so a file that's submitted again with its repairs may move further.
+- Rules 2, 3, 4 and 11 outrank a snap, and so does the subtitles' order. A snap that would break one isn't made, even in part, and no other time moves to make room for it. The subtitle's other time may still snap.
 - A small gap or an overlap is a fault of the earlier subtitle. If only the later one moves to mend it, no repair lists it as `fixed`.
 - A passage is a run of consecutive overlong subtitles with less than a second between them.
 - A file may start with blank lines, even before `WEBVTT`, and may have no subtitles. A line of spaces is text in WebVTT only once its block's time line has gone by.
@@ -56,6 +60,7 @@
 - A file's order is judged in frames, so two starts on one frame may come in either order. The 2,000 bytes of a text are counted with its lines joined by LF.
 - `bad_file` points at a block's first line if its text is too long or it's the 10,001st subtitle, unless its time line or a stray `-->` is at fault too.
 - If a text of nothing but spaces is rebroken to nothing, the download has an empty line in its place.
+- The limit of 4 MiB applies to a download that's sent again too. A moved time can gain hours and a space can become a line ending, so a file that only just fitted can outgrow it, and then gets 413.
 - A report keeps the style that it was made with. A later change of style alters neither it nor its download.
 - A submission that's repeated within a day under the same `idempotency-key` isn't saved again. It gets the first reply, even if the style has changed or the file has been deleted, or 409 `already_done` if that reply was too large to keep.
 - Language tags ignore case, and pt-BR doesn't fall back to pt.
