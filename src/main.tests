@@ -80,6 +80,23 @@ test "a style that makes no sense is refused, and the reply names the field" wit
   })
 }
 
+test "snap_frames is 0 unless it's given, and a bad one leaves the style as it was" with scenarios {
+  with_server(() => {
+    admin = log_in("boss")
+    left_out = english_json.replace(`"snap_frames":0,`, "")
+    expect not left_out.contains("snap_frames")
+    expect admin.put("/languages/en", left_out).int_at("snap_frames") == 0
+
+    widest = json.encode(Style { ..english, snap_frames: 12 })
+    expect admin.put("/languages/en", widest).int_at("snap_frames") == 12
+    for bad in ["13", "-1", "1.5", "null", `"3"`] {
+      reply = admin.put("/languages/en", widest.replace(`snap_frames":12`, `snap_frames":` + bad))
+      expect reply.status() == 400 and reply.text_at("field") == "snap_frames"
+      expect admin.get("/languages/en").body == widest
+    }
+  })
+}
+
 const film = """
   \{"title":"Film","language":"EN","frame_rate":23.976,"cuts":[2],"subtitles":[
     \{"start":0,"end":60,"text":"We walked to the old station"},

@@ -15,6 +15,7 @@ pub type ReadingSpeed = Int where 1 <= it <= 100
 pub type LineLength = Int where 1 <= it <= 200
 pub type LineCount = Int where 1 <= it <= 4
 pub type FrameCount = Int where 0 <= it <= 1_000
+pub type SnapFrames = Int where 0 <= it <= 12
 
 // The search for new times takes work in proportion to the square of this.
 pub type Shift = Int where 0 <= it <= 60
@@ -34,6 +35,7 @@ pub data Style {
   min_gap_frames: FrameCount,
   cut_margin_frames: FrameCount,
   max_shift_frames: Shift,
+  snap_frames: SnapFrames = 0,    // A time that misses a cut by no more than this is put on it.
   no_break_after: WordList = [],  // The words that shouldn't end a line.
 }
 
