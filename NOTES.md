@@ -53,7 +53,7 @@
 - An overlap in a submitted file is removed if the distance allows, and nothing else is made worse. Otherwise it's reported, and never widened.
 - The distance is measured from the submitted times, so a file that's submitted again with its repairs may move further.
 - Rules 2, 3, 4 and 11 outrank a snap, and so does the subtitles' order. A snap that would break one isn't made, even in part, and no other time moves to make room for it. The subtitle's other time may still snap.
-- A small gap or an overlap is a fault of the earlier subtitle. If only the later one moves to mend it, no repair lists it as `fixed`.
+- A small gap or an overlap is a fault of the earlier subtitle. If only the later one moves to mend it, it's listed as `fixed` only when the earlier one changed for another reason, such as a snap.
 - A passage is a run of consecutive overlong subtitles with less than a second between them.
 - A file may start with blank lines, even before `WEBVTT`, and may have no subtitles. A line of spaces is text in WebVTT only once its block's time line has gone by.
 - A block that starts with `NOTE`, `STYLE` or `REGION` and has a time line next is a subtitle of that name. The `WEBVTT` block is never a subtitle.

@@ -1,4 +1,5 @@
-// The frames where the picture cuts, and whether a subtitle straddles one awkwardly.
+// The frames where the picture cuts, and whether a subtitle straddles one awkwardly or just misses
+// one.
 
 // A cut's frame is the first of the new shot. A subtitle that runs across it has to be on screen
 // for at least `margin` frames on each side.
@@ -31,6 +32,18 @@ pub fn Cuts.just_before(self, end: Int) -> Int? {
 
   cut = try @frames.get(@frames.partition_point(frame => frame < end) - 1)
   if end - cut < @margin { cut } else { none }
+}
+
+// The nearest cut that's 1 to `reach` frames before `start`, unless `start` is on a cut.
+pub fn Cuts.missed_by_start(self, start: Int, reach: Int) -> Int? {
+  cut = try @frames.get(@frames.partition_point(frame => frame <= start) - 1)
+  if 1 <= start - cut <= reach { cut } else { none }
+}
+
+// The nearest cut that's 1 to `reach` frames after `end`, unless `end` is on a cut.
+pub fn Cuts.missed_by_end(self, end: Int, reach: Int) -> Int? {
+  cut = try @frames.get(@frames.partition_point(frame => frame < end))
+  if 1 <= cut - end <= reach { cut } else { none }
 }
 
 test "the nearest cut is found, whatever order the cuts came in" {

@@ -5,12 +5,13 @@ import ./passages { Passage }
 import ./promises { does_no_harm, has_fault, passes }
 import ./rebreak { rebreak }
 import ./retime { retime }
+import ./snap { snap }
 import ./subtitles { is_in_order, Subtitle }
 
 pub type Outcome = passed | repaired | needs_a_person
 
 // An index is a subtitle's position in the file, from 0. `fixed` is empty if the subtitle only
-// moved to help a neighbor, or was improved but not cured.
+// moved to help a neighbor or to meet a cut, or was improved but not cured.
 pub data Repair { index: Int, before: Subtitle, after: Subtitle, fixed: List<Fault> }
 
 // In an SRT or WebVTT file, `time` is the subtitle's start as the download writes it.
@@ -71,7 +72,7 @@ fn propose(submitted: [Subtitle], checker: Checker) -> List<Subtitle> {
     checker.lines.markup,
   )
 
-  spans = retime(submitted, checker)
+  spans = snap(submitted, retime(submitted, checker), checker)
   List.filled_by(submitted.size, index => Subtitle {
     start: spans[index].start,
     end: spans[index].end,

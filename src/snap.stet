@@ -1,0 +1,56 @@
+// Putting a time that just misses a cut on the cut. Missing one isn't a fault, so a snap is left
+// out if it would break a promise of the repair, or bring back a fault that the repair removed.
+import ./faults { Checker }
+import ./style { FrameCount, Shift }
+import ./subtitles { Span, Subtitle }
+import ./timing_costs { narrows_gap }
+
+// Snaps the times that were chosen for the submitted subtitles. It goes through them in the file's
+// order, so the first of two snaps wins if there's no room for both.
+pub fn snap(submitted: [Subtitle], chosen: [Span], checker: Checker) -> List<Span> {
+  require chosen.size == submitted.size
+
+  (cuts, style) = (checker.cuts, checker.style)
+  room = Room { submitted, chosen, shift: style.max_shift_frames, min_gap: style.min_gap_frames }
+  var spans = copy chosen
+  for index, span in chosen {
+    if cuts.missed_by_start(span.start, style.snap_frames) is some(start) {
+      room.stretch(edit spans, index, Span { ..spans[index], start })
+    }
+
+    if cuts.missed_by_end(span.end, style.snap_frames) is some(end) {
+      room.stretch(edit spans, index, Span { ..spans[index], end })
+    }
+  }
+
+  spans
+}
+
+// What decides how far a subtitle may be stretched. Stretching one to the nearest cut takes no time
+// from it and crosses no cut, so only the distance and the other subtitles can be in the way.
+data Room { submitted: [Subtitle], chosen: [Span], shift: Shift, min_gap: FrameCount }
+
+// Gives the subtitle at `index` the longer span, if there's room for all of it.
+fn Room.stretch(self, edit spans: List<Span>, index: Size, longer: Span) {
+  was = @submitted[index]
+  fits = max(was.start - @shift, 0) <= longer.start
+    and longer.end <= was.end + @shift
+    and (every earlier in 0..index { @allows(earlier, spans[earlier], index, longer) })
+    and every later in index + 1..spans.size { @allows(index, longer, later, spans[later]) }
+  if fits { spans[index] = longer }
+}
+
+// Whether the subtitle at `i` may be at `first` while a later one, at `j`, is at `second`.
+fn Room.allows(self, i: Size, first: Span, j: Size, second: Span) -> Bool {
+  gap = second.start - first.end
+  if gap >= @min_gap { return true }
+
+  keeps_promises = first.start <= second.start
+    and first.overlap(second) <= @submitted[i].span().overlap(@submitted[j].span())
+    and not narrows_gap(gap, @submitted[j].start - @submitted[i].end, @min_gap)
+
+  // An overlap counts between any two subtitles, but a small gap only between neighbors.
+  chosen_gap = @chosen[j].start - @chosen[i].end
+  undoes_repair = gap < 0 <= chosen_gap or (j == i + 1 and chosen_gap >= @min_gap)
+  keeps_promises and not undoes_repair
+}
