@@ -131,10 +131,10 @@ test "a translator can ask for a smaller distance" with scenarios {
 }
 
 // Each language has a different style, and one tag is the start of another.
-table Language | tag: Str | speed: Int | line_length: Int | shift: Int {
-  english      | "EN"     | 12         | 20               | 5
-  portuguese   | "pt"     | 20         | 14               | 2
-  brazilian    | "pt-BR"  | 8          | 30               | 7
+table Language | tag: Str | speed: Int | line_length: Int | shift: Int | snap: Int {
+  english      | "EN"     | 12         | 20               | 5          | 0
+  portuguese   | "pt"     | 20         | 14               | 2          | 12
+  brazilian    | "pt-BR"  | 8          | 30               | 7          | 4
 }
 
 fn Language.style(self) -> Style {
@@ -143,6 +143,7 @@ fn Language.style(self) -> Style {
     max_characters_per_second: @speed,
     max_line_length: @line_length,
     max_shift_frames: @shift,
+    snap_frames: @snap,
   }
 }
 
@@ -395,6 +396,35 @@ test "a download is the repaired file, whatever the outcome" with scenarios {
     vtt = ann.get(download_path(second))
     expect vtt.body == rushed.replace("00:01.000 --> 00:01.040", "00:00:00.520 --> 00:00:01.520")
     expect vtt.header("content-type") == "text/vtt; charset=utf-8"
+  })
+}
+
+test "a download and a problem's time go by the snapped times" with scenarios {
+  srt = "1\n00:00:04,085 --> 00:00:08,010\n"
+    + "- Are you coming with us to the station tonight?\n- No.\n"
+  body = file_json("srt", srt).replace(`"cuts":[]`, `"cuts":[100]`)
+  with_server(() => {
+    ann = broadcaster("ann")
+    earlier = ann.post("/files", body)
+    snapping = json.encode(Style { ..broadcast, snap_frames: 3 })
+    expect log_in("boss").put("/languages/en", snapping).status() == 200
+
+    reply = ann.post("/files", body)
+    expect reply.int_at("style.snap_frames") == 3
+    expect json.decode<Subtitle>(reply.json_at("report.subtitles.0")).span()
+      == Span { start: 100, end: 200 }
+    expect reply.json_at("report.problems")
+      == `[{"index":0,"faults":["line_too_long"],"time":"00:00:04,000"}]`
+    expect ann.get(download_path(reply)).body == srt.replace("04,085", "04,000")
+
+    // A translator's own distance limits a snap too.
+    held = ann.post("/files", body.replace(`"cuts"`, `"max_shift_frames":1,"cuts"`))
+    expect ann.get(download_path(held)).body == srt
+
+    // A file from before the style had snaps is as it was.
+    expect earlier.int_at("style.snap_frames") == 0
+    expect ann.get("/files/{earlier.text_at("id")}").body == earlier.body
+    expect ann.get(download_path(earlier)).body == srt
   })
 }
 

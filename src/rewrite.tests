@@ -190,8 +190,9 @@ test "a download has just the repairs, reads as the report, and adds no overlap"
     text: cue.lines.join("\n"),
   })
 
-  style = Style { ..english, min_gap_frames: each(0, 2) }
-  repaired = repair(sent.subtitles, Checker(style, rate, [], format.markup)).subtitles
+  style = Style { ..english, min_gap_frames: each(0, 2), snap_frames: 3 }
+  cuts = List.filled_by(each(0, 8), _ => rng.below(48))
+  repaired = repair(sent.subtitles, Checker(style, rate, cuts, format.markup)).subtitles
   expected = model_download(cues, repaired, rate)
   text = rewrite(sent, repaired).text
   expect text == front + expected.map(cue => cue.block()).join("") + back

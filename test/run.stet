@@ -19,6 +19,7 @@ data Style is Json {
   min_gap_frames: Int = 2,
   cut_margin_frames: Int = 12,
   max_shift_frames: Int = 60,
+  snap_frames: Int = 12,
 }
 
 data Subtitle { start: Int, end: Int, text: Text }
@@ -52,6 +53,18 @@ fn most_crowded_submission() -> Submission {
   subtitles =
     List.filled_by(10_000, index => Subtitle { start: index / 10, end: 5_000 + index, text: "Hi" })
   Submission { cuts: [], subtitles }
+}
+
+// Every subtitle needs a line break, and misses a cut by 12 frames at each end.
+fn most_snapped_submission() -> Submission {
+  text = "a ".repeat(100) + "b"
+  subtitles = List.filled_by(10_000, index => Subtitle {
+    start: index * 400 + 12,
+    end: index * 400 + 300,
+    text,
+  })
+
+  Submission { cuts: subtitles.flat_map(each => [each.start - 12, each.end + 12]), subtitles }
 }
 
 data FileSubmission is Json {
@@ -117,6 +130,12 @@ fn main() {
   crowded_report = api.post_json<File>("/files", json.encode(crowded)).report
   if crowded_report != (Report { outcome: "needs_a_person", subtitles: crowded.subtitles }) {
     panic("overlaps that can't be removed weren't left alone and reported")
+  }
+
+  near_misses = most_snapped_submission()
+  snapped = api.post_json<File>("/files", json.encode(near_misses)).report.subtitles
+  if snapped.flat_map(each => [each.start, each.end]) != near_misses.cuts {
+    panic("times that just missed cuts weren't put on them")
   }
 
   webvtt = FileSubmission { cuts: submission.cuts, vtt: as_webvtt(submission.subtitles) }
