@@ -36,12 +36,24 @@ pub fn Cuts.just_before(self, end: Int) -> Int? {
 
 // The nearest cut that's 1 to `reach` frames before `start`, unless `start` is on a cut.
 pub fn Cuts.missed_by_start(self, start: Int, reach: Int) -> Int? {
+  claim if result is some(found) {
+    @frames.has(found)
+      and start - reach <= found < start
+      and not @frames.any(other => found < other <= start)
+  }
+
   cut = try @frames.get(@frames.partition_point(frame => frame <= start) - 1)
   if 1 <= start - cut <= reach { cut } else { none }
 }
 
 // The nearest cut that's 1 to `reach` frames after `end`, unless `end` is on a cut.
 pub fn Cuts.missed_by_end(self, end: Int, reach: Int) -> Int? {
+  claim if result is some(found) {
+    @frames.has(found)
+      and end < found <= end + reach
+      and not @frames.any(other => end <= other < found)
+  }
+
   cut = try @frames.get(@frames.partition_point(frame => frame < end))
   if 1 <= cut - end <= reach { cut } else { none }
 }

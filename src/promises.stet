@@ -2,7 +2,7 @@
 // that they judge, so that one slip can't change both.
 import ./faults { Checker, Fault }
 import ./reading { character_count, is_readable }
-import ./subtitles { Subtitle }
+import ./subtitles { Span, Subtitle }
 import ./tags { Markup }
 import ./visible
 
@@ -78,6 +78,26 @@ pub spec fn does_no_harm(
     and widens_no_overlap(before, after)
     and keeps_every_gap(before, after, min_gap)
     and every i in 1..after.size { after[i - 1].start <= after[i].start }
+}
+
+// Whether each time is the chosen one, or has gone outward by at most `reach` frames to a cut. It
+// mustn't have passed another cut, or have been on one.
+pub spec fn is_snap_of(chosen: Span, start: Int, end: Int, cuts: [Int], reach: Int) -> Bool {
+  chosen.start - reach <= start <= chosen.start
+    and chosen.end <= end <= chosen.end + reach
+    and (start == chosen.start or cuts.has(start))
+    and (end == chosen.end or cuts.has(end))
+    and not cuts.any(cut => start < cut <= chosen.start or chosen.end <= cut < end)
+}
+
+pub spec fn differs_only_by_snaps(
+  chosen: [Span],
+  after: [Subtitle],
+  cuts: [Int],
+  reach: Int,
+) -> Bool {
+  after.size == chosen.size
+    and every i, moved in after { is_snap_of(chosen[i], moved.start, moved.end, cuts, reach) }
 }
 
 spec fn straddles_awkwardly(subtitle: Subtitle, cut: Int, margin: Int) -> Bool {

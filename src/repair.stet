@@ -2,7 +2,7 @@
 import json { Json }
 import ./faults { Checker, Fault }
 import ./passages { Passage }
-import ./promises { does_no_harm, has_fault, passes }
+import ./promises { differs_only_by_snaps, does_no_harm, has_fault, passes }
 import ./rebreak { rebreak }
 import ./retime { retime }
 import ./snap { snap }
@@ -39,6 +39,17 @@ pub fn repair(submitted: [Subtitle], checker: Checker) -> Report {
     == every i in 0..submitted.size { passes(submitted, i, checker) }
   claim if result.outcome is :passed { result.subtitles == submitted and result.repairs.is_empty() }
 
+  // Any other has the times that were chosen for it, apart from snaps. So with `snap_frames` at 0,
+  // it has just those times.
+  claim if result.outcome is not :passed {
+    differs_only_by_snaps(
+      retime(submitted, checker),
+      result.subtitles,
+      checker.cuts.frames,
+      checker.style.snap_frames,
+    )
+  }
+
   // The problems are just the subtitles that still break a rule.
   claim (result.outcome is :needs_a_person) != result.problems.is_empty()
   claim every i in 0..result.subtitles.size {
@@ -70,6 +81,13 @@ fn propose(submitted: [Subtitle], checker: Checker) -> List<Subtitle> {
   claim does_no_harm(
     submitted, result, checker.style.max_shift_frames, checker.style.min_gap_frames,
     checker.lines.markup,
+  )
+
+  claim differs_only_by_snaps(
+    retime(submitted, checker),
+    result,
+    checker.cuts.frames,
+    checker.style.snap_frames,
   )
 
   spans = snap(submitted, retime(submitted, checker), checker)

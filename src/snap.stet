@@ -1,6 +1,8 @@
 // Putting a time that just misses a cut on the cut. Missing one isn't a fault, so a snap is left
 // out if it would break a promise of the repair, or bring back a fault that the repair removed.
 import ./faults { Checker }
+import ./promises { is_snap_of }
+import ./retime { is_safe }
 import ./style { FrameCount, Shift }
 import ./subtitles { Span, Subtitle }
 import ./timing_costs { narrows_gap }
@@ -9,11 +11,25 @@ import ./timing_costs { narrows_gap }
 // order, so the first of two snaps wins if there's no room for both.
 pub fn snap(submitted: [Subtitle], chosen: [Span], checker: Checker) -> List<Span> {
   require chosen.size == submitted.size
+  proved require is_safe(
+    submitted, chosen, checker.style.max_shift_frames, checker.style.min_gap_frames,
+  )
+  claim result.size == submitted.size
+    and is_safe(submitted, result, checker.style.max_shift_frames, checker.style.min_gap_frames)
+  claim every i, span in result {
+    is_snap_of(chosen[i], span.start, span.end, checker.cuts.frames, checker.style.snap_frames)
+  }
 
   (cuts, style) = (checker.cuts, checker.style)
   room = Room { submitted, chosen, shift: style.max_shift_frames, min_gap: style.min_gap_frames }
   var spans = copy chosen
   for index, span in chosen {
+    invariant spans.size == chosen.size and is_safe(submitted, spans, room.shift, room.min_gap)
+    invariant every i in index..spans.size { spans[i] == chosen[i] }
+    invariant every i in 0..index {
+      is_snap_of(chosen[i], spans[i].start, spans[i].end, cuts.frames, style.snap_frames)
+    }
+
     if cuts.missed_by_start(span.start, style.snap_frames) is some(start) {
       room.stretch(edit spans, index, Span { ..spans[index], start })
     }
@@ -32,6 +48,14 @@ data Room { submitted: [Subtitle], chosen: [Span], shift: Shift, min_gap: FrameC
 
 // Gives the subtitle at `index` the longer span, if there's room for all of it.
 fn Room.stretch(self, edit spans: List<Span>, index: Size, longer: Span) {
+  require index < spans.size and spans.size == @submitted.size == @chosen.size
+  require longer.start <= spans[index].start and spans[index].end <= longer.end
+  claim spans.size == (old spans).size
+    and every i, span in spans { span == (old spans)[i] or (i == index and span == longer) }
+  claim if is_safe(@submitted, old spans, @shift, @min_gap) {
+    is_safe(@submitted, spans, @shift, @min_gap)
+  }
+
   was = @submitted[index]
   fits = max(was.start - @shift, 0) <= longer.start
     and longer.end <= was.end + @shift
