@@ -45,7 +45,7 @@
 - An overlap is widened when the two subtitles share more frames than they did, and signs are no exception. They needn't be the same frames, so a line that's under a sign can still slide off a cut. But it can't be stretched there, so if it's too fast it goes to a person.
 - New times never break a timing rule that a subtitle kept, or take time from one that's already short of it.
 - Any two subtitles that didn't overlap keep the least gap, or the gap that they had if that's smaller. Only a gap between neighbors is reported or opened up, so a line that's moved out from under a sign may start just as the sign ends.
-- When not everything can be mended, the times leave the fewest overlaps, then the fewest other faults, then the least missing time, and then move least. Any two subtitles that share a frame count as one overlap, whether or not they're neighbors.
+- When not everything can be mended, the times leave the fewest overlaps, then the fewest other faults, then the least missing time, and then move least. Snaps come after that. Any two subtitles that share a frame count as one overlap, whether or not they're neighbors.
 - The search for times has a limit for each file, since each sign that stays up over later lines multiplies the timings to compare. At a distance of 12 it covers about 1,600 lines under one sign at a time, or 64 under two. At 60 it covers 68 under one, counting those that start within the least gap and twice the distance of its end. Any overlap that stays may count as a sign, and so may a subtitle that would otherwise come too close to one beyond its neighbor. Other overlaps and small gaps don't, unless making room for a sign would pile other lines up.
 - Past that limit, later lines are timed as if the sign ended where it did. Nothing is made worse, but an overlap or a fault that could have been mended may stay, and is then reported. The limit never matters to a file that some timing would make pass.
 - A subtitle that can't be given enough time still gets all that can be spared, so that less has to be cut.

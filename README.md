@@ -76,6 +76,21 @@ curl -sf $api/files/$(jq -r .id reply.json)/download --oauth2-bearer $ann -o ree
 | `min_gap_frames` | Blank frames before the next subtitle | `gap_too_small`, `overlaps_next` |
 | `cut_margin_frames` | Frames needed on each side of a cut that a subtitle runs across | `starts_just_before_cut`, `ends_just_after_cut` |
 | `max_shift_frames` | How far a start or an end may move, up to 60 | |
+| `snap_frames` | A time that misses a cut by this many frames or fewer is put on it. Up to 12, and 0 by default | |
+
+### Snapping to a cut
+
+Once a repair's times have been chosen, a start that's 1 to `snap_frames` frames after a cut goes back to it, and an end that's that close before a cut goes on to it. The nearest cut is taken, a time that's on a cut stays, and nothing else moves. So with `snap_frames` at 3 and cuts at 100 and 203, a subtitle at 102–200 becomes 100–203.
+
+Just missing a cut isn't a fault, so it's never in `problems` or `fixed`, and a file that passes isn't snapped. In any other file, every subtitle may be. A snapped one is listed in `repairs`, and the rest of the report and the download go by its snapped times.
+
+A snap is left out if it would:
+
+- Take a time further than the allowed distance from where it was submitted.
+- Make or widen an overlap, narrow a gap to less than the least gap, or put subtitles out of order.
+- Bring back an overlap or a small gap that the repair removed.
+
+Times are snapped in the file's order. So if an end and the next start both just miss one cut, and need a gap between them, the end gets the first try.
 
 ### A file
 
@@ -138,6 +153,7 @@ These are proved of every report that the repair returns, for any file and style
 - No start or end moves further than the allowed distance, and the subtitles stay in order.
 - No two subtitles overlap unless they did before, or share more frames than they did, whether or not they're neighbors.
 - Any two that didn't overlap keep the least gap, or the gap that they had if that's smaller, whether or not they're neighbors.
+- Snapping only ever takes a start back, or an end on, to the nearest cut, and by `snap_frames` or fewer. So it never shortens a subtitle or moves a time that's on a cut, and at 0 it changes no time.
 - The repairs list exactly the subtitles that changed, each as it was and as it is.
 - A file that passes comes back unchanged.
 - The problems list exactly the subtitles that still break a rule, and name exactly their faults.
@@ -145,10 +161,11 @@ These are proved of every report that the repair returns, for any file and style
 
 The last three rely on the code that finds tags and escapes, counts characters and recognizes listed words, which is only tested. That no line is broken inside a tag, and no tag is made out of text, is checked on every rebreak, by the same code for finding tags.
 
-A repair that changed nothing would meet all of these, so these are tested:
+A repair that changed nothing could meet all of these, so these are tested:
 
-- **The times are the best.** On drawn scenes of up to six subtitles, with distances of up to three frames, they're compared with every other timing, whether or not a fault has to stay. A very crowded file may get poorer times, as NOTES.md says.
+- **The times are the best,** before they're snapped. On drawn scenes of up to six subtitles, with distances of up to three frames, they're compared with every other timing, whether or not a fault has to stay. A very crowded file may get poorer times, as NOTES.md says.
 - **New times make nothing worse.** On longer drawn scenes, including some past that limit, they break no rule that was kept, and take no time from a subtitle or a gap that's short of it.
+- **Every snap that's allowed is made,** and none brings back a fault or an overlap. Drawn scenes with many cuts are compared with a slow model, and with their repairs without snaps.
 - **The line breaks are the best,** with each speaker on their own lines, marks beside their words, and no break at a no-break space. On short drawn texts and dialogue, they're compared with every other layout.
 - **Invisible characters make no difference,** and listed words are found in any case, with all kinds of marks and spaces around them.
 - **Tags around words change nothing.** Drawn files get the same times, faults, excess and line breaks with them as without, apart from voices. In WebVTT they get the same with escapes as with the characters.
