@@ -153,7 +153,6 @@ These are proved of every report that the repair returns, for any file and style
 - No start or end moves further than the allowed distance, and the subtitles stay in order.
 - No two subtitles overlap unless they did before, or share more frames than they did, whether or not they're neighbors.
 - Any two that didn't overlap keep the least gap, or the gap that they had if that's smaller, whether or not they're neighbors.
-- Snapping only ever takes a start back, or an end on, to the nearest cut, and by `snap_frames` or fewer. So it never shortens a subtitle or moves a time that's on a cut, and at 0 it changes no time.
 - The repairs list exactly the subtitles that changed, each as it was and as it is.
 - A file that passes comes back unchanged.
 - The problems list exactly the subtitles that still break a rule, and name exactly their faults.
@@ -161,15 +160,19 @@ These are proved of every report that the repair returns, for any file and style
 
 The last three rely on the code that finds tags and escapes, counts characters and recognizes listed words, which is only tested. That no line is broken inside a tag, and no tag is made out of text, is checked on every rebreak, by the same code for finding tags.
 
+Snapping comes after the repair has chosen its times. It's proved only to take a chosen start back, or a chosen end on, to the nearest cut, and by `snap_frames` or fewer. So a snap never shortens a subtitle or takes a time off a cut, though the choice before it may do either. At 0, nothing is snapped.
+
+The proofs about overlaps and gaps hold after snapping, but they compare only with the submitted file. So a snap can undo part of what the repair gained, as REVIEWS.md shows.
+
 A repair that changed nothing could meet all of these, so these are tested:
 
 - **The times are the best,** before they're snapped. On drawn scenes of up to six subtitles, with distances of up to three frames, they're compared with every other timing, whether or not a fault has to stay. A very crowded file may get poorer times, as NOTES.md says.
-- **New times make nothing worse.** On longer drawn scenes, including some past that limit, they break no rule that was kept, and take no time from a subtitle or a gap that's short of it.
-- **Every snap that's allowed is made,** and none brings back a fault or an overlap. Drawn scenes with many cuts are compared with a slow model, and with their repairs without snaps.
+- **New times make nothing worse.** On longer drawn scenes, including some that are that crowded, they break no rule that was kept, and take no time from a subtitle or a gap that's short of it.
+- **Every snap that's allowed is made,** and none adds to the `problems`, or brings back an overlap that was wholly removed. Drawn scenes with many cuts are compared with a slow model, and with their repairs without snaps.
 - **The line breaks are the best,** with each speaker on their own lines, marks beside their words, and no break at a no-break space. On short drawn texts and dialogue, they're compared with every other layout.
 - **Invisible characters make no difference,** and listed words are found in any case, with all kinds of marks and spaces around them.
 - **Tags around words change nothing.** Drawn files get the same times, faults, excess and line breaks with them as without, apart from voices. In WebVTT they get the same with escapes as with the characters.
-- Which faults a repair says that it `fixed`, how subtitles are grouped into passages, and how many characters each has to lose.
+- Which faults a repair says that it `fixed`, where each passage starts and ends, and how many characters its subtitles have to lose.
 
 ### SRT and WebVTT files
 
@@ -179,7 +182,9 @@ These are proved of every download that's saved. src/rewrite.stet and src/review
 - Each time that's read becomes the nearest frame.
 - No two subtitles overlap in the download, even by a millisecond, unless they did in the file.
 
-That a download reads as exactly the report's subtitles, and with the milliseconds that were worked out for it, is checked on every call, by reading it again before it's saved. The proof about overlaps relies on that check. Both rely on the code that reads a file, which is only tested, as are these:
+The repair's other promises about times hold in frames, and not to the millisecond. So two subtitles that start on one frame can be out of order in the download.
+
+Every download is checked by reading it again, and is saved only if it has exactly the report's subtitles and the intended milliseconds. The proof about overlaps relies on that check. Both rely on the code that reads a file, which is only tested, as are these:
 
 - **A download has just the repairs.** Drawn files, with all kinds of line endings, names, notes and ways to write a time, are compared byte for byte with a slow model's download.
 - Which files are refused, and at which line, and each problem's `time`.
@@ -189,14 +194,15 @@ That a download reads as exactly the report's subtitles, and with the millisecon
 These are proved, trusting the library's sign-in and store.
 
 - Only `POST /files` saves a report, and it's the repair of the submitted subtitles, or those read from the file, with its cuts and frame rate. It uses the style that was stored for that language, and the distance that was asked for, which is never more than the style's. The reply that's made on saving it has that same report and style.
-- A well-formed request gets a report unless its SRT or WebVTT can't be read, it's out of order, its language has no style, or it asks for too large a distance. It can still be stopped by the check of its download or a busy server's limits on time and memory, or fail to be saved.
-- The report and style that are looked up for `GET /files/:id` are the caller's stored ones, and so is the download. Nobody else's files make any difference to those answers, even to a refusal.
+- The repair refuses a well-formed request only if its SRT or WebVTT can't be read, it's out of order, its language has no style, or it asks for too large a distance. The request can still be stopped by the check of its download, the limit of 1,000 files, a busy server or a failure to save.
+- If a member gets a report, its style or a download by a file's id, it's their own stored one. Nobody else's files make any difference to those answers, even to a refusal.
 - A stored file can be opened, added or deleted only on behalf of the member who submitted it. It's never edited, and its entry in the list comes and goes with its report.
 - Only a language's leads or an admin can change its style, and only an admin can appoint a lead.
 
 Those proofs begin once a request has been read, and end at the functions that make the replies. The rest is only tested:
 
 - Reading a request, and that each route sends what those functions make. Drawn files in several languages go through the whole server.
+- That a good request does get its report saved, and that its translator can then fetch it.
 - That the other routes, such as the list of files, tell nobody about anyone else's. How long a reply takes isn't compared.
 - That a repaired file can be submitted again, and that a retry gets its first reply even if the style has changed.
 - That closing an account deletes its files and appointments, and that a restart can add a new admin.
