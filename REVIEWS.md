@@ -49,3 +49,58 @@ Each of these was seen, and follows README.md or NOTES.md, but could hurt a user
 - **Files:** empty, cut short, doubled, joined, one format inside the other, odd line endings, and times and numbers at and past their limits.
 - **Size:** 26 large or crowded files, with up to 10,000 subtitles, 4 MiB or 2 million cuts. The slowest took 4.1 s, and memory peaked at about 220 MB.
 - **The service:** strangers, another member, an admin, a lead's name taken again, eight retries at once, a race for the last of the 1,000 files, paging, a kill while busy, and getting an admin back. Its data can be reached through a link. It refuses to start on a table that's cut short, or on data that's in use.
+
+## 2027-01-08, second review, at 6f6fc35
+
+This one looked where the first didn't, with the same style and conventions. It found one bug in README.md's commands and three small ones in the server. No panic, loss of stored data or leak was seen.
+
+### Bug 3: README.md's commands garble an SRT that isn't UTF-8, and it's called `passed`
+
+- **Input:** `1\n00:00:04,000 --> 00:00:08,000\nDéjà vu, garçon.\n`, saved as reel1.srt in Windows-1252, as many SRT files are. Run README.md's commands that take a file "from disk to the service and back".
+- **Right answer:** a refusal, or the same words. NOTES.md's rule 12 says that a passing file comes back byte for byte, and README.md never says that the file on disk has to be UTF-8.
+- **What it did:** printed `[]`, and wrote a download with U+FFFD in place of é, à and ç. `Привет, как дела?` in Windows-1251 lost every letter.
+
+The letters are lost in the `jq` command, before the request is sent. The server does refuse a body that isn't UTF-8, and reel1.srt is untouched.
+
+### Bug 4: After a speaker who is cut off, the next one's dash can be left behind
+
+- **Input:** `- I was only going to say– - No, you were not going.`, with an en dash after "say".
+- **Right answer:** a break before `- No`, as there is after `say—` or `say--`. README.md says that a sentence may end by being cut off, and that each new speaker starts a line.
+- **What it did:** `repaired`, as `- I was only going to say– -\nNo, you were not going.` It does the same after `say-`, `say―` (U+2015), `say —` and `say --`.
+
+### Bug 5: A listed word is missed after an opening mark that has no space before it
+
+- **Input:** `Il parle d'«un\nami».`, with "un" listed. Or `He told us:"The\ntrain is here."`
+- **Right answer:** `repaired`, as one line. NOTES.md says that a listed word "matches after an opening mark", and `He told us: "The\ntrain is here."` is repaired.
+- **What it did:** `passed`.
+
+It's also missed after some long dashes. `Wait―the\ntrain is here.` (U+2015) passes, and so does that text with an en dash, though with an em dash it's repaired.
+
+### Bug 6: An invisible mark on a line of its own sends dialogue to be shortened
+
+- **Input:** `\u202b\n- Yes.\n- No.`, where `\u202b` is a mark of direction. U+200B and WebVTT's `&lrm;` do the same.
+- **Right answer:** `repaired`, in two lines, as it is without the mark or with `<i>` in its place. NOTES.md says that no rule takes any notice of a character that can't be seen.
+- **What it did:** `needs_a_person`, with `too_many_lines` and one character to lose.
+
+### More inputs like bug 1's
+
+`Il nous a demandé plus de 500 € pour réparer notre voiture.` is `repaired` with a break between `500` and `€`, though `500 %` stays together. `Nach dem alten Gesetz gilt § 218 auch in diesem Fall hier.` is broken after `§`.
+
+### For the owner to decide
+
+Each of these was seen, and follows README.md or NOTES.md, but could hurt a user.
+
+9. **A short line can be squeezed to a flash, since `min_duration_frames` is 0 by default.** Take 0–25 `Much too fast to be read!`, 27–55 `No.` and 57–70 `Much too fast to be read`. It's `repaired` with `No.` at 39–44, a fifth of a second.
+10. **An awkward start can be made more awkward.** Take 0–26 `Much too fast to be read` and 28–100 `Yes.`, with cuts at 39 and 41. `Yes.` goes from 11 frames before the cut to 1. It's still reported.
+11. **A WebVTT subtitle's inner times can end up outside it, which WebVTT forbids.** Send `WEBVTT\n\n00:01.000 --> 00:04.400\nHi.\n\n00:04.000 --> 00:08.000\nWe <00:04.200>walked <00:07.900>home.\n` with a cut at 195. It's `repaired`, with the second subtitle from 4.480 to 7.800.
+12. **WebVTT's ruby readings count as part of the line.** With lines of 13, `東京の大学に行きます` passes, but with readings in `<rt>` it goes to a person to be shortened. A line can also be broken inside a reading that has spaces.
+13. **More speakers are run together, as in item 1.** `JOHN: Are you\ncoming?\nMARY (sighs): No.` becomes one line. So it does with `McCOY:`, or a no-break space after `MARY:`, and so does `♪ - Are you\ncoming? ♪\n♪ - No. ♪`.
+14. **A retry can show a style with no `snap_frames`.** A file that was submitted before that field was added, and is retried afterward under the same `idempotency-key`, gets its first reply.
+
+### What else was tried, and was right
+
+- **Upgrades:** data that was written by the builds at 7d43550 and 0404632, alone and in turn, with 4 MB files, and with six kills in the new build's first half second. Reports, downloads, leads, sessions and the list's order were kept, and stored styles showed `snap_frames` 0. The build at 0404632 then refuses to start, and loses nothing.
+- **Requests:** misspelled, repeated and null fields, odd numbers, half a surrogate pair, a list of 2,000 words, leads with odd names, another member's `next`, a token after logging out, and one `idempotency-key` with another body, route or member.
+- **Excess:** in 874 drawn scenes that were too fast, cutting `excess_characters` always left nothing to shorten, and cutting one fewer from each always left a problem.
+- **Size:** 15 files of 4 MB, made of tiny words, unclosed tags, accents or flags. The slowest took 6.4 s, and memory peaked at about 250 MB. Reports of 17 MB came back whole, and could be fetched after a kill.
+- **Things at once:** a style changed during a repair, a file deleted while it's fetched, and an account with 994 files closed during a submission and just before a kill. Its texts were gone from the disk within a minute of the restart.
