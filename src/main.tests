@@ -378,6 +378,32 @@ test "a request needs exactly one of subtitles, srt and vtt" with scenarios {
 
 fn download_path(reply: Reply) -> Text { "/files/{reply.text_at("id")}/download" }
 
+test "a file that has lost letters is refused, and passes with its real ones" with scenarios {
+  srt = "1\n00:00:04,000 --> 00:00:08,000\nDéjà vu, garçon.\n"
+  garbled = "D\u{fffd}j\u{fffd} vu, gar\u{fffd}on."
+  with_server(() => {
+    ann = broadcaster("ann")
+    whole = ann.post("/files", file_json("srt", srt))
+    expect whole.text_at("report.outcome") == "passed"
+    expect ann.get(download_path(whole)).body == srt
+
+    listed = ann.get("/files").body
+    for (field, text) in [
+      ("srt", srt.replace("Déjà vu, garçon.", garbled)),
+      ("vtt", "WEBVTT\n\nNOTE {garbled}\n\n{srt}"),
+    ] {
+      reply = ann.post("/files", file_json(field, text))
+      expect reply.status() == 400 and reply.text_at("error") == "bad_file"
+      message = reply.text_at("message")
+      expect message.starts_with("line 3: ") and message.contains("UTF-8")
+      expect ann.get("/files").body == listed
+    }
+
+    as_list = ann.post("/files", film.replace("Ten a side", garbled))
+    expect as_list.text_at("report.subtitles.1.text") == garbled
+  })
+}
+
 test "a download is the repaired file, whatever the outcome" with scenarios {
   passing =
     "\u{feff}7\r\n00:00:01,019 --> 00:00:03,020 X1:40\r\n<i>Hello</i>\r\nthere.\r\n \r\n\r\n"
