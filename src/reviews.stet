@@ -107,8 +107,17 @@ spec fn has_download(review: Review, sent: Source, written: Source) -> Bool {
     and overlaps_only_where_it_did(sent.cues, written.cues)
 }
 
+spec fn has_lost_letter(file: Text?) -> Bool { file is some(text) and text.contains("\u{fffd}") }
+
 // Fails with 400 if the file can't be checked.
 pub fn Submission.review(self, language_style: Style?) -> Review {
+  // A file that has lost a letter is neither taken nor given back.
+  claim if succeeds {
+    not has_lost_letter(@srt)
+      and not has_lost_letter(@vtt)
+      and not has_lost_letter(result.download?.text)
+  }
+
   claim if succeeds {
     language_style is some(style)
       and any Submission.read_file(_) returned file { is_review_of(result, self, file, style) }

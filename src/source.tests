@@ -123,3 +123,18 @@ test "any text is either read, or refused at one of its lines" (
     expect subtitles_in(text, format).all(each => each.span() == Span { start: 25, end: 50 })
   }
 }
+
+test "any text with lost letters is refused at the first, whatever else is wrong with it" (
+  above: List<Piece>,
+  below: List<Piece>,
+  format: Format,
+) {
+  (front, back) = (above.map(piece => piece.text).join(""), below.map(piece => piece.text).join(""))
+  text = front + "\u{fffd}{back}".repeat(each(1, 2))
+  _ = parse(text, format, 25) catch e {
+    expect e.line == front.split('\n').count() and "{e.reason}".contains("UTF-8")
+    return
+  }
+
+  panic("it was read")
+}
