@@ -19,10 +19,11 @@
 10. A repair never breaks a line inside a tag, or makes a tag out of what was text.
 11. A repair never narrows the gap between any two subtitles to less than the least gap.
 12. My download differs from what I sent only in the times and texts that the report changed, so a passing file comes back byte for byte.
-13. If I send my download again, and it's within the limit of 4 MiB, it reads as exactly the report's subtitles.
+13. If I send my download again, and it's within the limit of 4 MiB and rule 17, it reads as exactly the report's subtitles.
 14. My download has no overlap that my file didn't have, even of a millisecond.
 15. A snap only ever puts a time on a cut that it missed by `snap_frames` or fewer, and never shortens my subtitle.
 16. With `snap_frames` at 0, nothing is snapped, so I get the same repairs and download as before there were snaps.
+17. An SRT or WebVTT file with U+FFFD in it is refused, and never saved.
 
 ## Other rules that a user would notice
 
@@ -61,6 +62,7 @@
 - `bad_file` points at a block's first line if its text is too long or it's the 10,001st subtitle, unless its time line or a stray `-->` is at fault too.
 - If a text of nothing but spaces is rebroken to nothing, the download has an empty line in its place.
 - The limit of 4 MiB applies to a download that's sent again too. A moved time can gain hours and a space can become a line ending, so a file that only just fitted can outgrow it, and then gets 413.
+- A download that was stored with U+FFFD in it can still be fetched, but is refused if it's sent again.
 - A report keeps the style that it was made with. A later change of style alters neither it nor its download.
 - A submission that's repeated within a day under the same `idempotency-key` isn't saved again. It gets the first reply, even if the style has changed or the file has been deleted, or 409 `already_done` if that reply was too large to keep.
 - Language tags ignore case, and pt-BR doesn't fall back to pt.

@@ -48,6 +48,12 @@ jq '.report.problems // .message' reply.json
 curl -sf $api/files/$(jq -r .id reply.json)/download --oauth2-bearer $ann -o reel1.repaired.srt
 ```
 
+Save the file as UTF-8 first. If it's in another encoding, `jq` puts U+FFFD in place of each letter that it can't read, and the service refuses the file. This converts one from Windows-1252. Name the encoding that yours really has, such as `WINDOWS-1251` or `UTF-16`, since a wrong one gives wrong letters that the service can't notice.
+
+```sh
+iconv -f WINDOWS-1252 -t UTF-8 original.srt > reel1.srt
+```
+
 ## Routes
 
 | Route | Who | What it does |
@@ -105,6 +111,8 @@ A file can have 10,000 subtitles of up to 2,000 bytes, and 4 MiB in all. A membe
 A subtitle's block has an optional line for its number or name, a time line, and any lines of text, which the report joins by LF. A time line is two times with ` --> ` between, perhaps followed by a space or tab and any settings. A time is like `01:02:03,456` or `01:02:03.456`, with hours of any length or none. WebVTT begins with a block whose first word is `WEBVTT`, and may have others without times whose first word is `NOTE`, `STYLE` or `REGION`.
 
 Anything else gets 400 `bad_file`, including `-->` outside a time line, and a subtitle that's out of order, beyond a limit, or lasts no frames. The message begins like `line 7:`. It points into the first bad block, at the time line or stray `-->` that's at fault, or else at its first line.
+
+A file that has U+FFFD anywhere, even in a `NOTE`, has lost a character, and gets `bad_file` ahead of any of those. The message points at the first such line, and says to save the file as UTF-8. If the U+FFFD is in the file on disk, type the letter again. A list of `subtitles` may have U+FFFD.
 
 A time becomes the nearest frame, a half going up, at `frame_rate` exactly as given. Every rule judges frames.
 

@@ -16,6 +16,9 @@ pub data Place { from: Int, to: Int }
 // A subtitle as it's written. Its text's place leaves out the ending of the last line.
 pub data Cue { milliseconds: Span, start: Place, end: Place, text: Place, ends_lines_in_crlf: Bool }
 
+// A program that takes another encoding for UTF-8 puts this in place of what it can't read.
+const lost_letter = "\u{fffd}"
+
 pub type Source {
   pub readonly format: Format,
   pub readonly text: Text,
@@ -23,6 +26,7 @@ pub type Source {
   pub readonly subtitles: List<Subtitle>,
   pub readonly cues: List<Cue>,
 }
+  claim not @text.contains(lost_letter)
   claim is_in_order(@subtitles)
   claim @cues.size == @subtitles.size and every i, cue in @cues {
     is_on_frame(cue.milliseconds.start, @subtitles[i].start, @frame_rate)
@@ -37,6 +41,11 @@ pub data BadFile { line: Int, reason: Literal }
 pub fn parse(text: Str, format: Format, frame_rate: FrameRate) -> Source {
   claim if succeeds {
     result.text == text and result.format == format and result.frame_rate == frame_rate
+  }
+
+  if text.bytes.find_bytes(lost_letter) is some(at) {
+    line = text[..at].count("\n") + 1
+    fail BadFile { line, reason: "a character was lost here, so save the file as UTF-8" }
   }
 
   blocks = split_blocks(text, format)
