@@ -289,6 +289,9 @@ table Phrase | text: Str {
   spanish    | "¿ qué"
   comma      | "so ،"
   percent    | "100 %"
+  price      | "5 € net"
+  last_price | "5 €,"
+  section    | "(§ 218)"
   aside      | "wait -"
   range      | "from –5"
   no_break   | "10\u{a0}km"
@@ -463,6 +466,97 @@ test "each voice gets its own lines" (speeches: Speeches, width: Width, max_line
     expect fitting.map(layout => rank(layout.replace(voice, ""))).min()
       == rank(found.replace(voice, ""))
   }
+}
+
+table Token  | text: Str   | is_note: Bool | is_sign: Bool {
+  note       | "♪"         | true          | false
+  notes      | "♫#♪"       | true          | false
+  hash       | "#"         | true          | false
+  section    | "§"         | false         | true
+  dollar     | "$"         | false         | true
+  rupee      | "₹"         | false         | true
+  number_one | "#1"        | false         | false
+  sung       | "so♪"       | false         | false
+  price      | "5€"        | false         | false
+  long       | "yesterday" | false         | false
+}
+
+type Song = List<(Token, Bool)> where 1 <= it.size <= 9
+
+test "a song gets the best layout that keeps its notes and signs with their words" (
+  song: Song,
+  width: Width,
+  max_lines: LineCount,
+) {
+  var text = "\n\n\n\n{song[0].0.text}", layouts: List<Text> = [song[0].0.text]
+  for index in 1..song.size {
+    (previous, (token, starts_line)) = (song[index - 1].0, song[index])
+    is_followed = song.get(index + 1) is some((_, false))
+    joints: List<Text> = if starts_line and token.is_note and is_followed {
+      ["\n"]
+    } else if not starts_line
+        and (previous.is_sign or token.is_sign or previous.is_note != token.is_note) {
+      [" "]
+    } else {
+      [" ", "\n"]
+    }
+
+    text.add("{if starts_line { "\n" } else { " " }}{token.text}")
+    layouts = layouts.flat_map(above => joints.map(joint => "{above}{joint}{token.text}"))
+  }
+
+  expect_best_of(layouts, text, width, max_lines)
+}
+
+const written_notes: List<Text> = ["♪", "#", "<i>♫♫</i>", "\u{200f}♪", "<v.Ann>♪"]
+const unseen_words: List<Text> = ["</i>", "\u{200f}", "<v.Bob>"]
+
+const other_words: List<Text> = [
+  "so", "the", "go.", "go—", "-", "-No", "ANN:", "«", "\"", "€", "<v.Bob>No", "<v.Bob>-",
+]
+
+// Each word that can be seen, and the number of its line.
+fn placed_words(text: Str) -> List<(Text, Int)> {
+  var placed = List<(Text, Int)>()
+  for number, line in text.lines() {
+    for word in line.words() {
+      if not unseen_words.has(word) { placed.push((word, number)) }
+    }
+  }
+
+  placed
+}
+
+test "whatever is around a note, it keeps its words, and a line that it starts" (seed: u64) {
+  var rng = random.new(seed)
+  words = written_notes + unseen_words + other_words
+  for _ in 0..20 {
+    var text = "\n\n\n\n"
+    for _ in 0..1 + rng.below(10) {
+      text.add("{if rng.below(5) == 0 { "\n" } else { " " }}{words[rng.below(words.size)]}")
+    }
+
+    style = Style { ..english, max_line_length: 6 + rng.below(15), max_lines: 4 }
+    (before, after) = (placed_words(text), placed_words(rebroken(text, style, :webvtt)))
+    for i in 0..before.size - 1 {
+      if before[i].1 != before[i + 1].1 { continue }
+      is_note = written_notes.has(before[i].0)
+      if is_note != written_notes.has(before[i + 1].0) { expect after[i].1 == after[i + 1].1 }
+      if is_note and i > 0 and before[i - 1].1 < before[i].1 { expect after[i - 1].1 < after[i].1 }
+    }
+  }
+}
+
+test "a voice just after a line's opening note is that line's singer" {
+  expect voiced("So\nso\n♪ <v Bob>No ♪") == "So so\n♪ <v Bob>No ♪"
+}
+
+test "a text is left as it is if a new voice could only start a line by leaving a note" {
+  text = each("So\nso\n♪ Oh ♪ <v Bob>No", "So\nso\nSing <v Bob>♪ Oh ♪", "So\nso\nSing <v Bob> ♪ Oh")
+  expect voiced(text) == text
+  expect voiced("\n\n♪ Oh ♪ <v Bob>♪ No ♪") == "♪ Oh ♪\n<v Bob>♪ No ♪"
+  expect voiced("\n♪ Oh ♪ <v Bob>\nNo") == "♪ Oh ♪\n<v Bob> No"
+  expect voiced("\n\n5 € <v Bob>No") == "5 €\n<v Bob>No"
 }
 
 fn layouts_apart(first: [Text], second: [Text]) -> List<Text> {
