@@ -4,6 +4,7 @@
 
 - **May a snap undo a repair?** Not here: it never brings back an overlap or a small gap that the new times removed. Take subtitles at 100–200 and 200–300, a cut at 200 and a least gap of 2. The second moves to 202 and stays there, since snapping it back would send the file to a person.
 - **Which time gets the cut, when there's room for only one of two snaps?** Here it's the one that comes first in the file. So with a cut at 200 and a least gap of 2, an end at 198 goes on to the cut, and the next start stays at 202.
+- **May a new WebVTT voice be parted from a note beside it?** Not here. In `♪ Oh ♪ <v Bob>Stop!` or `Sing. <v Bob>♪ Oh ♪`, Bob has to start a line, and rule 18 forbids that break. So the text isn't rebroken, and goes to a person if it has a fault.
 
 ## Rules that must always hold
 
@@ -24,6 +25,7 @@
 15. A snap only ever puts a time on a cut that it missed by `snap_frames` or fewer, and never shortens my subtitle.
 16. With `snap_frames` at 0, nothing is snapped, so I get the same repairs and download as before there were snaps.
 17. An SRT or WebVTT file with U+FFFD in it is refused, and never saved.
+18. A repair never parts a note from a word that was beside it on its line, unless that's another note.
 
 ## Other rules that a user would notice
 
@@ -40,7 +42,7 @@
 - WebVTT's six escapes are read once, in small letters, and not across a tag. So `&amp;lt;` is four characters, and `&AMP;` and `&#38;` are five.
 - Fitting on the screen comes first, so a rebreak may end a line with a listed word if nothing else fits. That's then reported.
 - Dashes in a row, as in "--", count as one dash when they show a new speaker.
-- A mark that's set off by a space, such as a French "?" or "«", stays with its word. A straight quotation mark on its own stays with the words on both sides. A line is never broken at a no-break space, or at a space that's next to one, except before a new speaker.
+- A mark that's set off by a space, such as a French "?" or "«", stays with its word. A straight quotation mark, a § or a currency sign on its own stays with the words on both sides, unless the next begins a new speaker. A line is never broken at a no-break space, or at a space that's next to one, except before a new speaker.
 - Straddling a cut is awkward when the subtitle starts fewer than `cut_margin_frames` before the cut, or ends fewer than that after it. Starting or ending on the cut is fine, and so is running well across it.
 - The language lead sets the allowed distance, and a translator may ask for less. It limits a subtitle's start and its end separately, so a subtitle can be stretched as well as moved.
 - An overlap is widened when the two subtitles share more frames than they did, and signs are no exception. They needn't be the same frames, so a line that's under a sign can still slide off a cut. But it can't be stretched there, so if it's too fast it goes to a person.

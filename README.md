@@ -141,6 +141,22 @@ When a subtitle is rebroken, each new speaker starts a line. If the lines then d
 
 A sentence may end with any script's mark, with a semicolon, which is how Greek asks, or by being cut off, as in `but--`. Closing quotation marks or brackets may follow. Only the marks are read, so the aside in `Bring pens, etc. - all of them` is taken for a second speaker.
 
+### Songs and signs
+
+A note is a word made only of `♪`, `♫` or `#`, apart from tags and invisible marks. When a subtitle is rebroken:
+
+- A note, or a `§` or currency sign on its own, stays with the words on both sides of it on its line. A line may still be broken between two notes.
+- A line that starts with a note, and has a word after it, is never joined to the one above. Like a speaker's, it can take in tags that stood alone there.
+
+If the lines then don't fit, the text is left as it was. None of this makes a passing subtitle fail. These are the limits:
+
+- Other symbols, such as `♬`, `🎵` and `*`, aren't notes. Nor is one that's joined to anything else, as in `♪We`, `♪,` or `-♪`, or by a no-break space. A line that starts with one of those may be joined to the one above, unless it starts a speaker.
+- Any `#` on its own is a note, even in `# 1`.
+- A note or a sign holds only the words on its own line. A note that's alone on a line may join the one above or below, and a line with no opening note may be joined to a song above it.
+- A sign with punctuation is held just on the other side, as in `500 €.` and `(§ 218)`. Other units and signs can be parted from their numbers, as in `500 EUR`, `US$ 500` and `10 km`.
+- A note doesn't end a sentence, so the dash in `♪ Oh ♪ - Stop!` isn't taken for a speaker's.
+- If a WebVTT voice could only start a line by parting a note from a word, as in `♪ Oh ♪ <v Bob>Stop!`, the text is left as it was. One just after a line's opening note, as in `♪ <v Bob>Oh ♪`, stays there.
+
 ### A report
 
 | Field | Meaning |

@@ -2,7 +2,8 @@
 import unicode
 import ./visible
 
-pub type Break = allowed | required | forbidden
+// A break that's `impossible` is both required and forbidden, so its text can't be rebroken.
+pub type Break = allowed | required | forbidden | impossible
 
 // Whether a new line may begin at each word of one of the translator's lines, which have been
 // stripped of their tags. A word that can't be seen stays with the one before it, or if it starts
@@ -33,17 +34,19 @@ pub fn before_each_word(line: [Text], has_voice: [Bool]) -> List<Break> {
 fn before_each_seen_word(line: [Text], has_voice: [Bool]) -> List<Break> {
   var breaks = List<Break>()
   for position, word in line {
-    // In "- <v Ann>No", the dash and the voice show the same speaker.
-    follows_speaker_dash = position > 0
+    // In "- <v Ann>No" or "♪ <v Ann>Oh", the mark has already begun the voice's line.
+    follows_opening = position > 0
       and breaks[position - 1] is :required
       and not has_voice[position - 1]
-      and line[position - 1].chars.all(is_dash)
+      and (line[position - 1].chars.all(is_dash) or is_note(line[position - 1]))
+    is_held_by_note = position > 0 and is_note_and_word(line[position - 1], word)
     breaks.push(
-      if starts_speech(line, position) or (has_voice[position] and not follows_speaker_dash) {
-        :required
+      if starts_speech(line, position) or (has_voice[position] and not follows_opening) {
+        if is_held_by_note { :impossible } else { :required }
       } else if position == 0 {
         :allowed
       } else if starts_with_dash(word)
+          or is_held_by_note
           or is_attached(line[position - 1], breaks[position - 1], word) {
         :forbidden
       } else {
@@ -56,7 +59,10 @@ fn before_each_seen_word(line: [Text], has_voice: [Bool]) -> List<Break> {
 }
 
 fn starts_speech(line: [Text], position: Size) -> Bool {
-  if position == 0 { return starts_with_dash(line[0]) or starts_with_label(line) }
+  if position == 0 {
+    return starts_with_dash(line[0]) or starts_with_label(line) or starts_song(line)
+  }
+
   starts_with_dash(line[position])
     and (starts_with_dash(line[0]) or is_lone_dash_before_word(line[position..]))
     and ends_sentence(line[..position])
@@ -70,6 +76,21 @@ fn starts_with_label(line: [Text]) -> Bool {
     and not label.chars.any(c => unicode.category(c) is :lowercase_letter)
 }
 
+// Whether the line starts with a note, and has a word after it.
+pub fn starts_song(line: [Text]) -> Bool {
+  first = line.find_where(word => not visible.is_blank(word)) else return false
+  is_note(visible.part(line[first])) and line[first + 1..].any(word => not visible.is_blank(word))
+}
+
+fn is_note(word: Str) -> Bool {
+  not word.is_empty() and word.chars.all(c => c is '♪' | '♫' | '#')
+}
+
+// They may come in either order. A voice that ends its line is empty, and isn't a word.
+fn is_note_and_word(previous: Str, word: Str) -> Bool {
+  is_note(previous) != is_note(word) and not word.is_empty()
+}
+
 // Some languages give only the second speaker a dash.
 fn is_lone_dash_before_word(rest: [Text]) -> Bool {
   rest[0].chars.all(is_dash) and rest[1..].any(word => not visible.is_blank(word))
@@ -77,8 +98,8 @@ fn is_lone_dash_before_word(rest: [Text]) -> Bool {
 
 fn is_attached(previous: Str, before_previous: Break, word: Str) -> Bool {
   is_speaker_dash = before_previous is :required
-  previous.chars.all(c => is_opening(c) or is_two_sided(c) or (is_speaker_dash and is_dash(c)))
-    or word.chars.all(c => is_closing(c) or is_two_sided(c))
+  previous.chars.all(c => is_opening(c) or holds_both_sides(c) or (is_speaker_dash and is_dash(c)))
+    or word.chars.all(c => is_closing(c) or holds_both_sides(c))
     or previous.chars.last() is some(last) and is_no_break_space(last)
     or word.chars.first() is some(first) and is_no_break_space(first)
 }
@@ -138,5 +159,10 @@ fn is_closing_bracket(c: Char) -> Bool {
 
 // There's no telling whether a straight quotation mark opens or closes.
 fn is_two_sided(c: Char) -> Bool { c is '"' | '\'' or is_no_break_space(c) }
+
+// A § or a currency sign may come before its number or after it.
+fn holds_both_sides(c: Char) -> Bool {
+  is_two_sided(c) or c == '§' or unicode.category(c) is :currency_symbol
+}
 
 fn is_no_break_space(c: Char) -> Bool { c is '\u{a0}' | '\u{2007}' | '\u{202f}' }

@@ -48,7 +48,7 @@ data Word {
 
 fn measure_words(text: Str, rules: LineRules) -> List<Word> {
   earliest_line_starts = tags.earliest_line_starts(tags.words(text, rules.markup), rules.markup)
-  var measured = List<Word>(), has_spoken = false
+  var measured = List<Word>(), has_spoken = false, is_blank_so_far = true
   for line in text.split('\n') {
     written = tags.words(line, rules.markup)
     words = written.map(word => tags.strip(word, rules.markup))
@@ -63,8 +63,11 @@ fn measure_words(text: Str, rules: LineRules) -> List<Word> {
       }
 
       // Tags on a line of their own are nobody's speech, so the first speaker can join them, and so
-      // can the one whose voice they give.
-      is_first = position == 0 and not has_spoken
+      // can the one whose voice they give. A song can't, if that voice has a dash in front.
+      is_first =
+        position == 0 and not has_spoken and (is_blank_so_far or not breaks.starts_song(words))
+      is_blank_so_far =
+        (is_blank_so_far or breaks_before[position] is :required) and visible.is_blank(word)
       has_spoken = not word.is_empty() or (has_spoken and not has_voice[position])
       measured.push(Word {
         length: visible.length(word),
@@ -109,6 +112,7 @@ fn add_line(shorter: [Layout?], words: [Word], rules: LineRules) -> Layout? {
     length += word.length + 1
     untagged_length += word.length + Int(not word.is_only_tags)
     if length > rules.max_length or start < words[words.size - 1].earliest_line_start { break }
+    if word.break_before is :impossible { break }
     if word.break_before is not :forbidden and shorter[start] is some(above) {
       bad_endings = above.bad_endings + Int(start > 0 and words[start - 1].is_bad_ending)
       candidate = (bad_endings, above.unevenness + untagged_length * untagged_length, start)

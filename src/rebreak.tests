@@ -547,6 +547,11 @@ test "whatever is around a note, it keeps its words, and a line that it starts" 
   }
 }
 
+test "a song takes in tags from the line above, but nothing that can be seen" {
+  expect voiced("<i>\n♪ Oh ♪\n<v Bob>\n♪ No ♪") == "<i> ♪ Oh ♪\n<v Bob> ♪ No ♪"
+  expect voiced("- <v Bob>\n♪ Oh\nno ♪") == "- <v Bob>\n♪ Oh no ♪"
+}
+
 test "a voice just after a line's opening note is that line's singer" {
   expect voiced("So\nso\n♪ <v Bob>No ♪") == "So so\n♪ <v Bob>No ♪"
 }
