@@ -82,9 +82,19 @@ test "a snap that would narrow a gap or make an overlap is left out, and the oth
     == [(100, 200), (new_start, 300)]
 }
 
-test "of two snaps to one cut the first wins, unless no gap is needed" {
+test "a start that's on a cut stays there, if the end before it can give way as well" {
+  style = each(snapping, broadcast)
+  subtitles = [shown(100, 200, "Hi."), shown(200, 300, "Yes.")]
+  expect snapped(subtitles, [200], style) == [(100, 198), (200, 300)]
+  expect report_on(subtitles, [200], style).outcome is :repaired
+  expect snapped(subtitles, [], style) == [(100, 200), (202, 300)]
+  expect snapped([shown(164, 200, needs_36), subtitles[1]], [200], style)
+    == [(164, 200), (202, 300)]
+}
+
+test "of two snaps to one cut the start wins, unless no gap is needed" {
   subtitles = [shown(100, 198, too_long), shown(202, 300, "Yes.")]
-  expect snapped(subtitles, [200]) == [(100, 200), (202, 300)]
+  expect snapped(subtitles, [200]) == [(100, 198), (200, 300)]
   expect snapped(subtitles, [200], Style { ..snapping, min_gap_frames: 0 })
     == [(100, 200), (200, 300)]
 }
