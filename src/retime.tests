@@ -233,13 +233,14 @@ test "no overlap is widened" (scene: Scene, limit: SmallLimit) {
   }
 }
 
-// The overlaps, the other faults, the missing frames and the moved frames, in order of importance.
-type Score = (Int, Int, Int, Int)
+// The overlaps, the other faults, the missing frames, the moved frames and the starts that are no
+// longer on a cut, in order of importance.
+type Score = (Int, Int, Int, Int, Int)
 
 // Scores the first of the scene's subtitles, or all of them. Returns none if the times
 // break a rule about what a repair may do.
 fn Scene.score(self, before: [Span], spans: [Span]) -> Score? {
-  var overlaps = 0, faults = 0, missing = 0, moved = 0
+  var overlaps = 0, faults = 0, missing = 0, moved = 0, off_cuts = 0
   (was_broken, is_broken) = (@broken_rules(before), @broken_rules(spans))
   for rule in 0..is_broken.size {
     if is_broken[rule] and not was_broken[rule] { return none }
@@ -251,6 +252,9 @@ fn Scene.score(self, before: [Span], spans: [Span]) -> Score? {
     if @missing_frames(j, span) > @missing_frames(j, before[j]) { return none }
     missing += @missing_frames(j, span)
     moved += (span.start - before[j].start).abs() + (span.end - before[j].end).abs()
+    off_cuts += Int(
+      @cuts.any(cut => cut == before[j].start) and @cuts.all(cut => cut != span.start)
+    )
     for i in 0..j {
       shared = shared_frames(spans[i], span)
       if span.start < spans[i].start or shared > shared_frames(before[i], before[j]) { return none }
@@ -262,7 +266,7 @@ fn Scene.score(self, before: [Span], spans: [Span]) -> Score? {
     faults -= Int(j > 0 and span.start < spans[j - 1].end)  // It's been counted as an overlap.
   }
 
-  (overlaps, faults, missing, moved)
+  (overlaps, faults, missing, moved, off_cuts)
 }
 
 // Tries every timing that begins with `placed`, latest first, and keeps the first of the best. More
@@ -308,6 +312,26 @@ test "no other timing is better in a pile of subtitles" (seed: u64) {
     cuts: List.filled_by(rng.below(4), _ => CutFrame(rng.below(20))),
     min_duration: rng.below(4),
     min_gap: rng.below(each(4, 13)),
+    margin: rng.below(4),
+    shift,
+  }.expect_best_timing()
+}
+
+test "no other timing is better when many subtitles start on cuts" (seed: u64) {
+  var rng = random.new(seed), lines = List<Line>(), cuts = List<CutFrame>(), start = 0
+  shift = 1 + rng.below(3)
+  for _ in 0..5 - shift {
+    line = Line { delay: rng.below(7), duration: rng.below(8), letters: rng.below(4) }
+    lines.push(line)
+    start += line.delay
+    if rng.below(3) > 0 { cuts.push(start) }
+  }
+
+  Scene {
+    lines,
+    cuts,
+    min_duration: 0,
+    min_gap: rng.below(4),
     margin: rng.below(4),
     shift,
   }.expect_best_timing()

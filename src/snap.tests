@@ -198,8 +198,8 @@ fn Scene.model(self) -> List<Subtitle> {
   unsnapped = @unsnapped()
   if unsnapped.outcome is :passed { return @subtitles }
   var kept = copy unsnapped.subtitles
-  for index in 0..kept.size {
-    for step in [-1, 1] {
+  for step in [-1, 1] {
+    for index in 0..kept.size {
       var tried = copy kept
       edit time = if step < 0 { tried[index].start } else { tried[index].end }
       time = @walk_to_cut(time, step)
