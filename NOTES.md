@@ -3,7 +3,6 @@
 ## Open questions about the spec
 
 - **May a snap undo a repair?** Not here: it never brings back an overlap or a small gap that the new times removed. Take subtitles at 100–200 and 200–300, a cut at 200 and a least gap of 2. The second moves to 202 and stays there, since snapping it back would send the file to a person.
-- **Which time gets the cut, when there's room for only one of two snaps?** Here it's the one that comes first in the file. So with a cut at 200 and a least gap of 2, an end at 198 goes on to the cut, and the next start stays at 202.
 - **May a new WebVTT voice be parted from a note beside it?** Not here. In `♪ Oh ♪ <v Bob>Stop!` or `Sing. <v Bob>♪ Oh ♪`, Bob has to start a line, and rule 18 forbids that break. So the text isn't rebroken, and goes to a person if it has a fault.
 
 ## Rules that must always hold
@@ -23,7 +22,7 @@
 13. If I send my download again, and it's within the limit of 4 MiB and rule 17, it reads as exactly the report's subtitles.
 14. My download has no overlap that my file didn't have, even of a millisecond.
 15. A snap only ever puts a time on a cut that it missed by `snap_frames` or fewer, and never shortens my subtitle.
-16. With `snap_frames` at 0, nothing is snapped, so I get the same repairs and download as before there were snaps.
+16. With `snap_frames` at 0, nothing is snapped.
 17. An SRT or WebVTT file with U+FFFD in it is refused, and never saved.
 18. A repair never parts a note from a word that was beside it on its line, unless that's another note.
 
@@ -52,7 +51,7 @@
 - The search for times has a limit for each file, since each sign that stays up over later lines multiplies the timings to compare. At a distance of 12 it covers about 1,600 lines under one sign at a time, or 64 under two. At 60 it covers 68 under one, counting those that start within the least gap and twice the distance of its end. Any overlap that stays may count as a sign, and so may a subtitle that would otherwise come too close to one beyond its neighbor. Other overlaps and small gaps don't, unless making room for a sign would pile other lines up.
 - Past that limit, later lines are timed as if the sign ended where it did. Nothing is made worse, but an overlap or a fault that could have been mended may stay, and is then reported. The limit never matters to a file that some timing would make pass.
 - A subtitle that can't be given enough time still gets all that can be spared, so that less has to be cut.
-- When two shifts are equally good, the later one is chosen.
+- Among timings that are otherwise equally good, one that moves the fewest starts off a cut is chosen, and only then the later. A start that goes from one cut to another isn't off a cut.
 - An overlap in a submitted file is removed if the distance allows, and nothing else is made worse. Otherwise it's reported, and never widened.
 - The distance is measured from the submitted times, so a file that's submitted again with its repairs may move further.
 - Rules 2, 3, 4 and 11 outrank a snap, and so does the subtitles' order. A snap that would break one isn't made, even in part, and no other time moves to make room for it. The subtitle's other time may still snap.

@@ -96,7 +96,9 @@ A snap is left out if it would:
 - Make or widen an overlap, narrow a gap to less than the least gap, or put subtitles out of order.
 - Bring back an overlap or a small gap that the repair removed.
 
-Times are snapped in the file's order. So if an end and the next start both just miss one cut, and need a gap between them, the end gets the first try.
+All starts are snapped before any end, each in the file's order. So if an end and the next start both just miss one cut, and there's room for only one, the start gets the cut.
+
+Whatever `snap_frames` is, a repair leaves a start on its cut if that's just as good in every other way. With a cut at 200 and a least gap of 2, subtitles at 100–200 and 200–300 become 100–198 and 200–300. If the first has no frame to spare, the second still moves to 202, since that moves least.
 
 ### A file
 

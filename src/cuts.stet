@@ -10,6 +10,10 @@ pub type Cuts { pub readonly frames: List<Int>, pub readonly margin: Int }
 
 pub fn Cuts.new(frames: [Int], margin: Int) -> Cuts { Cuts { frames: frames.sorted(), margin } }
 
+pub fn Cuts.has(self, frame: Int) -> Bool {
+  @frames.get(@frames.partition_point(cut => cut < frame)) == frame
+}
+
 // The first cut after `start`, if it's within the margin. A subtitle that starts there is awkward
 // unless it has ended by that cut.
 pub fn Cuts.just_after(self, start: Int) -> Int? {

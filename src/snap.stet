@@ -7,8 +7,8 @@ import ./style { FrameCount, Shift }
 import ./subtitles { Span, Subtitle }
 import ./timing_costs { narrows_gap }
 
-// Snaps the times that were chosen for the submitted subtitles. It goes through them in the file's
-// order, so the first of two snaps wins if there's no room for both.
+// Snaps the times that were chosen for the submitted subtitles. The first of two snaps wins if
+// there's no room for both, so all the starts go before any end, each in the file's order.
 pub fn snap(submitted: [Subtitle], chosen: [Span], checker: Checker) -> List<Span> {
   require chosen.size == submitted.size
   proved require is_safe(
@@ -32,6 +32,14 @@ pub fn snap(submitted: [Subtitle], chosen: [Span], checker: Checker) -> List<Spa
 
     if cuts.missed_by_start(span.start, style.snap_frames) is some(start) {
       room.stretch(edit spans, index, Span { ..spans[index], start })
+    }
+  }
+
+  for index, span in chosen {
+    invariant spans.size == chosen.size and is_safe(submitted, spans, room.shift, room.min_gap)
+    invariant every i in index..spans.size { spans[i].end == chosen[i].end }
+    invariant every i, each in spans {
+      is_snap_of(chosen[i], each.start, each.end, cuts.frames, style.snap_frames)
     }
 
     if cuts.missed_by_end(span.end, style.snap_frames) is some(end) {

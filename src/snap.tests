@@ -111,13 +111,16 @@ test "a sign is snapped, but not a line under it, since that would widen their o
 }
 
 test "a snap doesn't bring back a small gap or an overlap that was mended" {
-  subtitles = [shown(100, 200, "Hi."), shown(each(200, 201), 300, "Yes.")]
-  expect snapped(subtitles, [200]) == [(100, 200), (202, 300)]
+  (first, start) = each((shown(164, 200, needs_36), 200), (shown(100, 200, "Hi."), 201))
+  subtitles = [first, shown(start, 300, "Yes.")]
+  expect snapped(subtitles, [200]) == [(first.start, 200), (202, 300)]
   expect report_on(subtitles, [200]).outcome is :repaired
 
   style = Style { ..snapping, min_gap_frames: 0, cut_margin_frames: 0 }
   expect snapped([shown(100, 202, "Hi."), shown(200, 300, "Yes.")], [200], style)
-    == [(100, 202), (202, 300)]
+    == [(100, 200), (200, 300)]
+  expect snapped([shown(166, 202, needs_36), shown(200, 300, "Yes.")], [200], style)
+    == [(166, 202), (202, 300)]
 }
 
 // The rest of this file draws small, crowded scenes with many cuts, and compares their repairs with

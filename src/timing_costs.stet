@@ -1,5 +1,6 @@
 // What's wrong with a choice of times. A choice that would make something worse than it was
 // submitted has no cost at all, and can't be made. So the submitted times can always be chosen.
+import ./cuts { Cuts }
 import ./faults { Checker }
 import ./subtitles { last_frame, Span, Subtitle }
 
@@ -9,6 +10,7 @@ pub data Cost {
   faults: Int = 0,          // The other faults of timing.
   missing_frames: Int = 0,  // How much longer the subtitles still need to stay up.
   moved_frames: Int = 0,
+  starts_off_cuts: Int = 0,  // Starts that were on a cut, and now aren't.
 }
 
 pub Cost is Ordered
@@ -19,11 +21,12 @@ pub fn Cost.plus(self, other: Cost) -> Cost {
     faults: @faults + other.faults,
     missing_frames: @missing_frames + other.missing_frames,
     moved_frames: @moved_frames + other.moved_frames,
+    starts_off_cuts: @starts_off_cuts + other.starts_off_cuts,
   }
 }
 
 // A frame where a subtitle could start or end, and the cut that it mustn't then run across.
-pub data Edge { frame: Int, near_cut: Int? }
+pub data Edge { frame: Int, is_on_cut: Bool, near_cut: Int? }
 
 // What one subtitle needs of its own times.
 pub type Needs {
@@ -34,6 +37,7 @@ pub type Needs {
   pub readonly ends: List<Edge>,
   frames_to_read: Int,
   min_duration: Int,
+  started_on_cut: Bool,
   started_awkwardly: Bool,
   ended_awkwardly: Bool,
 }
@@ -42,19 +46,20 @@ pub fn Needs.new(subtitle: Subtitle, checker: Checker) -> Needs {
   (original, cuts, shift) = (subtitle.span(), checker.cuts, checker.style.max_shift_frames)
   Needs {
     original,
-    starts: edges_around(original.start, shift, frame => cuts.just_after(frame)),
-    ends: edges_around(original.end, shift, frame => cuts.just_before(frame)),
+    starts: edges_around(original.start, shift, cuts, frame => cuts.just_after(frame)),
+    ends: edges_around(original.end, shift, cuts, frame => cuts.just_before(frame)),
     frames_to_read: checker.frames_to_read(subtitle.text),
     min_duration: checker.style.min_duration_frames,
+    started_on_cut: cuts.has(original.start),
     started_awkwardly: original.straddles(cuts.just_after(original.start)),
     ended_awkwardly: original.straddles(cuts.just_before(original.end)),
   }
 }
 
-fn edges_around(middle: Int, shift: Int, near_cut: fn(Int) -> Int?) -> List<Edge> {
+fn edges_around(middle: Int, shift: Int, cuts: Cuts, near_cut: fn(Int) -> Int?) -> List<Edge> {
   List.filled_by(2 * shift + 1, offset => {
     frame = middle - shift + offset
-    Edge { frame, near_cut: near_cut(frame) }
+    Edge { frame, is_on_cut: cuts.has(frame), near_cut: near_cut(frame) }
   })
 }
 
@@ -76,6 +81,7 @@ pub fn Needs.cost(self, start: Edge, end: Edge) -> Cost? {
       + Int(ends_awkwardly),
     missing_frames: max(needed - duration, 0),
     moved_frames: (span.start - @original.start).abs() + (span.end - @original.end).abs(),
+    starts_off_cuts: Int(@started_on_cut and not start.is_on_cut),
   }
 }
 
