@@ -123,6 +123,17 @@ test "a snap doesn't bring back a small gap or an overlap that was mended" {
     == [(166, 202), (202, 300)]
 }
 
+test "a snap doesn't widen an overlap that the repair reduced" {
+  expect snapped([shown(100, 240, "Hi."), shown(200, 300, "Yes.")], [205, 243])
+    == [(100, 240), (205, 300)]
+}
+
+test "a snap doesn't narrow a gap that the repair opened, after a sign or only in part" {
+  expect snapped([shown(0, 200, "A sign"), shown(150, 200, "Hi."), shown(200, 300, "Yes.")], [202])
+    == [(0, 200), (150, 200), (202, 300)]
+  expect snapped([shown(0, 36, needs_36), shown(25, 100, "Yes.")], [37]) == [(0, 36), (37, 100)]
+}
+
 // The rest of this file draws small, crowded scenes with many cuts, and compares their repairs with
 // those that they get without snaps.
 data Scene { subtitles: List<Subtitle>, cuts: List<Int>, style: Style }
