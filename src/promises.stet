@@ -42,14 +42,14 @@ pub spec fn adds_no_overlap(before: [Subtitle], after: [Subtitle]) -> Bool {
   }
 }
 
-spec fn frames_shared(a: Subtitle, b: Subtitle) -> Int {
+spec fn frames_shared(a: Span, b: Span) -> Int {
   max(min(a.end, b.end) - max(a.start, b.start), 0)
 }
 
 spec fn widens_no_overlap(before: [Subtitle], after: [Subtitle]) -> Bool {
   after.size == before.size and every j in 0..after.size {
     every i in 0..j {
-      frames_shared(after[i], after[j]) <= frames_shared(before[i], before[j])
+      frames_shared(after[i].span(), after[j].span()) <= frames_shared(before[i].span(), before[j].span())
     }
   }
 }
@@ -98,6 +98,18 @@ pub spec fn differs_only_by_snaps(
 ) -> Bool {
   after.size == chosen.size
     and every i, moved in after { is_snap_of(chosen[i], moved.start, moved.end, cuts, reach) }
+}
+
+// Whether any two subtitles, neighbors or not, share no more frames than at their chosen times, and
+// have a narrower gap only if it's still the least gap.
+pub spec fn undoes_no_repair(chosen: [Span], after: [Span], min_gap: Int) -> Bool {
+  after.size == chosen.size and every j in 0..after.size {
+    every i in 0..j {
+      (old_gap, gap) = (chosen[j].start - chosen[i].end, after[j].start - after[i].end)
+      frames_shared(after[i], after[j]) <= frames_shared(chosen[i], chosen[j])
+        and if 0 <= old_gap and gap < old_gap { gap >= min_gap }
+    }
+  }
 }
 
 spec fn straddles_awkwardly(subtitle: Subtitle, cut: Int, margin: Int) -> Bool {

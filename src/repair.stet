@@ -2,7 +2,7 @@
 import json { Json }
 import ./faults { Checker, Fault }
 import ./passages { Passage }
-import ./promises { differs_only_by_snaps, does_no_harm, has_fault, passes }
+import ./promises { differs_only_by_snaps, does_no_harm, has_fault, passes, undoes_no_repair }
 import ./rebreak { rebreak }
 import ./retime { retime }
 import ./snap { snap }
@@ -50,6 +50,10 @@ pub fn repair(submitted: [Subtitle], checker: Checker) -> Report {
     )
   }
 
+  claim if result.outcome is not :passed {
+    undoes_no_repair(retime(submitted, checker), result.subtitles.map(each => each.span()), checker.style.min_gap_frames)
+  }
+
   // The problems are just the subtitles that still break a rule.
   claim (result.outcome is :needs_a_person) != result.problems.is_empty()
   claim every i in 0..result.subtitles.size {
@@ -89,6 +93,8 @@ fn propose(submitted: [Subtitle], checker: Checker) -> List<Subtitle> {
     checker.cuts.frames,
     checker.style.snap_frames,
   )
+
+  claim undoes_no_repair(retime(submitted, checker), result.map(each => each.span()), checker.style.min_gap_frames)
 
   spans = snap(submitted, retime(submitted, checker), checker)
   List.filled_by(submitted.size, index => Subtitle {

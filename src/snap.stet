@@ -1,7 +1,7 @@
 // Putting a time that just misses a cut on the cut. Missing one isn't a fault, so a snap is left
 // out if it would break a promise of the repair, or bring back a fault that the repair removed.
 import ./faults { Checker }
-import ./promises { is_snap_of }
+import ./promises { is_snap_of, undoes_no_repair }
 import ./retime { is_safe }
 import ./style { FrameCount, Shift }
 import ./subtitles { Span, Subtitle }
@@ -16,6 +16,7 @@ pub fn snap(submitted: [Subtitle], chosen: [Span], checker: Checker) -> List<Spa
   )
   claim result.size == submitted.size
     and is_safe(submitted, result, checker.style.max_shift_frames, checker.style.min_gap_frames)
+  claim undoes_no_repair(chosen, result, checker.style.min_gap_frames)
   claim every i, span in result {
     is_snap_of(chosen[i], span.start, span.end, checker.cuts.frames, checker.style.snap_frames)
   }

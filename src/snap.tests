@@ -176,25 +176,30 @@ fn Scene.keeps_rules(self, after: [Subtitle]) -> Bool {
   for j, moved in after {
     distance = max((moved.start - before[j].start).abs(), (moved.end - before[j].end).abs())
     if distance > @style.max_shift_frames { return false }
+    if j > 0 and moved.start < after[j - 1].start { return false }
+  }
+
+  not @is_more_crowded(before, after)
+}
+
+// Whether any two subtitles share more frames, or have their gap narrowed to less than the least.
+fn Scene.is_more_crowded(self, before: [Subtitle], after: [Subtitle]) -> Bool {
+  for j, moved in after {
     for i in 0..j {
-      if moved.start < after[i].start { return false }
-      if shared_frames(after[i], moved) > shared_frames(before[i], before[j]) { return false }
+      if shared_frames(after[i], moved) > shared_frames(before[i], before[j]) { return true }
       (old_gap, gap) = (before[j].start - before[i].end, moved.start - after[i].end)
-      if 0 <= old_gap and gap < old_gap and gap < @style.min_gap_frames { return false }
+      if 0 <= old_gap and gap < old_gap and gap < @style.min_gap_frames { return true }
     }
   }
 
-  true
+  false
 }
 
-// Whether `after` has any fault, or any overlap, that `before` doesn't.
+// Whether `after` is more crowded than `before`, or has any fault that it doesn't.
 fn Scene.is_worse(self, before: [Subtitle], after: [Subtitle]) -> Bool {
   checker = Checker(@style, 25, @cuts)
-  any j in 0..after.size {
+  @is_more_crowded(before, after) or any j in 0..after.size {
     checker.faults(after, j).any(fault => not checker.faults(before, j).has(fault))
-      or any i in 0..j {
-        shared_frames(after[i], after[j]) > 0 and shared_frames(before[i], before[j]) == 0
-      }
   }
 }
 
