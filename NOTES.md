@@ -2,7 +2,6 @@
 
 ## Open questions about the spec
 
-- **May a snap undo a repair?** Not here: it never brings back an overlap or a small gap that the new times removed. Take subtitles at 100–200 and 200–300, a cut at 200 and a least gap of 2. The second moves to 202 and stays there, since snapping it back would send the file to a person.
 - **May a new WebVTT voice be parted from a note beside it?** Not here. In `♪ Oh ♪ <v Bob>Stop!` or `Sing. <v Bob>♪ Oh ♪`, Bob has to start a line, and rule 18 forbids that break. So the text isn't rebroken, and goes to a person if it has a fault.
 
 ## Rules that must always hold
@@ -25,6 +24,7 @@
 16. With `snap_frames` at 0, nothing is snapped.
 17. An SRT or WebVTT file with U+FFFD in it is refused, and never saved.
 18. A repair never parts a note from a word that was beside it on its line, unless that's another note.
+19. A snap never widens an overlap that the repair left, or narrows any gap to less than the least gap.
 
 ## Other rules that a user would notice
 
@@ -54,7 +54,7 @@
 - Among timings that are otherwise equally good, one that moves the fewest starts off a cut is chosen, and only then the later. A start that goes from one cut to another isn't off a cut.
 - An overlap in a submitted file is removed if the distance allows, and nothing else is made worse. Otherwise it's reported, and never widened.
 - The distance is measured from the submitted times, so a file that's submitted again with its repairs may move further.
-- Rules 2, 3, 4 and 11 outrank a snap, and so does the subtitles' order. A snap that would break one isn't made, even in part, and no other time moves to make room for it. The subtitle's other time may still snap.
+- Rules 2, 3, 4, 11 and 19 outrank a snap, and so does the subtitles' order. A snap that would break one isn't made, even in part, and no other time moves to make room for it. The subtitle's other time may still snap.
 - A small gap or an overlap is a fault of the earlier subtitle. If only the later one moves to mend it, it's listed as `fixed` only when the earlier one changed for another reason, such as a snap.
 - A passage is a run of consecutive overlong subtitles with less than a second between them.
 - A file may start with blank lines, even before `WEBVTT`, and may have no subtitles. A line of spaces is text in WebVTT only once its block's time line has gone by.

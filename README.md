@@ -93,8 +93,8 @@ Just missing a cut isn't a fault, so it's never in `problems` or `fixed`, and a 
 A snap is left out if it would:
 
 - Take a time further than the allowed distance from where it was submitted.
-- Make or widen an overlap, narrow a gap to less than the least gap, or put subtitles out of order.
-- Bring back an overlap or a small gap that the repair removed.
+- Put subtitles out of order.
+- Make any two subtitles, neighbors or not, share more frames, or narrow their gap to less than the least gap. That's judged against the repair's chosen times as well as the submitted ones.
 
 All starts are snapped before any end, each in the file's order. So if an end and the next start both just miss one cut, and there's room for only one, the start gets the cut.
 
@@ -188,13 +188,13 @@ The last three rely on the code that finds tags and escapes, counts characters a
 
 Snapping comes after the repair has chosen its times. It's proved only to take a chosen start back, or a chosen end on, to the nearest cut, and by `snap_frames` or fewer. So a snap never shortens a subtitle or takes a time off a cut, though the choice before it may do either. At 0, nothing is snapped.
 
-The proofs about overlaps and gaps hold after snapping, but they compare only with the submitted file. So a snap can undo part of what the repair gained, as REVIEWS.md shows.
+The proofs about overlaps and gaps hold after snapping, against the chosen times as well as the submitted ones. So a snap never widens an overlap that the repair left, or narrows any gap to less than the least gap.
 
 A repair that changed nothing could meet all of these, so these are tested:
 
 - **The times are the best,** before they're snapped. On drawn scenes of up to six subtitles, with distances of up to three frames, they're compared with every other timing, whether or not a fault has to stay. A very crowded file may get poorer times, as NOTES.md says.
 - **New times make nothing worse.** On longer drawn scenes, including some that are that crowded, they break no rule that was kept, and take no time from a subtitle or a gap that's short of it.
-- **Every snap that's allowed is made,** and none adds to the `problems`, or brings back an overlap that was wholly removed. Drawn scenes with many cuts are compared with a slow model, and with their repairs without snaps.
+- **Every snap that's allowed is made,** starts first, and none adds to the `problems`. Drawn scenes with many cuts are compared with a slow model, and with their repairs without snaps.
 - **The line breaks are the best,** with each speaker on their own lines, marks beside their words, and no break at a no-break space. On short drawn texts and dialogue, they're compared with every other layout.
 - **Invisible characters make no difference,** and listed words are found in any case, with all kinds of marks and spaces around them.
 - **Tags around words change nothing.** Drawn files get the same times, faults, excess and line breaks with them as without, apart from voices. In WebVTT they get the same with escapes as with the characters.

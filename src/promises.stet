@@ -42,14 +42,13 @@ pub spec fn adds_no_overlap(before: [Subtitle], after: [Subtitle]) -> Bool {
   }
 }
 
-spec fn frames_shared(a: Span, b: Span) -> Int {
-  max(min(a.end, b.end) - max(a.start, b.start), 0)
-}
+spec fn frames_shared(a: Span, b: Span) -> Int { max(min(a.end, b.end) - max(a.start, b.start), 0) }
 
 spec fn widens_no_overlap(before: [Subtitle], after: [Subtitle]) -> Bool {
   after.size == before.size and every j in 0..after.size {
     every i in 0..j {
-      frames_shared(after[i].span(), after[j].span()) <= frames_shared(before[i].span(), before[j].span())
+      frames_shared(after[i].span(), after[j].span())
+        <= frames_shared(before[i].span(), before[j].span())
     }
   }
 }

@@ -51,7 +51,11 @@ pub fn repair(submitted: [Subtitle], checker: Checker) -> Report {
   }
 
   claim if result.outcome is not :passed {
-    undoes_no_repair(retime(submitted, checker), result.subtitles.map(each => each.span()), checker.style.min_gap_frames)
+    undoes_no_repair(
+      retime(submitted, checker),
+      result.subtitles.map(each => each.span()),
+      checker.style.min_gap_frames,
+    )
   }
 
   // The problems are just the subtitles that still break a rule.
@@ -94,7 +98,11 @@ fn propose(submitted: [Subtitle], checker: Checker) -> List<Subtitle> {
     checker.style.snap_frames,
   )
 
-  claim undoes_no_repair(retime(submitted, checker), result.map(each => each.span()), checker.style.min_gap_frames)
+  claim undoes_no_repair(
+    retime(submitted, checker),
+    result.map(each => each.span()),
+    checker.style.min_gap_frames,
+  )
 
   spans = snap(submitted, retime(submitted, checker), checker)
   List.filled_by(submitted.size, index => Subtitle {

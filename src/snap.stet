@@ -1,5 +1,5 @@
 // Putting a time that just misses a cut on the cut. Missing one isn't a fault, so a snap is left
-// out if it would break a promise of the repair, or bring back a fault that the repair removed.
+// out if it would break a promise of the repair, or undo any of its work on overlaps and gaps.
 import ./faults { Checker }
 import ./promises { is_snap_of, undoes_no_repair }
 import ./retime { is_safe }
@@ -22,10 +22,11 @@ pub fn snap(submitted: [Subtitle], chosen: [Span], checker: Checker) -> List<Spa
   }
 
   (cuts, style) = (checker.cuts, checker.style)
-  room = Room { submitted, chosen, shift: style.max_shift_frames, min_gap: style.min_gap_frames }
+  room = Room { submitted, shift: style.max_shift_frames, min_gap: style.min_gap_frames }
   var spans = copy chosen
   for index, span in chosen {
     invariant spans.size == chosen.size and is_safe(submitted, spans, room.shift, room.min_gap)
+    invariant undoes_no_repair(chosen, spans, room.min_gap)
     invariant every i in index..spans.size { spans[i] == chosen[i] }
     invariant every i in 0..index {
       is_snap_of(chosen[i], spans[i].start, spans[i].end, cuts.frames, style.snap_frames)
@@ -38,6 +39,7 @@ pub fn snap(submitted: [Subtitle], chosen: [Span], checker: Checker) -> List<Spa
 
   for index, span in chosen {
     invariant spans.size == chosen.size and is_safe(submitted, spans, room.shift, room.min_gap)
+    invariant undoes_no_repair(chosen, spans, room.min_gap)
     invariant every i in index..spans.size { spans[i].end == chosen[i].end }
     invariant every i, each in spans {
       is_snap_of(chosen[i], each.start, each.end, cuts.frames, style.snap_frames)
@@ -53,11 +55,13 @@ pub fn snap(submitted: [Subtitle], chosen: [Span], checker: Checker) -> List<Spa
 
 // What decides how far a subtitle may be stretched. Stretching one to the nearest cut takes no time
 // from it and crosses no cut, so only the distance and the other subtitles can be in the way.
-data Room { submitted: [Subtitle], chosen: [Span], shift: Shift, min_gap: FrameCount }
+data Room { submitted: [Subtitle], shift: Shift, min_gap: FrameCount }
 
-// Gives the subtitle at `index` the longer span, if there's room for all of it.
+// Gives the subtitle at `index` the longer span, if there's room for all of it. Overlaps and gaps
+// are judged against `spans`, which are no more crowded than the chosen times or the submitted
+// ones.
 fn Room.stretch(self, edit spans: List<Span>, index: Size, longer: Span) {
-  require index < spans.size and spans.size == @submitted.size == @chosen.size
+  require index < spans.size and spans.size == @submitted.size
   require longer.start <= spans[index].start and spans[index].end <= longer.end
   claim spans.size == (old spans).size
     and every i, span in spans { span == (old spans)[i] or (i == index and span == longer) }
@@ -65,25 +69,22 @@ fn Room.stretch(self, edit spans: List<Span>, index: Size, longer: Span) {
     is_safe(@submitted, spans, @shift, @min_gap)
   }
 
-  was = @submitted[index]
+  claim undoes_no_repair(old spans, spans, @min_gap)
+
+  (was, span) = (@submitted[index], spans[index])
   fits = max(was.start - @shift, 0) <= longer.start
     and longer.end <= was.end + @shift
-    and (every earlier in 0..index { @allows(earlier, spans[earlier], index, longer) })
-    and every later in index + 1..spans.size { @allows(index, longer, later, spans[later]) }
+    and spans[..index].all(earlier => @allows(earlier, longer, earlier, span))
+    and spans[index + 1..].all(later => @allows(longer, later, span, later))
   if fits { spans[index] = longer }
 }
 
-// Whether the subtitle at `i` may be at `first` while a later one, at `j`, is at `second`.
-fn Room.allows(self, i: Size, first: Span, j: Size, second: Span) -> Bool {
+// Whether two subtitles may be at `first` and `second`, in place of the times that they have.
+fn Room.allows(self, first: Span, second: Span, old_first: Span, old_second: Span) -> Bool {
   gap = second.start - first.end
   if gap >= @min_gap { return true }
 
-  keeps_promises = first.start <= second.start
-    and first.overlap(second) <= @submitted[i].span().overlap(@submitted[j].span())
-    and not narrows_gap(gap, @submitted[j].start - @submitted[i].end, @min_gap)
-
-  // An overlap counts between any two subtitles, but a small gap only between neighbors.
-  chosen_gap = @chosen[j].start - @chosen[i].end
-  undoes_repair = gap < 0 <= chosen_gap or (j == i + 1 and chosen_gap >= @min_gap)
-  keeps_promises and not undoes_repair
+  first.start <= second.start
+    and first.overlap(second) <= old_first.overlap(old_second)
+    and not narrows_gap(gap, old_second.start - old_first.end, @min_gap)
 }
