@@ -218,6 +218,11 @@ test "a second speaker's dash starts a line, even if the first speaker has none"
     == "Are you coming - or not -\nwith all of us tonight?"
 }
 
+test "a second speaker's dash starts a line, whichever dash cut the first off" {
+  first = "- I was only going to say" + each("–", "-", "\u{2015}", " —", " --")
+  expect repaired_text("{first} - No, you were not going.") == "{first}\n- No, you were not going."
+}
+
 test "a named speaker isn't joined to the line above" {
   expect repaired_text("JOHN: Are you\ncoming tonight?\nMARY: No.")
     == "JOHN: Are you coming tonight?\nMARY: No."
