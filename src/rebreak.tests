@@ -128,6 +128,28 @@ test "a speaker is parted after the end of a sentence in any script" {
   }
 }
 
+// Unicode's property also has a few signs of arithmetic, such as the minus.
+fn all_dashes() -> List<Char> {
+  marks_with("Dash").filter(mark => unicode.category(mark) is :dash_punctuation)
+}
+
+test "any dash cuts a speaker off, on their word or after it" {
+  front = each("- ", "") + each("Well", "Well ", "Well-", "Well -", "\"Well\" ")
+  for dash in all_dashes() {
+    expect rebroken("{front}{dash} - No, not just now.") == "{front}{dash}\n- No, not just now."
+  }
+}
+
+test "a speaker who has said nothing isn't cut off" {
+  marks = each("", " -", " \"", " « -")
+  for dash in all_dashes() {
+    reply = "{dash}{marks} - No"
+    expect rebroken("\n\n{reply}") == reply
+    expect rebroken("\n\n- Go. {reply}") == "- Go.\n{reply}"
+    expect voiced("\n\nGo <v Bob>{reply}") == "Go\n<v Bob>{reply}"
+  }
+}
+
 test "no script's mark for the end of a clause begins a line" {
   for mark in marks_with("Terminal_Punctuation") {
     expect rebroken("Tu viens demain {mark} Oui, bien sûr")
@@ -325,6 +347,10 @@ table Ending  | text: Str {
   japanese    | "。」"
   cut_off     | "—"
   typed_cut   | "--\""
+  short_cut   | "–"
+  lone_cut    | " -"
+  quoted_cut  | " -- »"
+  french_cut  | "\u{a0}\u{2015}"
   greek       | ";"
   erotimatiko | "\u{37e}"
   armenian    | "։"
