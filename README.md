@@ -141,7 +141,7 @@ When a subtitle is rebroken, each new speaker starts a line. If the lines then d
 - A line that starts with a label, such as `JOHN:` or `MAN 2:`. That's one to three words, the last ending in `:`, which between them have a capital letter and no small one. So `John:`, `JOHN:Hi` and a name in a script without capitals are missed, and `WARNING:` is taken for a speaker. In the middle of a line a label is ordinary words, which a rebreak may bring to the start of one. A line may be broken inside a label or after it.
 - In WebVTT, a voice at the start of a word, such as `<v Ann>` or `<v.loud Ann>`. One that comes just after a speaker's dash, as in `- <v Ann>No.`, is that same speaker.
 
-A sentence may end with any script's mark, with a semicolon, which is how Greek asks, or by being cut off, as in `but--`. Closing quotation marks or brackets may follow. Only the marks are read, so the aside in `Bring pens, etc. - all of them` is taken for a second speaker.
+A sentence may end with any script's mark, with a semicolon, which is how Greek asks, or by being cut off. Any dash or hyphen does that, whether it ends a word, as in `but-`, or stands alone after it, as in `but —`. A speaker's own opening dash doesn't. Closing quotation marks or brackets may follow. Only the marks are read, so the aside in `Bring pens, etc. - all of them` is taken for a second speaker, and so is the first dash in `What? -- - No.`
 
 ### Songs and signs
 

@@ -32,7 +32,7 @@ pub fn before_each_word(line: [Text], has_voice: [Bool]) -> List<Break> {
 // A dash at the start of a line shows a new speaker, so a speaker's dash has to be there and no
 // other may. A mark that's set off by a space, as in French, stays with its word.
 fn before_each_seen_word(line: [Text], has_voice: [Bool]) -> List<Break> {
-  var breaks = List<Break>()
+  var breaks = List<Break>(), has_spoken = false
   for position, word in line {
     // In "- <v Ann>No" or "♪ <v Ann>Oh", the mark has already begun the voice's line.
     follows_opening = position > 0
@@ -41,7 +41,8 @@ fn before_each_seen_word(line: [Text], has_voice: [Bool]) -> List<Break> {
       and (line[position - 1].chars.all(is_dash) or is_note(line[position - 1]))
     is_held_by_note = position > 0 and is_note_and_word(line[position - 1], word)
     breaks.push(
-      if starts_speech(line, position) or (has_voice[position] and not follows_opening) {
+      if starts_speech(line, position, has_spoken)
+          or (has_voice[position] and not follows_opening) {
         if is_held_by_note { :impossible } else { :required }
       } else if position == 0 {
         :allowed
@@ -53,18 +54,22 @@ fn before_each_seen_word(line: [Text], has_voice: [Bool]) -> List<Break> {
         :allowed
       }
     )
+
+    has_spoken = (has_spoken and breaks[position] is not :required) or is_spoken(word)
   }
 
   breaks
 }
 
-fn starts_speech(line: [Text], position: Size) -> Bool {
+// `has_spoken` is whether the latest speaker has said anything on this line, before `position`.
+fn starts_speech(line: [Text], position: Size, has_spoken: Bool) -> Bool {
   if position == 0 {
     return starts_with_dash(line[0]) or starts_with_label(line) or starts_song(line)
   }
 
   starts_with_dash(line[position])
     and (starts_with_dash(line[0]) or is_lone_dash_before_word(line[position..]))
+    and has_spoken
     and ends_sentence(line[..position])
 }
 
@@ -106,7 +111,8 @@ fn is_attached(previous: Str, before_previous: Break, word: Str) -> Bool {
 
 fn starts_with_dash(word: Str) -> Bool { word.chars.first() is some(first) and is_dash(first) }
 
-// Quotation marks and brackets may follow the end of a sentence, even after a space.
+// A sentence may be cut off by a dash, as in "but—" or "but --". Quotation marks and brackets may
+// follow its end, even after a space.
 fn ends_sentence(words: [Text]) -> Bool {
   for word in reverse words {
     if word.chars.all(c => is_closing_bracket(c) or is_two_sided(c)) { continue }
@@ -116,15 +122,15 @@ fn ends_sentence(words: [Text]) -> Bool {
       is_closing_bracket(c) or is_two_sided(c) or unicode.category(c) is :initial_punctuation
     })
 
-    return is_cut_off(bare) or (bare.chars.last() is some(last) and is_sentence_end(last))
+    return bare.chars.last() is some(last) and (is_sentence_end(last) or is_dash(last))
   }
 
   false
 }
 
-// An interrupted speaker ends with a word such as "but—" or "but--".
-fn is_cut_off(word: Str) -> Bool {
-  (word.ends_with("—") or word.ends_with("--")) and not word.chars.all(is_dash)
+// Dashes, quotation marks and brackets say nothing, so an opening dash has no speech to cut off.
+fn is_spoken(word: Str) -> Bool {
+  not word.chars.all(c => is_dash(c) or is_opening(c) or is_closing_bracket(c) or is_two_sided(c))
 }
 
 // These have the first and last code point of each range.
