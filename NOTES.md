@@ -31,21 +31,23 @@
 - Words are whatever stands between plain spaces, tabs and line breaks. A line isn't broken at a full-width, thin or zero-width space, so an overlong line of Chinese, Japanese or Thai may go to a person.
 - Words stay in their subtitle. So the words that shouldn't end a line are looked for only at the breaks inside a subtitle, and not at its end.
 - A repair adds no marks of direction. If a line that's wrapped in a pair of them is broken, each new line has only one of the pair.
-- A character is what a viewer sees as one, so a letter and its accent count once. One that can't be seen, such as a mark of direction or a soft hyphen, is kept, but no rule takes any notice of it. For reading speed, whatever stands between two words counts as one character, even a line break.
-- A listed word matches in any case, including Turkish İ and I, and with a straight or a curly apostrophe. It matches after an opening mark, any kind of space, a long dash or an ellipsis. It doesn't match at the end of "drive-in" or "jusqu'à", or with extra punctuation after it, so "to." may end a line. Accents count, so capitals that drop them, as in "ΑΠΟ", have to be listed too.
+- A character is what a viewer sees as one, so a letter and its accent count once. One that can't be seen, such as a mark of direction or a soft hyphen, is kept, but takes no room or reading time, and hides no speaker, mark or listed word. For reading speed, whatever stands between two words counts as one character, even a line break.
+- A line with only an invisible mark still counts as a line. Unlike a line of tags, it's never joined to a speaker or a song below it, so it can send them to a person with `too_many_lines`.
+- A listed word matches in any case, including Turkish İ and I, and with a straight or a curly apostrophe. It matches after any kind of space, an em dash, "--" or an ellipsis, and behind marks that follow one of those or start the line. It's missed after any other mark or dash that's joined to the word before, as in `d'«un`, `us:"The`, `Wait–the` (an en dash) and `Wait―the` (U+2015). It doesn't match at the end of "drive-in" or "jusqu'à", or with extra punctuation after it, so "to." may end a line. Accents count, so capitals that drop them, as in "ΑΠΟ", have to be listed too.
 - A line ends with LF or CR LF, and not with a lone CR or a Unicode line separator. Every space in it counts toward its length, even at its ends.
 - A subtitle whose lines pass, or can't be improved, keeps its text byte for byte. One that's rebroken gets single spaces between its words, and its tags keep the spaces inside them.
 - A repair never joins what was apart, so a tag that stands alone, as in `Hello </i>`, keeps its space. That space takes room on the line, as it does beside an invisible mark. It moves a break or sends a subtitle to a person only if there's no room for it.
 - A `<font` or `{\` that isn't closed, or in WebVTT any `<` that isn't, is never brought onto a line with a later `>` or `}` that would close it, even one that ends a tag. If nothing else fits, the subtitle goes to a person.
 - A voice is a tag whose name is a small `v`, with or without a speaker's name. It's at the start of a word if only tags and invisible marks come before it there. One that stands alone begins a speaker too, and stays with the next word on its line.
+- WebVTT's ruby readings count as text. Its times inside a subtitle are tags, which don't move with it, and so may end up outside it.
 - WebVTT's six escapes are read once, in small letters, and not across a tag. So `&amp;lt;` is four characters, and `&AMP;` and `&#38;` are five.
 - Fitting on the screen comes first, so a rebreak may end a line with a listed word if nothing else fits. That's then reported.
 - Dashes in a row, as in "--", count as one dash when they show a new speaker.
-- A mark that's set off by a space, such as a French "?" or "«", stays with its word. A straight quotation mark, a § or a currency sign on its own stays with the words on both sides, unless the next begins a new speaker. A line is never broken at a no-break space, or at a space that's next to one, except before a new speaker.
+- An opening or closing mark that's set off by a space, such as a French "?" or "«", stays with its word, and so does "%". A straight quotation mark, a § or a currency sign on its own stays with the words on both sides, unless a new speaker begins there. Other symbols, apart from a song's notes, are ordinary words. A line is never broken at a no-break space, or at a space that's next to one, except before a new speaker.
 - Straddling a cut is awkward when the subtitle starts fewer than `cut_margin_frames` before the cut, or ends fewer than that after it. Starting or ending on the cut is fine, and so is running well across it.
 - The language lead sets the allowed distance, and a translator may ask for less. It limits a subtitle's start and its end separately, so a subtitle can be stretched as well as moved.
 - An overlap is widened when the two subtitles share more frames than they did, and signs are no exception. They needn't be the same frames, so a line that's under a sign can still slide off a cut. But it can't be stretched there, so if it's too fast it goes to a person.
-- New times never break a timing rule that a subtitle kept, or take time from one that's already short of it.
+- New times never break a timing rule that a subtitle kept, or take time from one that's already short of it. But a time that was awkwardly near a cut may move nearer, and a short line may be squeezed to the least that its reading speed and `min_duration_frames` allow. Neither counts below as making it worse.
 - Any two subtitles that didn't overlap keep the least gap, or the gap that they had if that's smaller. Only a gap between neighbors is reported or opened up, so a line that's moved out from under a sign may start just as the sign ends.
 - When not everything can be mended, the times leave the fewest overlaps, then the fewest other faults, then the least missing time, and then move least. Snaps come after that. Any two subtitles that share a frame count as one overlap, whether or not they're neighbors.
 - The search for times has a limit for each file, since each sign that stays up over later lines multiplies the timings to compare. At a distance of 12 it covers about 1,600 lines under one sign at a time, or 64 under two. At 60 it covers 68 under one, counting those that start within the least gap and twice the distance of its end. Any overlap that stays may count as a sign, and so may a subtitle that would otherwise come too close to one beyond its neighbor. Other overlaps and small gaps don't, unless making room for a sign would pile other lines up.
@@ -59,7 +61,7 @@
 - A passage is a run of consecutive overlong subtitles with less than a second between them.
 - A file may start with blank lines, even before `WEBVTT`, and may have no subtitles. A line of spaces is text in WebVTT only once its block's time line has gone by.
 - A block that starts with `NOTE`, `STYLE` or `REGION` and has a time line next is a subtitle of that name. The `WEBVTT` block is never a subtitle.
-- A file's order is judged in frames, so two starts on one frame may come in either order. The 2,000 bytes of a text are counted with its lines joined by LF.
+- A file's order and overlaps are judged in frames, so two starts on one frame may come in either order, and an overlap of less than a frame may pass. The 2,000 bytes of a text are counted with its lines joined by LF.
 - `bad_file` points at a block's first line if its text is too long or it's the 10,001st subtitle, unless its time line or a stray `-->` is at fault too.
 - If a text of nothing but spaces is rebroken to nothing, the download has an empty line in its place.
 - The limit of 4 MiB applies to a download that's sent again too. A moved time can gain hours and a space can become a line ending, so a file that only just fitted can outgrow it, and then gets 413.

@@ -192,18 +192,20 @@ The proofs about overlaps and gaps hold after snapping, against the chosen times
 
 A repair that changed nothing could meet all of these, so these are tested:
 
-- **The times are the best,** before they're snapped. On drawn scenes of up to six subtitles, with distances of up to three frames, they're compared with every other timing, whether or not a fault has to stay. A very crowded file may get poorer times, as NOTES.md says.
+- **The times are the best,** before they're snapped. On drawn scenes of up to six subtitles, with distances of up to three frames, they're compared with every other timing, whether or not a fault has to stay. That includes keeping starts on their cuts in a tie. A very crowded file may get poorer times, as NOTES.md says.
 - **New times make nothing worse.** On longer drawn scenes, including some that are that crowded, they break no rule that was kept, and take no time from a subtitle or a gap that's short of it.
 - **Every snap that's allowed is made,** starts first, and none adds to the `problems`. Drawn scenes with many cuts are compared with a slow model, and with their repairs without snaps.
-- **The line breaks are the best,** with each speaker on their own lines, marks beside their words, and no break at a no-break space. On short drawn texts and dialogue, they're compared with every other layout.
-- **Invisible characters make no difference,** and listed words are found in any case, with all kinds of marks and spaces around them.
+- **The line breaks are the best,** with each speaker on their own lines, marks beside their words, and no break at a no-break space. On short drawn texts, dialogue and songs, they're compared with every other layout.
+- **A note keeps the words beside it,** and a line that it starts, in drawn texts with speakers, voices, tags and marks.
+- **Invisible characters in a word make no difference,** and listed words are found in any case, with marks and spaces around them. NOTES.md gives the limits of both.
 - **Tags around words change nothing.** Drawn files get the same times, faults, excess and line breaks with them as without, apart from voices. In WebVTT they get the same with escapes as with the characters.
 - Which faults a repair says that it `fixed`, where each passage starts and ends, and how many characters its subtitles have to lose.
 
 ### SRT and WebVTT files
 
-These are proved of every download that's saved. src/rewrite.stet and src/reviews.stet have their exact terms.
+These are proved of every download as it's saved. src/rewrite.stet and src/reviews.stet have their exact terms.
 
+- Neither it nor the file that was sent has U+FFFD.
 - A file that passes is saved byte for byte as it was sent.
 - Each time that's read becomes the nearest frame.
 - No two subtitles overlap in the download, even by a millisecond, unless they did in the file.
