@@ -75,12 +75,12 @@ iconv -f WINDOWS-1252 -t UTF-8 original.srt > reel1.srt
 | Field | Meaning | Fault |
 |-|-|-|
 | `max_characters_per_second` | Reading speed, 1 to 100 | `too_fast` |
-| `min_duration_frames` | The least time on screen, 0 by default | `too_brief` |
+| `min_duration_frames` | The least time on screen. At 0, the default, a short line can be squeezed to a flash | `too_brief` |
 | `max_line_length` | Characters in a line, up to 200 | `line_too_long` |
 | `max_lines` | Up to 4, and 2 by default | `too_many_lines` |
 | `no_break_after` | Up to 2,000 words that shouldn't end a line | `bad_line_ending` |
 | `min_gap_frames` | Blank frames before the next subtitle | `gap_too_small`, `overlaps_next` |
-| `cut_margin_frames` | Frames needed on each side of a cut that a subtitle runs across | `starts_just_before_cut`, `ends_just_after_cut` |
+| `cut_margin_frames` | Frames needed on each side of a cut that a subtitle runs across. Starting or ending on the cut is fine | `starts_just_before_cut`, `ends_just_after_cut` |
 | `max_shift_frames` | How far a start or an end may move, up to 60 | |
 | `snap_frames` | A time that misses a cut by this many frames or fewer is put on it. Up to 12, and 0 by default | |
 
@@ -137,17 +137,26 @@ A tag is kept in its place. It counts toward no length or reading speed, even if
 When a subtitle is rebroken, each new speaker starts a line. If the lines then don't fit, its text is left as it was. Speakers never make a passing subtitle fail, so two can stay on one short line. A new speaker is:
 
 - A line that starts with a dash, or a dash after a sentence on such a line.
-- On any other line, a dash that stands alone between plain spaces or tabs, follows a sentence, and has a word after it on that line, as in `Coming? - No.` So `Coming? -No.` is one speaker, and so is a line that ends with its dash. No other dash is moved to the start of a line.
-- A line that starts with a label, such as `JOHN:` or `MAN 2:`. That's one to three words, the last ending in `:`, which between them have a capital letter and no small one. So `John:`, `JOHN:Hi` and a name in a script without capitals are missed, and `WARNING:` is taken for a speaker. In the middle of a line a label is ordinary words, which a rebreak may bring to the start of one. A line may be broken inside a label or after it.
+- On any other line, a dash that stands alone between plain spaces or tabs, follows a sentence, and has a word after it on that line, as in `Coming? - No.` No other dash is moved to the start of a line.
+- A line that starts with a label, such as `JOHN:` or `MAN 2:`. That's one to three words, the last ending in `:`, which between them have a capital letter and no small one. So `WARNING:` is taken for a speaker too. In the middle of a line a label is ordinary words, which a rebreak may bring to the start of one. A line may be broken inside a label or after it.
 - In WebVTT, a voice at the start of a word, such as `<v Ann>` or `<v.loud Ann>`. One that comes just after a speaker's dash, as in `- <v Ann>No.`, is that same speaker.
 
 A sentence may end with any script's mark, with a semicolon, which is how Greek asks, or by being cut off. Any dash or hyphen does that, whether it ends a word, as in `but-`, or stands alone after it, as in `but —`. A speaker's own opening dash doesn't. Closing quotation marks or brackets may follow. Only the marks are read, so the aside in `Bring pens, etc. - all of them` is taken for a second speaker, and so is the first dash in `What? -- - No.`
+
+Any other speaker is missed. A rebreak may then run two speakers together, and the file is still called `repaired`. These are missed:
+
+- A speaker who is marked in another way, such as `>>` or `[Ann]`.
+- A name with a small letter, as in `John:`, `McCOY:` and `MARY (sighs):`, or in a script without capitals.
+- A label with no plain space after it, as in `JOHN:Hi`, or with a no-break space there.
+- On a line that doesn't start with a dash, a dash that ends the line, or is joined to its word, as in `Coming? -No.`, even by a no-break space.
+- A dash that follows no sentence, such as the second in `- [door slams] - Who's there?`
+- A voice in the middle of a word, as in `Coming?</v><v Bob>No.`
 
 ### Songs and signs
 
 A note is a word made only of `♪`, `♫` or `#`, apart from tags and invisible marks. When a subtitle is rebroken:
 
-- A note, or a `§` or currency sign on its own, stays with the words on both sides of it on its line. A line may still be broken between two notes.
+- A note, or a `§` or currency sign on its own, stays with the words on both sides of it on its line. A line may still be broken between two notes, or beside a sign where a new speaker begins.
 - A line that starts with a note, and has a word after it, is never joined to the one above. Like a speaker's, it can take in tags that stood alone there.
 
 If the lines then don't fit, the text is left as it was. None of this makes a passing subtitle fail. These are the limits:
@@ -210,7 +219,7 @@ These are proved of every download as it's saved. src/rewrite.stet and src/revie
 - Each time that's read becomes the nearest frame.
 - No two subtitles overlap in the download, even by a millisecond, unless they did in the file.
 
-The repair's other promises about times hold in frames, and not to the millisecond. So two subtitles that start on one frame can be out of order in the download.
+The repair's other promises about times hold in frames, and not to the millisecond. So two subtitles that start on one frame can be out of order in the download, though WebVTT forbids that.
 
 Every download is checked by reading it again, and is saved only if it has exactly the report's subtitles and the intended milliseconds. The proof about overlaps relies on that check. Both rely on the code that reads a file, which is only tested, as are these:
 
