@@ -612,6 +612,19 @@ test "a retry gets the first reply, whatever the style has become" (file: DrawnF
   })
 }
 
+test "a retry of a deleted file gets the first reply, and saves nothing" with scenarios {
+  with_server(() => {
+    ann = translator("ann")
+    first = submit_once(ann, 0)
+    expect ann.delete("/files/{first.text_at("id")}").status() == 204
+
+    retry = submit_once(ann, 0)
+    expect retry.status() == 201 and retry.body == first.body
+    expect ann.get("/files/{retry.text_at("id")}").status() == 404
+    expect ann.get("/files").int_at("files.size") == 0
+  })
+}
+
 test "nobody else can tell that Ann has a file" with scenarios {
   two_worlds.run(with_server, worlds => {
     (ann, bo) = (translator("ann"), translator("bo"))

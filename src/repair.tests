@@ -1,5 +1,5 @@
 import random
-import ./samples { broadcast, english, shown }
+import ./samples { broadcast, english, shown, snapping }
 import ./tags { Markup }
 
 fn report_on(subtitles: [Subtitle], cuts: [Int] = [], markup: Markup = :common) -> Report {
@@ -343,4 +343,34 @@ test "a voice begins a new speaker, but never makes a passing subtitle fail" {
   expect webvtt_text("<v Ann>Are you\ncoming tonight?\n<v Bob>No.")
     == "<v Ann>Are you coming tonight?\n<v Bob>No."
   expect webvtt_report("<v Ann>Coming? <v Bob>No.").outcome is :passed
+}
+
+fn snapping_report(text: Str) -> Report {
+  repair([shown(100, 300, text)], Checker(snapping, 25, []))
+}
+
+test "a listed word is missed behind a mark that's joined to the word before" {
+  report = snapping_report("He told us: \"The\ntrain is here.")
+  expect report.outcome is :repaired
+  expect report.subtitles == [shown(100, 300, "He told us: \"The train is here.")]
+
+  joined = each("He told us:\"The", "Wait–the")
+  expect snapping_report("{joined}\ntrain is here.").outcome is :passed
+}
+
+test "a line with only an invisible mark isn't joined to the speaker below" {
+  text = "\u{202b}\n- Yes.\n- No."
+  report = snapping_report(text)
+  expect report.subtitles == [shown(100, 300, text)]
+  expect report.problems == [Problem { index: 0, faults: [:too_many_lines] }]
+}
+
+test "♬ starts no song, and a note ends no sentence" {
+  (text, expected) = each(
+    ("Hush.\n♪ Oh\nmy love ♪", "Hush.\n♪ Oh my love ♪"),
+    ("Hush.\n♬ Oh\nmy love ♬", "Hush. ♬ Oh my love ♬"),
+    ("♪ Oh ♪ - Stop\nthat\nnow!", "♪ Oh ♪ - Stop that now!"),
+  )
+
+  expect snapping_report(text).subtitles[0].text == expected
 }

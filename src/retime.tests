@@ -1,5 +1,6 @@
 import random
-import ./samples { english, shown }
+import ./repair { Problem, repair }
+import ./samples { english, shown, snapping }
 import ./style { Style }
 
 // English allows a shift of 5 frames, and needs a gap of 2, a margin of 6 around a cut, and 2
@@ -88,6 +89,27 @@ test "a subtitle that's short of time gives none up, even to cure its neighbor" 
   style = Style { ..english, max_shift_frames: 1, min_gap_frames: 0 }
   subtitles = [shown(0, 19, needs_20), shown(19, 38, needs_20)]
   expect retime(subtitles, Checker(style, 24, [38])) == subtitles.map(each => each.span())
+}
+
+test "a short line is squeezed to a flash, unless the style has a least duration" {
+  subtitles = [shown(0, 25, "{needs_34}!"), shown(27, 55, "No."), shown(57, 70, needs_34)]
+  squeezed = repair(subtitles, Checker(snapping, 25, []))
+  expect squeezed.subtitles.map(each => (each.start, each.end)) == [(0, 37), (39, 44), (46, 82)]
+  expect squeezed.outcome is :repaired
+
+  held = repair(subtitles, Checker(Style { ..snapping, min_duration_frames: 20 }, 25, []))
+  expect held.subtitles.map(each => (each.start, each.end)) == [(0, 37), (39, 59), (61, 82)]
+  expect held.problems == [Problem { index: 2, faults: [:too_fast] }]
+  expect held.passages_to_shorten[0].subtitles[0].excess_characters == 10
+}
+
+test "a start that moves from one cut to another isn't off a cut" {
+  style = Style { ..snapping, cut_margin_frames: 0 }
+  subtitles = [shown(100, 200, "Hi."), shown(200, 300, "Yes.")]
+  expect repair(subtitles, Checker(style, 25, [200, 202])).subtitles
+    == [shown(100, 200, "Hi."), shown(202, 300, "Yes.")]
+  expect repair(subtitles, Checker(style, 25, [200])).subtitles
+    == [shown(100, 198, "Hi."), shown(200, 300, "Yes.")]
 }
 
 // The rest of this file tries small, crowded scenes against a model, which is written from the

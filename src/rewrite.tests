@@ -1,7 +1,7 @@
 import random
 import ./faults { Checker }
 import ./repair { repair }
-import ./samples { broadcast, english }
+import ./samples { broadcast, english, snapping }
 import ./source { Format }
 import ./style { Style }
 import ./subtitles { FrameRate }
@@ -57,6 +57,23 @@ test "a moved end isn't after an unmoved start on its frame, even one beyond its
 test "a text of nothing but spaces leaves an empty line" {
   expect download("WEBVTT\n\n00:01.000 --> 00:02.000\n \n \n \n\nNOTE", :vtt)
     == "WEBVTT\n\n00:01.000 --> 00:02.000\n\n\nNOTE"
+}
+
+test "the times inside a WebVTT subtitle stay, even if it moves past them" {
+  text = "WEBVTT\n\n00:01.000 --> 00:04.400\nHi.\n\n"
+    + "00:04.000 --> 00:08.000\nWe <00:04.200>walked <00:07.900>home.\n"
+  sent = source.parse(text, :vtt, 25)
+  report = repair(sent.subtitles, Checker(snapping, 25, [195], :webvtt))
+  expect report.outcome is :repaired
+  expect rewrite(sent, report.subtitles).text
+    == text.replace("00:04.000 --> 00:08.000", "00:00:04.480 --> 00:00:07.800")
+}
+
+test "an overlap of less than a frame passes, and stays" {
+  text = "1\n00:00:01,000 --> 00:00:02,019\nHi.\n\n2\n00:00:01,980 --> 00:00:04,000\nYes.\n"
+  sent = source.parse(text, :srt, 25)
+  report = repair(sent.subtitles, Checker(Style { ..snapping, min_gap_frames: 0 }, 25, []))
+  expect report.outcome is :passed and rewrite(sent, report.subtitles).text == text
 }
 
 // The rest of this file builds files from parts, so it knows what each download should be without

@@ -20,4 +20,6 @@ pub const broadcast = Style {
   no_break_after: ["the", "to"],
 }
 
+pub const snapping = Style { ..broadcast, snap_frames: 3 }
+
 pub fn shown(start: Int, end: Int, text: Str) -> Subtitle { Subtitle { start, end, text } }

@@ -1,14 +1,12 @@
 import random
 import ./repair { Problem, repair, Repair, Report }
-import ./samples { broadcast, english, shown }
+import ./samples { broadcast, english, shown, snapping }
 import ./style { Style }
-
-// This allows a shift of 12 frames, and needs a gap of 2.
-const snapping = Style { ..broadcast, snap_frames: 3 }
 
 const too_long = "We walked all the way back to the old station."
 const needs_36 = "Much too fast to be read"
 
+// The style `snapping` allows a shift of 12 frames and a snap of 3, and needs a gap of 2.
 fn report_on(subtitles: [Subtitle], cuts: [Int], style: Style = snapping) -> Report {
   repair(subtitles, Checker(style, 25, cuts))
 }
