@@ -38,7 +38,7 @@ fn with_line_starts(text: Str, line_starts: [Int], markup: Markup) -> Text {
   output
 }
 
-data Word {
+data MeasuredWord {
   length: Int,
   is_only_tags: Bool,
   is_bad_ending: Bool,
@@ -46,37 +46,24 @@ data Word {
   earliest_line_start: Int,
 }
 
-fn measure_words(text: Str, rules: LineRules) -> List<Word> {
+fn measure_words(text: Str, rules: LineRules) -> List<MeasuredWord> {
   earliest_line_starts = tags.earliest_line_starts(tags.words(text, rules.markup), rules.markup)
-  var measured = List<Word>(), has_spoken = false, is_blank_so_far = true
-  for line in text.split('\n') {
-    written = tags.words(line, rules.markup)
-    words = written.map(word => tags.strip(word, rules.markup))
-    has_voice = written.map(word => tags.starts_with_voice(word, rules.markup))
-    breaks_before = breaks.before_each_word(words, has_voice)
-    for position, word in words {
-      // After a blank word, the line still seems to end with the one before.
-      is_bad_ending = if visible.is_blank(word) {
-        measured.last()?.is_bad_ending == true
-      } else {
-        rules.is_bad_ending(word)
-      }
-
-      // Tags on a line of their own are nobody's speech, so the first speaker can join them, and so
-      // can the one whose voice they give. A song can't, if that voice has a dash in front.
-      is_first =
-        position == 0 and not has_spoken and (is_blank_so_far or not breaks.starts_song(words))
-      is_blank_so_far =
-        (is_blank_so_far or breaks_before[position] is :required) and visible.is_blank(word)
-      has_spoken = not word.is_empty() or (has_spoken and not has_voice[position])
-      measured.push(Word {
-        length: visible.length(word),
-        is_only_tags: word.is_empty(),
-        is_bad_ending,
-        break_before: if is_first { :allowed } else { breaks_before[position] },
-        earliest_line_start: earliest_line_starts[measured.size],
-      })
+  var measured = List<MeasuredWord>()
+  for position, word in breaks.words(text, rules.markup) {
+    // After a blank word, the line still seems to end with the one before.
+    is_bad_ending = if visible.is_blank(word.untagged) {
+      measured.last()?.is_bad_ending == true
+    } else {
+      rules.is_bad_ending(word.untagged)
     }
+
+    measured.push(MeasuredWord {
+      length: visible.length(word.untagged),
+      is_only_tags: word.untagged.is_empty(),
+      is_bad_ending,
+      break_before: word.break_before,
+      earliest_line_start: earliest_line_starts[position],
+    })
   }
 
   measured
@@ -89,7 +76,7 @@ data Layout { line_starts: List<Int> = [], bad_endings: Int = 0, unevenness: Int
 
 // Prefers the fewest bad endings, then the fewest lines, and then the most even ones. Returns none
 // if the words don't fit.
-fn best_layout(words: [Word], rules: LineRules) -> Layout? {
+fn best_layout(words: [MeasuredWord], rules: LineRules) -> Layout? {
   if words.is_empty() { return Layout {} }
 
   // The best layout of the first n words is at index n. Each round gives them all one more line.
@@ -105,7 +92,7 @@ fn best_layout(words: [Word], rules: LineRules) -> Layout? {
 
 // The best layout of `words` that's one of `shorter` and one more line. In a tie, the last line is
 // the longer.
-fn add_line(shorter: [Layout?], words: [Word], rules: LineRules) -> Layout? {
+fn add_line(shorter: [Layout?], words: [MeasuredWord], rules: LineRules) -> Layout? {
   var best: (Int, Int, Int)? = none, length = -1  // The line's first word has no space before it.
   var untagged_length = -1
   for start, word in reverse words {

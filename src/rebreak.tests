@@ -578,6 +578,14 @@ test "a song takes in tags from the line above, but nothing that can be seen" {
   expect voiced("- <v Bob>\n♪ Oh\nno ♪") == "- <v Bob>\n♪ Oh no ♪"
 }
 
+test "a song starts its line even behind a no-break space" {
+  expect rebroken("So\nso\n\u{a0} ♪ Oh ♪") == "So so\n\u{a0} ♪ Oh ♪"
+}
+
+test "a speaker, unlike a song, may join a dash and a voice on the line above" {
+  expect voiced("- <v Bob>\nBOB: Oh\nno") == "- <v Bob> BOB: Oh no"
+}
+
 test "a voice just after a line's opening note is that line's singer" {
   expect voiced("So\nso\n♪ <v Bob>No ♪") == "So so\n♪ <v Bob>No ♪"
 }
