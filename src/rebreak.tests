@@ -1,6 +1,6 @@
 import random
 import unicode
-import ./samples { english }
+import ./samples { english, pick }
 import ./style { LineCount, Style }
 
 // English has two lines of 20 characters.
@@ -264,8 +264,7 @@ test "the best layout is chosen of those that break no tag and make none" (
   markup = each(Markup.all)
   var rng = random.new(seed), words = List<Text>(), lines = List<Text>()
   for _ in 0..2 + rng.below(3) {
-    line = List.filled_by(rng.below(2), _ => copy closers[rng.below(closers.size)])
-      + [copy openers[rng.below(openers.size)]]
+    line = List.filled_by(rng.below(2), _ => pick(edit rng, closers)) + [pick(edit rng, openers)]
     words.extend(line)
     lines.push(line.join(" "))
   }
@@ -559,7 +558,7 @@ test "whatever is around a note, it keeps its words, and a line that it starts" 
   for _ in 0..20 {
     var text = "\n\n\n\n"
     for _ in 0..1 + rng.below(10) {
-      text.add("{if rng.below(5) == 0 { "\n" } else { " " }}{words[rng.below(words.size)]}")
+      text.add("{if rng.below(5) == 0 { "\n" } else { " " }}{pick(edit rng, words)}")
     }
 
     style = Style { ..english, max_line_length: 6 + rng.below(15), max_lines: 4 }

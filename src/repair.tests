@@ -1,5 +1,5 @@
 import random
-import ./samples { broadcast, english, shown, snapping }
+import ./samples { broadcast, english, pick, shown, snapping }
 import ./tags { Markup }
 
 fn report_on(subtitles: [Subtitle], cuts: [Int] = [], markup: Markup = :common) -> Report {
@@ -95,10 +95,10 @@ test "characters that can't be seen make no difference to a report" (seed: u64) 
   var rng = random.new(seed), plain = "", marked = ""
   for position in 0..1 + rng.below(10) {
     space = if position == 0 { "" } else if rng.below(4) == 0 { "\n" } else { " " }
-    word = vocabulary[rng.below(vocabulary.size)]
+    word = pick(edit rng, vocabulary)
     front = word.first_chars(rng.below(word.char_count() + 1))
     plain.add("{space}{word}")
-    marked.add("{space}{front}{unseen[rng.below(unseen.size)]}{word[front.size..]}")
+    marked.add("{space}{front}{pick(edit rng, unseen)}{word[front.size..]}")
   }
 
   end = 11 + rng.below(100)
@@ -178,7 +178,7 @@ fn without_sample_tags(text: Str) -> Text {
 
 // Each of a word's ends, and some place between them, gets a tag half of the time.
 fn with_sample_tags(word: Str, edit rng: random.Rng) -> Text {
-  tags = List.filled_by(3, _ => sample_tags[rng.below(sample_tags.size)].repeat(rng.below(2)))
+  tags = List.filled_by(3, _ => pick(edit rng, sample_tags).repeat(rng.below(2)))
   front = word.first_chars(rng.below(word.char_count() + 1))
   "{tags[0]}{front}{tags[1]}{word[front.size..]}{tags[2]}"
 }
@@ -190,8 +190,8 @@ test "tags around words change no time, fault, excess or line break" (seed: u64)
   for start in 0..600 by 60 {
     var text = ""
     for position in 0..1 + rng.below(10) {
-      if position > 0 { text.add(spaces[rng.below(spaces.size)]) }
-      word = vocabulary[rng.below(vocabulary.size)]
+      if position > 0 { text.add(pick(edit rng, spaces)) }
+      word = pick(edit rng, vocabulary)
       text.add(with_sample_tags(word, edit rng))
     }
 
@@ -324,8 +324,8 @@ test "every rule takes WebVTT's escapes as their characters, and sees through it
   for start in 0..600 by 60 {
     var text = ""
     for position in 0..1 + rng.below(10) {
-      if position > 0 { text.add(spaces[rng.below(spaces.size)]) }
-      word = words[rng.below(words.size)]
+      if position > 0 { text.add(pick(edit rng, spaces)) }
+      word = pick(edit rng, words)
       text.add("<c.a b>".repeat(rng.below(2)) + word + "</c>".repeat(rng.below(2)))
     }
 

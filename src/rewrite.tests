@@ -1,7 +1,7 @@
 import random
 import ./faults { Checker }
 import ./repair { repair }
-import ./samples { broadcast, english, snapping }
+import ./samples { broadcast, english, pick, snapping }
 import ./source { Format }
 import ./style { Style }
 import ./subtitles { FrameRate }
@@ -76,8 +76,8 @@ test "an overlap of less than a frame passes, and stays" {
   expect report.outcome is :passed and rewrite(sent, report.subtitles).text == text
 }
 
-// The rest of this file builds files from parts, so it knows what each download should be without
-// having to read one.
+// Drawn files are built from parts, so the model knows what each download should be without having
+// to read one.
 data DrawnTime { time: Int, mark: Text, written: Text }
 
 data DrawnCue {
@@ -89,8 +89,6 @@ data DrawnCue {
   lines: List<Text>,
   written: Text,  // the lines, with endings of their own
 }
-
-fn pick(edit rng: random.Rng, choices: [Str]) -> Text { choices[rng.below(choices.size)] }
 
 // Drawn times are all within the first hour.
 fn clock(time: Int, mark: Str) -> Text {
@@ -117,7 +115,7 @@ fn draw_cues(edit rng: random.Rng, format: Format, rate: FrameRate) -> List<Draw
   var cues = List<DrawnCue>(), start = 0
   for index in 0..rng.below(8) {
     start += rng.below(8 * frame)
-    var above = if index == 0 and format is :srt {
+    var above: Text = if index == 0 and format is :srt {
       ""
     } else {
       pick(edit rng, ["\n\n", "\r\n\r\n \n"])
@@ -196,7 +194,7 @@ test "a download has just the repairs, reads as the report, and adds no overlap"
   format: Format,
 ) {
   var rng = random.new(seed)
-  rate = rates[rng.below(rates.size)]
+  rate = pick(edit rng, rates)
   front = pick(edit rng, ["", "\u{feff}"]) + if format is :vtt { "WEBVTT" } else { "" }
   back = pick(edit rng, ["", "\n", "\r\n\r\n "])
   cues = draw_cues(edit rng, format, rate)

@@ -1,4 +1,5 @@
 // Sample values that several modules' tests share.
+import random
 import ./style { Style }
 import ./subtitles { Subtitle }
 
@@ -23,3 +24,5 @@ pub const broadcast = Style {
 pub const snapping = Style { ..broadcast, snap_frames: 3 }
 
 pub fn shown(start: Int, end: Int, text: Str) -> Subtitle { Subtitle { start, end, text } }
+
+pub fn pick<T: Copy>(edit rng: random.Rng, choices: [T]) -> T { choices[rng.below(choices.size)] }
