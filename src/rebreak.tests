@@ -1,12 +1,10 @@
 import random
 import unicode
+import ./layouts {
+  all_layouts, expect_best_of, layouts_apart, rebroken, rebroken_webvtt, screen, Width,
+}
 import ./samples { english, pick }
 import ./style { LineCount, Style }
-
-// English has two lines of 20 characters.
-fn rebroken(text: Str, style: Style = english, markup: Markup = :common) -> Text {
-  rebreak(text, LineRules(style, markup))
-}
 
 test "a long line is broken evenly, with the longer part below in a tie" {
   expect rebroken("We should have left an hour ago") == "We should have\nleft an hour ago"
@@ -146,7 +144,7 @@ test "a speaker who has said nothing isn't cut off" {
     reply = "{dash}{marks} - No"
     expect rebroken("\n\n{reply}") == reply
     expect rebroken("\n\n- Go. {reply}") == "- Go.\n{reply}"
-    expect voiced("\n\nGo <v Bob>{reply}") == "Go\n<v Bob>{reply}"
+    expect rebroken_webvtt("\n\nGo <v Bob>{reply}") == "Go\n<v Bob>{reply}"
   }
 }
 
@@ -167,31 +165,9 @@ const vocabulary: List<Text> = ["a", "the", "I", "went", "home", "yesterday", "e
 type Choice = Int where 0 <= it < 7
 type Choices = List<Choice> where 1 <= it.size <= 9
 
-// Every way to put a space or a line break between the words.
-fn all_layouts(words: [Text]) -> List<Text> {
-  if words.size == 1 { return copy words }
-  all_layouts(words[1..]).flat_map(rest => ["{words[0]} {rest}", "{words[0]}\n{rest}"])
-}
-
-fn rank(text: Str) -> (Int, Int, Int) {
-  lines = text.lines()
-  bad_endings = lines[..lines.size - 1].count(line => line.ends_with("a") or line.ends_with("the"))
-  (bad_endings, lines.size, lines.sum(line => line.char_count().pow(2)))
-}
-
 test "no other layout is better" (choices: Choices, max_lines: LineCount) {
   words = choices.map(choice => vocabulary[choice])
-  text = words.join(" ")
-  fitting = all_layouts(words).filter(layout => {
-    layout.lines().size <= max_lines and layout.lines().all(line => line.size <= 20)
-  })
-
-  found = rebroken(text, Style { ..english, max_lines })
-  if fitting.is_empty() {
-    expect found == text
-  } else {
-    expect fitting.has(found) and fitting.all(other => rank(found) <= rank(other))
-  }
+  expect_best_of(all_layouts(words), words.join(" "), Style { ..english, max_lines })
 }
 
 test "a tab that would make a tag if it became a space becomes a line break" {
@@ -210,36 +186,6 @@ test "a tag that's set off by a space moves a break only if there's no room for 
 test "a tag on a line of its own costs the speakers no line" {
   expect rebroken("<i>\n- Yes.\n- No.\n</i>") == "<i> - Yes.\n- No. </i>"
   expect rebroken("<i>- Yes.\n- No.\n</i>") == "<i>- Yes.\n- No.\n</i>"
-}
-
-// A slow model of tags, which tries every part of a text against their definition.
-fn is_one_tag(part: Str, markup: Markup) -> Bool {
-  lower = part.lower_ascii()
-  ["i", "b", "u", "font"].any(name => lower == "<{name}>" or lower == "</{name}>")
-    or (lower.starts_with("<font ") and part.find('>') == part.size - 1 and not part.has('\n'))
-    or (markup is :webvtt
-      and part.starts_with("<")
-      and part.find('>') == part.size - 1
-      and not part.has('\n'))
-    or (part.starts_with(`{\`) and part.find('}') == part.size - 1 and not part.has('\n'))
-}
-
-// Returns an ASCII text's tags, and the rest of it.
-fn part_tags(text: Str, markup: Markup) -> (List<Text>, Text) {
-  var found = List<Text>(), rest = "", at = 0
-  while at < text.size {
-    var end = at + 1
-    while end <= text.size and not is_one_tag(text[at..end], markup) { end += 1 }
-    if end <= text.size {
-      found.push(text[at..end])
-      at = end
-    } else {
-      rest.add(text[at..at + 1])
-      at += 1
-    }
-  }
-
-  (found, rest)
 }
 
 // None of these has a space outside a tag, and a line has its closers before its openers. So they
@@ -269,34 +215,14 @@ test "the best layout is chosen of those that break no tag and make none" (
     lines.push(line.join(" "))
   }
 
-  text = lines.join("\n")
-  (kept, seen) = part_tags(text, markup)
-  fitting = all_layouts(words).filter(layout => {
-    if layout.lines().size > max_lines { return false }
-
-    // In WebVTT this is a tag that stands alone at the start of its line, so it stays with its
-    // word.
-    if markup is :webvtt and layout.contains("<em>\n") { return false }
-    (own, rest) = part_tags(layout, markup)
-    own == kept and fits(rest, 20, max_lines)
-  })
-
-  found = rebroken(text, Style { ..english, max_lines }, markup)
-  if fits(seen, 20, max_lines) or fitting.is_empty() {
-    expect found == text
-  } else {
-    expect fitting.has(found)
-    expect fitting.map(layout => rank_as_seen(layout, markup)).min() == rank_as_seen(found, markup)
-  }
-}
-
-// The space that sets off a tag takes room, but doesn't make lines any less even.
-fn rank_as_seen(layout: Str, markup: Markup) -> (Int, Int, Int) {
-  rank(part_tags(layout, markup).1.lines().map(line => line.words().list().join(" ")).join("\n"))
+  // In WebVTT <em> is a tag that stands alone at the start of its line, so it stays with its word.
+  allowed =
+    all_layouts(words).filter(layout => not (markup is :webvtt and layout.contains("<em>\n")))
+  expect_best_of(allowed, lines.join("\n"), Style { ..english, max_lines }, markup)
 }
 
 test "a WebVTT tag that stands alone stays with its word" {
-  expect voiced("go \{\\an8\n<em> I<FONT\n<font") == "go \{\\an8\n<em> I<FONT <font"
+  expect rebroken_webvtt("go \{\\an8\n<em> I<FONT\n<font") == "go \{\\an8\n<em> I<FONT <font"
 }
 
 // The rest of this file builds dialogue from parts that mustn't be broken, so it knows where a line
@@ -359,7 +285,6 @@ table Ending  | text: Str {
 type Phrases = List<Phrase> where it.size <= 3
 data Speech { opening: Opening, phrases: Phrases, ending: Ending, has_own_line: Bool }
 type Dialogue = List<Speech> where 1 <= it.size <= 3
-type Width = Int where 10 <= it <= 42
 
 fn Speech.parts(self) -> List<Text> {
   var parts = @phrases.map(phrase => copy phrase.text) + ["go{@ending.text}"]
@@ -372,19 +297,20 @@ test "speakers get their own lines, and marks stay with their words" (
   width: Width,
   max_lines: LineCount,
 ) {
-  var text = "", layouts: List<Text> = [""]
+  var text = ""
   for index, speech in dialogue {
     if index > 0 {
       text.add(if speech.has_own_line { "\n" } else { " " })
     }
 
     text.add(speech.parts().join(" "))
-    layouts = layouts.flat_map(above => {
-      all_layouts(speech.parts()).map(own => if index == 0 { copy own } else { "{above}\n{own}" })
-    })
   }
 
-  expect_best_of(layouts, text, width, max_lines)
+  expect_best_of(
+    layouts_apart(dialogue.map(speech => speech.parts())),
+    text,
+    screen(width, max_lines),
+  )
 }
 
 table Dash | text: Str {
@@ -404,7 +330,11 @@ test "a speaker with no dash is parted from the next, however their sentence end
 ) {
   first = question.map(phrase => copy phrase.text) + ["go{ending.text}"]
   second: List<Text> = ["{dash.text} no"] + reply.map(phrase => copy phrase.text)
-  expect_best_of(layouts_apart(first, second), (first + second).join(" "), width, max_lines)
+  expect_best_of(
+    layouts_apart([first, second]),
+    (first + second).join(" "),
+    screen(width, max_lines),
+  )
 }
 
 table Heading | text: Str       | is_label: Bool {
@@ -436,61 +366,53 @@ test "a line is kept from the one above just when it starts with a label" (
   first = above.map(phrase => copy phrase.text) + ["go"]
   for heading in Heading.all {
     second = heading.text.words().map(word => copy word) + below.map(phrase => copy phrase.text)
-    layouts = if heading.is_label and has_own_line {
-      layouts_apart(first, second)
+    allowed = if heading.is_label and has_own_line {
+      layouts_apart([first, second])
     } else {
       all_layouts(first + second)
     }
 
     // The blank lines see to it that the text has to be rebroken.
     space = if has_own_line { "\n" } else { " " }
-    expect_best_of(layouts, "\n\n\n\n{first.join(" ")}{space}{second.join(" ")}", width, max_lines)
+    expect_best_of(
+      allowed,
+      "\n\n\n\n{first.join(" ")}{space}{second.join(" ")}",
+      screen(width, max_lines),
+    )
   }
 }
 
-fn voiced(text: Str) -> Text { rebroken(text, markup: :webvtt) }
-
 test "a voice that stands alone stays with the word after it" {
-  expect voiced("Well then </v> <v Bob> No, not now.") == "Well then </v>\n<v Bob> No, not now."
-  expect voiced("So\nso\n<i> <v Bob>No") == "So so\n<i> <v Bob>No"
-  expect voiced("So\nso <v Bob>\nNo") == "So so\n<v Bob> No"
+  expect rebroken_webvtt("Well then </v> <v Bob> No, not now.")
+    == "Well then </v>\n<v Bob> No, not now."
+  expect rebroken_webvtt("So\nso\n<i> <v Bob>No") == "So so\n<i> <v Bob>No"
+  expect rebroken_webvtt("So\nso <v Bob>\nNo") == "So so\n<v Bob> No"
 }
 
 test "a voice and a dash or a label beside it are one speaker" {
   reply = each("- <v Bob>No", "<v Bob>- No", "<v Bob> - No", "<v Bob>BOB: No")
-  expect voiced("So\nso\n{reply}") == "So so\n{reply}"
-  expect voiced("\nSo\nso? {reply}") == "So so?\n{reply}"
-  expect voiced("<v Ann>\n- Yes\n<v Bob>\n- No") == "<v Ann> - Yes\n<v Bob> - No"
+  expect rebroken_webvtt("So\nso\n{reply}") == "So so\n{reply}"
+  expect rebroken_webvtt("\nSo\nso? {reply}") == "So so?\n{reply}"
+  expect rebroken_webvtt("<v Ann>\n- Yes\n<v Bob>\n- No") == "<v Ann> - Yes\n<v Bob> - No"
 }
 
 test "a voice is parted from any word before it" {
   last = each("the", "wait -", "ten&nbsp;", "<v Ann>-")
-  expect voiced("\n\n{last} <v Bob>No") == "{last}\n<v Bob>No"
+  expect rebroken_webvtt("\n\n{last} <v Bob>No") == "{last}\n<v Bob>No"
 }
 
 type Speeches = List<(Phrases, Bool)> where 1 <= it.size <= 3
 
 test "each voice gets its own lines" (speeches: Speeches, width: Width, max_lines: LineCount) {
   voice = each("<v Ann Lee>", "<i><v.loud Bob>")
-  var text = "\n\n\n\n", layouts: List<Text> = [""]
-  for index, (phrases, has_own_line) in speeches {
+  var text = "\n\n\n\n", spoken = List<List<Text>>()
+  for (phrases, has_own_line) in speeches {
     parts: List<Text> = ["{voice}go"] + phrases.map(phrase => copy phrase.text)
     text.add("{if has_own_line { "\n" } else { " " }}{parts.join(" ")}")
-    layouts = layouts.flat_map(above => {
-      all_layouts(parts).map(own => if index == 0 { copy own } else { "{above}\n{own}" })
-    })
+    spoken.push(parts)
   }
 
-  fitting = layouts.filter(layout => fits(layout.replace(voice, ""), width, max_lines))
-  style = Style { ..english, max_line_length: width, max_lines, no_break_after: [] }
-  found = rebroken(text, style, :webvtt)
-  if fitting.is_empty() {
-    expect found == text
-  } else {
-    expect fitting.has(found)
-    expect fitting.map(layout => rank(layout.replace(voice, ""))).min()
-      == rank(found.replace(voice, ""))
-  }
+  expect_best_of(layouts_apart(spoken), text, screen(width, max_lines), :webvtt)
 }
 
 table Token  | text: Str   | is_note: Bool | is_sign: Bool {
@@ -513,7 +435,7 @@ test "a song gets the best layout that keeps its notes and signs with their word
   width: Width,
   max_lines: LineCount,
 ) {
-  var text = "\n\n\n\n{song[0].0.text}", layouts: List<Text> = [song[0].0.text]
+  var text = "\n\n\n\n{song[0].0.text}", allowed: List<Text> = [song[0].0.text]
   for index in 1..song.size {
     (previous, (token, starts_line)) = (song[index - 1].0, song[index])
     is_followed = song.get(index + 1) is some((_, false))
@@ -527,10 +449,10 @@ test "a song gets the best layout that keeps its notes and signs with their word
     }
 
     text.add("{if starts_line { "\n" } else { " " }}{token.text}")
-    layouts = layouts.flat_map(above => joints.map(joint => "{above}{joint}{token.text}"))
+    allowed = allowed.flat_map(above => joints.map(joint => "{above}{joint}{token.text}"))
   }
 
-  expect_best_of(layouts, text, width, max_lines)
+  expect_best_of(allowed, text, screen(width, max_lines))
 }
 
 const written_notes: List<Text> = ["♪", "#", "<i>♫♫</i>", "\u{200f}♪", "<v.Ann>♪"]
@@ -573,8 +495,8 @@ test "whatever is around a note, it keeps its words, and a line that it starts" 
 }
 
 test "a song takes in tags from the line above, but nothing that can be seen" {
-  expect voiced("<i>\n♪ Oh ♪\n<v Bob>\n♪ No ♪") == "<i> ♪ Oh ♪\n<v Bob> ♪ No ♪"
-  expect voiced("- <v Bob>\n♪ Oh\nno ♪") == "- <v Bob>\n♪ Oh no ♪"
+  expect rebroken_webvtt("<i>\n♪ Oh ♪\n<v Bob>\n♪ No ♪") == "<i> ♪ Oh ♪\n<v Bob> ♪ No ♪"
+  expect rebroken_webvtt("- <v Bob>\n♪ Oh\nno ♪") == "- <v Bob>\n♪ Oh no ♪"
 }
 
 test "a song starts its line even behind a no-break space" {
@@ -582,37 +504,17 @@ test "a song starts its line even behind a no-break space" {
 }
 
 test "a speaker, unlike a song, may join a dash and a voice on the line above" {
-  expect voiced("- <v Bob>\nBOB: Oh\nno") == "- <v Bob> BOB: Oh no"
+  expect rebroken_webvtt("- <v Bob>\nBOB: Oh\nno") == "- <v Bob> BOB: Oh no"
 }
 
 test "a voice just after a line's opening note is that line's singer" {
-  expect voiced("So\nso\n♪ <v Bob>No ♪") == "So so\n♪ <v Bob>No ♪"
+  expect rebroken_webvtt("So\nso\n♪ <v Bob>No ♪") == "So so\n♪ <v Bob>No ♪"
 }
 
 test "a text is left as it is if a new voice could only start a line by leaving a note" {
   text = each("So\nso\n♪ Oh ♪ <v Bob>No", "So\nso\nSing <v Bob>♪ Oh ♪", "So\nso\nSing <v Bob> ♪ Oh")
-  expect voiced(text) == text
-  expect voiced("\n\n♪ Oh ♪ <v Bob>♪ No ♪") == "♪ Oh ♪\n<v Bob>♪ No ♪"
-  expect voiced("\n♪ Oh ♪ <v Bob>\nNo") == "♪ Oh ♪\n<v Bob> No"
-  expect voiced("\n\n5 € <v Bob>No") == "5 €\n<v Bob>No"
-}
-
-fn layouts_apart(first: [Text], second: [Text]) -> List<Text> {
-  all_layouts(first).flat_map(above => all_layouts(second).map(below => "{above}\n{below}"))
-}
-
-// `layouts` are all the ways in which the text may be broken.
-fn expect_best_of(layouts: [Text], text: Str, width: Width, max_lines: LineCount) {
-  fitting = layouts.filter(layout => fits(layout, width, max_lines))
-  style = Style { ..english, max_line_length: width, max_lines, no_break_after: [] }
-  found = rebroken(text, style)
-  if fits(text, width, max_lines) or fitting.is_empty() {
-    expect found == text
-  } else {
-    expect fitting.has(found) and fitting.all(other => rank(found) <= rank(other))
-  }
-}
-
-fn fits(text: Str, width: Int, max_lines: Int) -> Bool {
-  text.lines().size <= max_lines and text.lines().all(line => line.char_count() <= width)
+  expect rebroken_webvtt(text) == text
+  expect rebroken_webvtt("\n\n♪ Oh ♪ <v Bob>♪ No ♪") == "♪ Oh ♪\n<v Bob>♪ No ♪"
+  expect rebroken_webvtt("\n♪ Oh ♪ <v Bob>\nNo") == "♪ Oh ♪\n<v Bob> No"
+  expect rebroken_webvtt("\n\n5 € <v Bob>No") == "5 €\n<v Bob>No"
 }
