@@ -1,9 +1,24 @@
 import random
 import ./samples { broadcast, english, pick, shown, snapping }
+import ./style { Style }
 import ./tags { Markup }
 
-fn report_on(subtitles: [Subtitle], cuts: [Int] = [], markup: Markup = :common) -> Report {
-  repair(subtitles, Checker(english, 24, cuts, markup))
+fn report_on(
+  subtitles: [Subtitle],
+  cuts: [Int] = [],
+  style: Style = english,
+  markup: Markup = :common,
+) -> Report {
+  repair(subtitles, Checker(style, 24, cuts, markup))
+}
+
+// The text is a file's only subtitle, at 100–300. It has two lines of 42, and plenty of time.
+pub fn report_on_text(text: Str, markup: Markup = :common) -> Report {
+  repair([shown(100, 300, text)], Checker(snapping, 25, [], markup))
+}
+
+pub fn repaired_text(text: Str, markup: Markup = :common) -> Text {
+  report_on_text(text, markup).subtitles[0].text
 }
 
 test "a file that passes comes back unchanged" {
@@ -117,15 +132,6 @@ test "a mark that's set off by a space is read as no word at all" {
   expect found.problems == expected.problems and found.excesses() == expected.excesses()
 }
 
-fn broadcast_report(subtitles: [Subtitle]) -> Report {
-  repair(subtitles, Checker(broadcast, 24, []))
-}
-
-// The text has two lines of 42 characters, and plenty of time.
-fn report_on_text(text: Str) -> Report { broadcast_report([shown(100, 300, text)]) }
-
-fn repaired_text(text: Str) -> Text { report_on_text(text).subtitles[0].text }
-
 test "tags take no room on a line, and no time to read" {
   subtitle = each(
     shown(100, 300, "<i>- Are you coming with us to the station?</i>\n<i>- No.</i>"),
@@ -133,7 +139,8 @@ test "tags take no room on a line, and no time to read" {
     shown(100, 124, "<I>Seventeen letters</I>"),
   )
 
-  expect broadcast_report([subtitle]) == Report { outcome: :passed, subtitles: [subtitle] }
+  expect report_on([subtitle], style: broadcast)
+    == Report { outcome: :passed, subtitles: [subtitle] }
 }
 
 test "a tag doesn't hide a speaker's dash" {
@@ -268,28 +275,23 @@ test "a currency sign or a § stays with its number" {
 }
 
 test "the gap after a sign is kept" {
-  report = broadcast_report([
+  subtitles = [
     shown(0, 100, "A sign"),
     shown(10, 50, "Hi"),
     shown(104, 112, "Much too fast to be read"),
-  ])
+  ]
+  report = report_on(subtitles, style: broadcast)
   expect report.subtitles.map(each => (each.start, each.end)) == [(0, 90), (10, 50), (92, 124)]
   expect report.problems
     == [Problem { index: 0, faults: [:overlaps_next] }, Problem { index: 2, faults: [:too_fast] }]
   expect report.excesses() == [2]
 }
 
-fn webvtt_report(text: Str) -> Report {
-  repair([shown(25, 225, text)], Checker(broadcast, 25, [], :webvtt))
-}
-
-fn webvtt_text(text: Str) -> Text { webvtt_report(text).subtitles[0].text }
-
 test "only in WebVTT is any tag unseen, and an escape one character" {
   text = "<c.yellow>Tom &amp; Jerry walked back to the old bridge.</c>"
-  expect webvtt_report(text).outcome is :passed
+  expect report_on_text(text, :webvtt).outcome is :passed
   expect repaired_text(text) == text.replace("walked ", "walked\n")
-  expect webvtt_text("&lt;i&gt;We walked all the way back to the bridge")
+  expect repaired_text("&lt;i&gt;We walked all the way back to the bridge", :webvtt)
     == "&lt;i&gt;We walked all the way\nback to the bridge"
 }
 
@@ -340,27 +342,23 @@ test "every rule takes WebVTT's escapes as their characters, and sees through it
 }
 
 test "a voice begins a new speaker, but never makes a passing subtitle fail" {
-  expect webvtt_text("<v Ann>Are you\ncoming tonight?\n<v Bob>No.")
+  expect repaired_text("<v Ann>Are you\ncoming tonight?\n<v Bob>No.", :webvtt)
     == "<v Ann>Are you coming tonight?\n<v Bob>No."
-  expect webvtt_report("<v Ann>Coming? <v Bob>No.").outcome is :passed
-}
-
-fn snapping_report(text: Str) -> Report {
-  repair([shown(100, 300, text)], Checker(snapping, 25, []))
+  expect report_on_text("<v Ann>Coming? <v Bob>No.", :webvtt).outcome is :passed
 }
 
 test "a listed word is missed behind a mark that's joined to the word before" {
-  report = snapping_report("He told us: \"The\ntrain is here.")
+  report = report_on_text("He told us: \"The\ntrain is here.")
   expect report.outcome is :repaired
   expect report.subtitles == [shown(100, 300, "He told us: \"The train is here.")]
 
   joined = each("He told us:\"The", "Wait–the")
-  expect snapping_report("{joined}\ntrain is here.").outcome is :passed
+  expect report_on_text("{joined}\ntrain is here.").outcome is :passed
 }
 
 test "a line with only an invisible mark isn't joined to the speaker below" {
   text = "\u{202b}\n- Yes.\n- No."
-  report = snapping_report(text)
+  report = report_on_text(text)
   expect report.subtitles == [shown(100, 300, text)]
   expect report.problems == [Problem { index: 0, faults: [:too_many_lines] }]
 }
@@ -372,5 +370,5 @@ test "♬ starts no song, and a note ends no sentence" {
     ("♪ Oh ♪ - Stop\nthat\nnow!", "♪ Oh ♪ - Stop that now!"),
   )
 
-  expect snapping_report(text).subtitles[0].text == expected
+  expect repaired_text(text) == expected
 }
