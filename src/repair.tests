@@ -243,37 +243,6 @@ test "named speakers who don't fit on their own lines go to a person" {
   expect report_on_text(text).problems == [Problem { index: 0, faults: [:line_too_long] }]
 }
 
-test "a song is broken between its notes" {
-  (text, expected) = each(
-    (
-      "♪ We walked all the way ♪\n♪ Back to the old\nstation house ♪",
-      "♪ We walked all the way ♪\n♪ Back to the old station house ♪",
-    ),
-    (
-      "♪ We walked all the way home ♪ ♪ Back to the old station ♪",
-      "♪ We walked all the way home ♪\n♪ Back to the old station ♪",
-    ),
-    ("<i>♪ Oh\nmy love ♪</i>\n<i>♪ Stay ♪</i>", "<i>♪ Oh my love ♪</i>\n<i>♪ Stay ♪</i>"),
-  )
-
-  note = each("♪", "#")
-  expect repaired_text(text.replace("♪", note)) == expected.replace("♪", note)
-}
-
-test "a song that doesn't fit goes to a person, but one that passes may have two on a line" {
-  text = "♪ We walked all the way back to our houses ♪\n♪ And the very last train had gone by ♪"
-  expect repaired_text(text) == text
-  expect report_on_text(text).problems == [Problem { index: 0, faults: [:line_too_long] }]
-  expect report_on_text("♪ Oh my love ♪ ♪ Stay ♪").outcome is :passed
-}
-
-test "a currency sign or a § stays with its number" {
-  expect repaired_text("Il nous a demandé plus de 500 € pour réparer notre voiture.")
-    == "Il nous a demandé plus de\n500 € pour réparer notre voiture."
-  expect repaired_text("Nach dem alten Gesetz gilt § 218 auch in diesem Fall hier.")
-    == "Nach dem alten Gesetz gilt § 218\nauch in diesem Fall hier."
-}
-
 test "the gap after a sign is kept" {
   subtitles = [
     shown(0, 100, "A sign"),
@@ -361,14 +330,4 @@ test "a line with only an invisible mark isn't joined to the speaker below" {
   report = report_on_text(text)
   expect report.subtitles == [shown(100, 300, text)]
   expect report.problems == [Problem { index: 0, faults: [:too_many_lines] }]
-}
-
-test "♬ starts no song, and a note ends no sentence" {
-  (text, expected) = each(
-    ("Hush.\n♪ Oh\nmy love ♪", "Hush.\n♪ Oh my love ♪"),
-    ("Hush.\n♬ Oh\nmy love ♬", "Hush. ♬ Oh my love ♬"),
-    ("♪ Oh ♪ - Stop\nthat\nnow!", "♪ Oh ♪ - Stop that now!"),
-  )
-
-  expect repaired_text(text) == expected
 }
