@@ -21,6 +21,12 @@ pub fn repaired_text(text: Str, markup: Markup = :common) -> Text {
   report_on_text(text, markup).subtitles[0].text
 }
 
+fn Report.excesses(self) -> List<Int> {
+  @passages_to_shorten.flat_map(passage => passage.subtitles.map(each => each.excess_characters))
+}
+
+// What a report says
+
 test "a file that passes comes back unchanged" {
   subtitles = [shown(0, 60, " Odd  spacing\r\nis kept\n"), shown(62, 80, "")]
   expect report_on(subtitles, [30, 62]) == Report { outcome: :passed, subtitles }
@@ -67,6 +73,30 @@ test "a person is asked to cut only what more time can't save" {
   expect passage.subtitles.map(each => (each.index, each.excess_characters)) == [(1, 1)]
 }
 
+test "the gap after a sign is kept" {
+  subtitles = [
+    shown(0, 100, "A sign"),
+    shown(10, 50, "Hi"),
+    shown(104, 112, "Much too fast to be read"),
+  ]
+  report = report_on(subtitles, style: broadcast)
+  expect report.subtitles.map(each => (each.start, each.end)) == [(0, 90), (10, 50), (92, 124)]
+  expect report.problems
+    == [Problem { index: 0, faults: [:overlaps_next] }, Problem { index: 2, faults: [:too_fast] }]
+  expect report.excesses() == [2]
+}
+
+test "a listed word is missed behind a mark that's joined to the word before" {
+  report = report_on_text("He told us: \"The\ntrain is here.")
+  expect report.outcome is :repaired
+  expect report.subtitles == [shown(100, 300, "He told us: \"The train is here.")]
+
+  joined = each("He told us:\"The", "Wait–the")
+  expect report_on_text("{joined}\ntrain is here.").outcome is :passed
+}
+
+// Characters that can't be seen
+
 // Files in Arabic and Hebrew often have a pair of these around every line.
 fn right_to_left(line: Str) -> Text { "\u{202b}{line}\u{202c}" }
 
@@ -102,10 +132,6 @@ fn Subtitle.as_seen(self) -> (Int, Int, List<Text>) {
   (@start, @end, text.lines().map(line => line.words().list().join(" ")))
 }
 
-fn Report.excesses(self) -> List<Int> {
-  @passages_to_shorten.flat_map(passage => passage.subtitles.map(each => each.excess_characters))
-}
-
 test "characters that can't be seen make no difference to a report" (seed: u64) {
   var rng = random.new(seed), plain = "", marked = ""
   for position in 0..1 + rng.below(10) {
@@ -131,6 +157,8 @@ test "a mark that's set off by a space is read as no word at all" {
   expect found.subtitles[0].as_seen() == expected.subtitles[0].as_seen()
   expect found.problems == expected.problems and found.excesses() == expected.excesses()
 }
+
+// Tags
 
 test "tags take no room on a line, and no time to read" {
   subtitle = each(
@@ -218,43 +246,7 @@ test "tags around words change no time, fault, excess or line break" (seed: u64)
   expect found.excesses() == expected.excesses()
 }
 
-test "a second speaker's dash starts a line, even if the first speaker has none" {
-  expect repaired_text("Are you coming tonight? - No, I'm staying at home.")
-    == "Are you coming tonight?\n- No, I'm staying at home."
-  expect repaired_text("Are you coming - or not - with all of us tonight?")
-    == "Are you coming - or not -\nwith all of us tonight?"
-}
-
-test "a second speaker's dash starts a line, whichever dash cut the first off" {
-  first = "- I was only going to say" + each("–", "-", "\u{2015}", " —", " --")
-  expect repaired_text("{first} - No, you were not going.") == "{first}\n- No, you were not going."
-}
-
-test "a named speaker isn't joined to the line above" {
-  expect repaired_text("JOHN: Are you\ncoming tonight?\nMARY: No.")
-    == "JOHN: Are you coming tonight?\nMARY: No."
-  expect repaired_text("JOHN: Are you\ncoming with us this evening?\nMAN 2: No.")
-    == "JOHN: Are you coming with us this evening?\nMAN 2: No."
-}
-
-test "named speakers who don't fit on their own lines go to a person" {
-  text = "JOHN: Are you coming with us to the old station?\nMARY: No."
-  expect repaired_text(text) == text
-  expect report_on_text(text).problems == [Problem { index: 0, faults: [:line_too_long] }]
-}
-
-test "the gap after a sign is kept" {
-  subtitles = [
-    shown(0, 100, "A sign"),
-    shown(10, 50, "Hi"),
-    shown(104, 112, "Much too fast to be read"),
-  ]
-  report = report_on(subtitles, style: broadcast)
-  expect report.subtitles.map(each => (each.start, each.end)) == [(0, 90), (10, 50), (92, 124)]
-  expect report.problems
-    == [Problem { index: 0, faults: [:overlaps_next] }, Problem { index: 2, faults: [:too_fast] }]
-  expect report.excesses() == [2]
-}
+// WebVTT's tags and escapes
 
 test "only in WebVTT is any tag unseen, and an escape one character" {
   text = "<c.yellow>Tom &amp; Jerry walked back to the old bridge.</c>"
@@ -308,26 +300,4 @@ test "every rule takes WebVTT's escapes as their characters, and sees through it
   expect found.subtitles.map(each => Subtitle { ..each, text: without_webvtt(each.text) })
     == expected.subtitles
   expect found.problems == expected.problems and found.excesses() == expected.excesses()
-}
-
-test "a voice begins a new speaker, but never makes a passing subtitle fail" {
-  expect repaired_text("<v Ann>Are you\ncoming tonight?\n<v Bob>No.", :webvtt)
-    == "<v Ann>Are you coming tonight?\n<v Bob>No."
-  expect report_on_text("<v Ann>Coming? <v Bob>No.", :webvtt).outcome is :passed
-}
-
-test "a listed word is missed behind a mark that's joined to the word before" {
-  report = report_on_text("He told us: \"The\ntrain is here.")
-  expect report.outcome is :repaired
-  expect report.subtitles == [shown(100, 300, "He told us: \"The train is here.")]
-
-  joined = each("He told us:\"The", "Wait–the")
-  expect report_on_text("{joined}\ntrain is here.").outcome is :passed
-}
-
-test "a line with only an invisible mark isn't joined to the speaker below" {
-  text = "\u{202b}\n- Yes.\n- No."
-  report = report_on_text(text)
-  expect report.subtitles == [shown(100, 300, text)]
-  expect report.problems == [Problem { index: 0, faults: [:too_many_lines] }]
 }

@@ -1,5 +1,6 @@
 // Sample values that several modules' tests share.
 import random
+import unicode
 import ./style { Style }
 import ./subtitles { Subtitle }
 
@@ -26,3 +27,13 @@ pub const snapping = Style { ..broadcast, snap_frames: 3 }
 pub fn shown(start: Int, end: Int, text: Str) -> Subtitle { Subtitle { start, end, text } }
 
 pub fn pick<T: Copy>(edit rng: random.Rng, choices: [T]) -> T { choices[rng.below(choices.size)] }
+
+// Every character that has this Unicode property.
+pub fn marks_with(property: Str) -> List<Char> {
+  var marks = List<Char>()
+  for range in (unicode.property_ranges(property) else panic("no such property")).chunks(2) {
+    for code in range[0]..=range[1] { marks.push(Char.of(u32(code)) else panic("not a character")) }
+  }
+
+  marks
+}
