@@ -43,45 +43,82 @@ pub fn parse(text: Str, format: Format, frame_rate: FrameRate) -> Source {
     result.text == text and result.format == format and result.frame_rate == frame_rate
   }
 
-  if text.bytes.find_bytes(lost_letter) is some(at) {
-    line = text[..at].count("\n") + 1
-    fail BadFile { line, reason: "a character was lost here, so save the file as UTF-8" }
-  }
-
+  check_no_lost_letter(text)
   blocks = split_blocks(text, format)
-  if format is :vtt and blocks.first()?.first.word(text) != "WEBVTT" {
-    fail BadFile { line: blocks.first()?.first.number else 1, reason: "must begin with WEBVTT" }
-  }
-
+  body = if format is :vtt { after_header(blocks, text) } else { blocks[..] }
   var subtitles = List<Subtitle>(), cues = List<Cue>()
-  for index, block in blocks {
-    time_line = block.time_line else {
-      block.check_no_stray_arrow()
-      if format is :vtt and (index == 0 or block.first.word(text) is "NOTE" | "STYLE" | "REGION") {
-        continue
-      }
-
-      fail block.first.bad("this block has no time line")
-    }
-
-    cue = read_cue(text, time_line, block.to)
-    start = frame_at(cue.milliseconds.start, frame_rate)
-    end = frame_at(cue.milliseconds.end, frame_rate)
-    if max(start, end) > last_frame { fail time_line.bad(too_late) }
-    if end <= start { fail time_line.bad("this subtitle lasts no frames") }
-    if subtitles.last() is some(previous) and start < previous.start {
-      fail time_line.bad("this subtitle starts before the one above")
-    }
-
-    block.check_no_stray_arrow()
-    words = text[cue.text.from..cue.text.to].replace("\r\n", "\n")
-    if words.size > max_text_bytes { fail block.first.bad("this subtitle's text is too long") }
-    if subtitles.size == max_subtitles { fail block.first.bad("there are too many subtitles") }
-    subtitles.push(Subtitle { start, end, text: words })
+  for block in body {
+    if format is :vtt and block.is_metadata(text) { continue }
+    (subtitle, cue) = block.read_subtitle(text, frame_rate, subtitles)
+    subtitles.push(subtitle)
     cues.push(cue)
   }
 
   Source { format, text, frame_rate, subtitles, cues }
+}
+
+fn check_no_lost_letter(text: Str) {
+  claim if succeeds { not text.contains(lost_letter) }
+
+  at = text.bytes.find_bytes(lost_letter) else return
+  line = text[..at].count("\n") + 1
+  fail BadFile { line, reason: "a character was lost here, so save the file as UTF-8" }
+}
+
+// Checks WebVTT's first block, which is never a subtitle, and returns the others.
+fn after_header(blocks: [Block], text: Str) -> [Block] {
+  if blocks.first()?.first.word(text) != "WEBVTT" {
+    fail BadFile { line: blocks.first()?.first.number else 1, reason: "must begin with WEBVTT" }
+  }
+
+  check_no_arrow(blocks[0].time_line else blocks[0].stray_arrow)
+  blocks[1..]
+}
+
+// A bad block is refused at its time line, or else at a stray arrow, or else at its first line.
+// `above` are the subtitles that come before it.
+fn Block.read_subtitle(
+  self,
+  text: Str,
+  frame_rate: FrameRate,
+  above: [Subtitle],
+) -> (Subtitle, Cue) {
+  claim if succeeds {
+    (subtitle, cue) = result
+    is_on_frame(cue.milliseconds.start, subtitle.start, frame_rate)
+      and is_on_frame(cue.milliseconds.end, subtitle.end, frame_rate)
+      and if above.last() is some(previous) { previous.start <= subtitle.start }
+  }
+
+  time_line = @time_line else {
+    check_no_arrow(@stray_arrow)
+    fail @first.bad("this block has no time line")
+  }
+
+  cue = read_cue(text, time_line, @to)
+  start = frame_at(cue.milliseconds.start, frame_rate)
+  end = frame_at(cue.milliseconds.end, frame_rate)
+  check_frames(time_line, Span { start, end }, above)
+  check_no_arrow(@stray_arrow)
+
+  subtitle = Subtitle { start, end, text: text[cue.text.from..cue.text.to].replace("\r\n", "\n") }
+  if subtitle.text.size > max_text_bytes { fail @first.bad("this subtitle's text is too long") }
+  if above.size == max_subtitles { fail @first.bad("there are too many subtitles") }
+  (subtitle, cue)
+}
+
+fn check_frames(time_line: Line, span: Span, above: [Subtitle]) {
+  claim if succeeds and above.last() is some(previous) { previous.start <= span.start }
+
+  if max(span.start, span.end) > last_frame { fail time_line.bad(too_late) }
+  if span.end <= span.start { fail time_line.bad("this subtitle lasts no frames") }
+  if above.last() is some(previous) and span.start < previous.start {
+    fail time_line.bad("this subtitle starts before the one above")
+  }
+}
+
+fn check_no_arrow(arrow: Line?) {
+  if arrow is some(line) { fail line.bad("--> may only be in a time line") }
 }
 
 const too_late: Literal = "a time is beyond the last frame"
@@ -116,8 +153,9 @@ fn Line.bad(self, reason: Literal) -> BadFile { BadFile { line: @number, reason 
 // The time line is whichever of the first two lines has an arrow first. It may not be a good one.
 data Block { first: Line, to: Int, time_line: Line? = none, stray_arrow: Line? = none }
 
-fn Block.check_no_stray_arrow(self) {
-  if @stray_arrow is some(line) { fail line.bad("--> may only be in a time line") }
+// Whether this is one of the blocks without times that WebVTT allows.
+fn Block.is_metadata(self, text: Str) -> Bool {
+  @time_line is none and @stray_arrow is none and @first.word(text) is "NOTE" | "STYLE" | "REGION"
 }
 
 const blanks = ascii_set(" \t")
@@ -140,11 +178,10 @@ fn split_blocks(text: Str, format: Format) -> List<Block> {
 
     if not is_in_block { blocks.push(Block { first: line, to: line.to }) }
     is_in_block = true
-    is_header = format is :vtt and blocks.size == 1
     edit block = blocks[blocks.size - 1]
     block.to = line.to
     if not content.contains("-->") { continue }
-    if not is_header and not is_in_subtitle and number <= block.first.number + 1 {
+    if not is_in_subtitle and number <= block.first.number + 1 {
       block.time_line = line
       is_in_subtitle = true
     } else if block.stray_arrow is none {
