@@ -47,10 +47,19 @@ fn Submission.read_file(self) -> Source? {
   source.parse(try @vtt, :vtt, @frame_rate)
 }
 
+fn Submission.read_list(self) -> List<Subtitle> {
+  subtitles = timed_subtitles(@subtitles else panic("a submission without a file has a list"))
+  if not is_in_order(subtitles) {
+    fail error.bad_request("List the subtitles in the order that they start.", code: "out_of_order")
+  }
+
+  subtitles
+}
+
 fn timed_subtitles(listed: [SentSubtitle]) -> List<Subtitle> {
   claim result.size == listed.size
-  claim every i, sent in listed {
-    result[i].start == sent.start and result[i].end == sent.end and result[i].text == sent.text
+  claim every i, each in listed {
+    result[i].start == each.start and result[i].end == each.end and result[i].text == each.text
   }
 
   listed.map(each => Subtitle { start: each.start, end: each.end, text: each.text })
@@ -66,19 +75,22 @@ fn Submission.cut_frames(self) -> List<Int> {
 // that was asked for. `file` is what was read from it, if it's SRT or WebVTT.
 spec fn is_review_of(
   review: Review,
-  sent: Submission,
+  submission: Submission,
   file: Source?,
   language_style: Style,
 ) -> Bool {
-  distance = sent.max_shift_frames else language_style.max_shift_frames
-  subtitles = file?.subtitles else timed_subtitles(sent.subtitles else [])
-  markup: Markup = if sent.vtt is none { :common } else { :webvtt }
+  distance = submission.max_shift_frames else language_style.max_shift_frames
+  subtitles = file?.subtitles else timed_subtitles(submission.subtitles else [])
+  markup: Markup = if submission.vtt is none { :common } else { :webvtt }
   distance <= language_style.max_shift_frames
     and review.style == Style { ..language_style, max_shift_frames: distance }
     and is_in_order(subtitles)
     and is_report(
       review.report,
-      repair(subtitles, Checker(review.style, sent.frame_rate, sent.cut_frames(), markup)),
+      repair(
+        subtitles,
+        Checker(review.style, submission.frame_rate, submission.cut_frames(), markup),
+      ),
       file,
     )
     and does_no_harm(
@@ -96,15 +108,16 @@ spec fn is_report(report: Report, repaired: Report, file: Source?) -> Bool {
     }
 }
 
-// Whether the review's download is `written`, and that's the sent file with the report's subtitles.
-spec fn has_download(review: Review, sent: Source, written: Source) -> Bool {
+// Whether the review's download is `written`, and that's the original file with the report's
+// subtitles.
+spec fn has_download(review: Review, original: Source, written: Source) -> Bool {
   report = review.report
-  review.download == Download { format: sent.format, text: written.text }
-    and written.format == sent.format
-    and written.frame_rate == sent.frame_rate
+  review.download == Download { format: original.format, text: written.text }
+    and written.format == original.format
+    and written.frame_rate == original.frame_rate
     and written.subtitles == report.subtitles
-    and (if report.outcome is :passed { written.text == sent.text })
-    and overlaps_only_where_it_did(sent.cues, written.cues)
+    and (if report.outcome is :passed { written.text == original.text })
+    and overlaps_only_where_it_did(original.cues, written.cues)
 }
 
 spec fn has_lost_letter(file: Text?) -> Bool { file is some(text) and text.contains("\u{fffd}") }
@@ -126,7 +139,9 @@ pub fn Submission.review(self, language_style: Style?) -> Review {
   claim if succeeds {
     any Submission.read_file(_) returned file {
       match file {
-        some(sent) => any rewrite(_, _) returned written { has_download(result, sent, written) }
+        some(original) => any rewrite(_, _) returned written {
+          has_download(result, original, written)
+        }
         none => result.download is none
       }
     }
@@ -144,23 +159,38 @@ pub fn Submission.review(self, language_style: Style?) -> Review {
     fail error.bad_request("line {bad.line}: {bad.reason}", code: "bad_file")
   }
 
-  subtitles = file?.subtitles else timed_subtitles(@subtitles else [])
-  if not is_in_order(subtitles) {
-    fail error.bad_request("List the subtitles in the order that they start.", code: "out_of_order")
+  match file {
+    some(original) => review_file(original, @checker(language_style, original.format.markup))
+    none => {
+      subtitles = @read_list()
+      checker = @checker(language_style, :common)
+      Review { style: checker.style, report: repair(subtitles, checker) }
+    }
   }
+}
 
-  style = @narrowed(error.check_field("language", language_style, "has no style yet"))
-  markup = file?.format.markup else :common
-  report = repair(subtitles, Checker(style, @frame_rate, @cut_frames(), markup))
-  sent = file else return Review { style, report }
+fn review_file(original: Source, checker: Checker) -> Review {
+  report = repair(original.subtitles, checker)
+  written = rewrite(original, report.subtitles)
+  Review {
+    style: checker.style,
+    report: with_problem_times(report, written),
+    download: Download { format: written.format, text: written.text },
+  }
+}
 
-  written = rewrite(sent, report.subtitles)
+// Gives each problem its subtitle's start, as the download writes it.
+fn with_problem_times(take report: Report, written: Source) -> Report {
   problems = report.problems.map(problem => {
     Problem { ..problem, time: written.at(written.cues[problem.index].start) }
   })
 
-  download = Download { format: written.format, text: written.text }
-  Review { style, report: Report { ..report, problems }, download }
+  Report { ..report, problems }
+}
+
+fn Submission.checker(self, language_style: Style?, markup: Markup) -> Checker {
+  style = @narrowed(error.check_field("language", language_style, "has no style yet"))
+  Checker(style, @frame_rate, @cut_frames(), markup)
 }
 
 // The language's style, with the translator's own allowed distance if they gave one.
