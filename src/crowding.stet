@@ -24,7 +24,8 @@ pub type Crowding {
   min_gap: Int,
 }
 
-// Follows every suspect that could reach past its neighbor, as long as `limit` allows.
+// Follows every suspect that could reach past its neighbor, as long as `limit` allows. Any other
+// subtitle is taken to reach no further than its neighbor. `best_times` chooses the suspects.
 pub fn Crowding.new(
   subtitles: [Subtitle],
   is_suspect: [Bool],

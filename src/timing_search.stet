@@ -11,31 +11,63 @@ import ./faults { Checker }
 import ./subtitles { Span, Subtitle }
 import ./timing_costs { Cost, gap_cost, Needs }
 
-// Most files can be timed by looking at neighbors alone. That leaves out some costs and limits, so
-// if the answer meets with none of them, it's the best there is. If it does meet some, the next try
-// looks further from the subtitles whose overlaps stayed or whose gaps were narrowed. If others
-// still pile up, it looks from all that had an overlap. The last try looks from every subtitle.
+// Most files can be timed by looking at neighbors alone, which is quickest. A suspect is a subtitle
+// that may get in the way of one beyond its neighbor, as a sign does, so the search looks further
+// from it. Each of these four tries adds suspects, and the first that missed nothing is the answer.
 pub fn best_times(
   subtitles: [Subtitle],
   checker: Checker,
   limit: Int = crowding.max_extra_starts,
 ) -> List<Span> {
-  (style, submitted) = (checker.style, subtitles.map(subtitle => subtitle.span()))
-  var is_suspect = List.filled(subtitles.size, false)
-  for attempt in 0..3 {
-    spans = search(subtitles, checker, Crowding(subtitles, is_suspect, style, limit))
-    narrowed = crowding.with_narrowed_gap(submitted, spans, style.min_gap_frames)
-    others_pile_up = not crowding.only_suspects_crowd(spans, is_suspect)
-    if narrowed.is_empty() and not others_pile_up { return spans }
+  job = Job { subtitles, submitted: subtitles.map(subtitle => subtitle.span()), checker, limit }
 
-    for index in narrowed { is_suspect[index] = true }
-    times = if others_pile_up and attempt > 0 { submitted[..] } else { spans[..] }
-    for index in 1..times.size {
-      if times[index - 1].end > times[index].start { is_suspect[index - 1] = true }
-    }
+  // Suspect none.
+  first = job.attempt(List.filled(subtitles.size, false))
+  if first.missed_nothing() { return first.spans }
+
+  // Suspect those whose gaps were narrowed, or whose overlaps stayed.
+  second = job.attempt(first.more_suspects(first.spans))
+  if second.missed_nothing() { return second.spans }
+
+  // Do that again. But if others still pile up, suspect all that were submitted with an overlap.
+  overlapping = if second.others_pile_up { job.submitted[..] } else { second.spans[..] }
+  third = job.attempt(second.more_suspects(overlapping))
+  if third.missed_nothing() { return third.spans }
+
+  // Suspect all, so that nothing can be missed.
+  job.search(List.filled(subtitles.size, true))
+}
+
+// What every try has in common.
+data Job { subtitles: [Subtitle], submitted: List<Span>, checker: read Checker, limit: Int }
+
+// One try's times, and what it missed by looking further only from its suspects.
+data Attempt {
+  is_suspect: List<Bool>,
+  spans: List<Span>,
+  narrowed: List<Int>,   // The subtitles that are now too close to a later one.
+  others_pile_up: Bool,  // Whether any but a suspect overlaps a subtitle beyond its neighbor.
+}
+
+fn Job.attempt(self, take is_suspect: List<Bool>) -> Attempt {
+  spans = @search(is_suspect)
+  narrowed = crowding.with_narrowed_gap(@submitted, spans, @checker.style.min_gap_frames)
+  others_pile_up = not crowding.only_suspects_crowd(spans, is_suspect)
+  Attempt { is_suspect, spans, narrowed, others_pile_up }
+}
+
+// A try leaves out some costs and limits. If its times meet none of them, they're the best.
+fn Attempt.missed_nothing(self) -> Bool { @narrowed.is_empty() and not @others_pile_up }
+
+// This try's suspects, those whose gaps it narrowed, and those that overlap the next in `times`.
+fn Attempt.more_suspects(self, times: [Span]) -> List<Bool> {
+  var is_suspect = copy @is_suspect
+  for index in @narrowed { is_suspect[index] = true }
+  for index in 1..times.size {
+    if times[index - 1].end > times[index].start { is_suspect[index - 1] = true }
   }
 
-  search(subtitles, checker, Crowding(subtitles, List.filled(subtitles.size, true), style, limit))
+  is_suspect
 }
 
 // Where a subtitle ends, and how the next one begins. That one `is_held` if it starts so far inside
@@ -56,11 +88,12 @@ fn Best.get<T: Copy>(self, is_held: Bool) -> T? {
 // There's an item for each start. See `Crowding` for why a subtitle may have several rows.
 type Row<T> = List<Best<T>>
 
-fn search(subtitles: [Subtitle], checker: Checker, crowded: Crowding) -> List<Span> {
-  plans = make_plans(subtitles, checker, crowded)
-  shift = checker.style.max_shift_frames
+fn Job.search(self, is_suspect: [Bool]) -> List<Span> {
+  crowded = Crowding(@subtitles, is_suspect, @checker.style, @limit)
+  plans = make_plans(@subtitles, @checker, crowded)
+  shift = @checker.style.max_shift_frames
   var spans = List<Span>(), end_offsets = List<u8>(), step = Step { next_start: plans.first_start }
-  for index, subtitle in subtitles {
+  for index, subtitle in @subtitles {
     start = subtitle.start - shift + step.next_start
     row = plans.rows[index][crowded.row(index, end_offsets)]
     step = row[step.next_start].get(step.next_is_held)
