@@ -119,23 +119,23 @@ pub fn with_narrowed_gap(submitted: [Span], spans: [Span], min_gap: Int) -> List
 }
 
 // What earlier subtitles, other than its neighbor, mean for one that starts at some frame: how many
-// are still on screen, and how long it may last without widening an overlap. That's no time at all
-// if it would narrow a gap by starting there.
+// are still on screen, and how long it may last without widening an overlap. A start that would
+// make an overlap or narrow a gap is forbidden, and gets none in place of a crowd.
 pub data Crowd { overlaps: Int = 0, max_duration: Int = Int.max_value() }
 
 // `ends` are those of the fixed subtitles, in order. Of the ones that are still on screen, the
 // first to end had the narrowest overlap, and the last to end could have the widest. Of the ones
 // that it didn't overlap, the last to end is the closest.
-pub fn Crowd.of_fixed(ends: [Int], original: Span, start: Int, min_gap: Int) -> Crowd {
+pub fn Crowd.of_fixed(ends: [Int], original: Span, start: Int, min_gap: Int) -> Crowd? {
+  if ends[..ends.partition_point(end => end <= original.start)].last() is some(closest)
+      and narrows_gap(start - closest, original.start - closest, min_gap) {
+    return none
+  }
+
   showing = ends[ends.partition_point(end => end <= start)..]
   var crowd = Crowd { overlaps: showing.size }
   for end in showing.first_items(1) + showing.last_items(1) {
-    crowd.hold_to(Span { start: 0, end }.overlap(original), end - start)
-  }
-
-  if ends[..ends.partition_point(end => end <= original.start)].last() is some(closest)
-      and narrows_gap(start - closest, original.start - closest, min_gap) {
-    crowd.max_duration = 0
+    crowd = try crowd.held_to(Span { start: 0, end }.overlap(original), end - start)
   }
 
   crowd
@@ -149,15 +149,16 @@ pub fn Crowding.add_followed(
   index: Int,
   start: Int,
   end_offsets: [u8],
-) -> Crowd {
+) -> Crowd? {
   for earlier in @followed_by[index] {
     if earlier == index - 1 { continue }
     frames_left = subtitles[earlier].end - @shift + end_offsets[earlier] - start
     original_gap = subtitles[index].start - subtitles[earlier].end
-    if narrows_gap(-frames_left, original_gap, @min_gap) { crowd.max_duration = 0 }
+    if narrows_gap(-frames_left, original_gap, @min_gap) { return none }
     if frames_left <= 0 { continue }
     crowd.overlaps += 1
-    crowd.hold_to(subtitles[earlier].span().overlap(subtitles[index].span()), frames_left)
+    crowd =
+      try crowd.held_to(subtitles[earlier].span().overlap(subtitles[index].span()), frames_left)
   }
 
   crowd
@@ -165,6 +166,8 @@ pub fn Crowding.add_followed(
 
 // Allows for an earlier subtitle that shared `shared` frames with this one, and is on screen for
 // `frames_left` more once this one has started.
-fn Crowd.hold_to(edit self, shared: Int, frames_left: Int) {
-  if frames_left > shared { @max_duration = min(@max_duration, shared) }
+fn Crowd.held_to(self, shared: Int, frames_left: Int) -> Crowd? {
+  if frames_left <= shared { return self }
+  if shared == 0 { return none }
+  Crowd { ..self, max_duration: min(@max_duration, shared) }
 }

@@ -1,5 +1,5 @@
 // What's wrong with a choice of times. A choice that would make something worse than it was
-// submitted has no cost at all, and can't be made. So the submitted times can always be chosen.
+// submitted is forbidden, and gets none in place of a cost. The submitted times never are.
 import ./cuts { Cuts }
 import ./faults { Checker }
 import ./subtitles { last_frame, Span, Subtitle }

@@ -129,7 +129,7 @@ fn make_plans(subtitles: [Subtitle], checker: Checker, crowded: Crowding) -> Pla
     for row in 0..crowded.row_count(index) {
       crowded.read_row(index, row, edit end_offsets)
       crowds = slot.needs.starts.map(start => {
-        fixed = Crowd.of_fixed(fixed_ends, subtitle.span(), start.frame, slot.min_gap)
+        fixed = try Crowd.of_fixed(fixed_ends, subtitle.span(), start.frame, slot.min_gap)
         crowded.add_followed(fixed, subtitles, index, start.frame, end_offsets)
       })
 
@@ -196,7 +196,7 @@ fn Slot.new(subtitles: [Subtitle], index: Size, checker: Checker, role: Role) ->
 
 // The best ways to go on from each start. `onward` begins with the next subtitle's row, or if this
 // one is followed, with a row for each of its ends.
-fn Slot.best_ways(self, crowds: [Crowd], onward: [Row<Way>]) -> Row<Way> {
+fn Slot.best_ways(self, crowds: [Crowd?], onward: [Row<Way>]) -> Row<Way> {
   var ways = List.filled(@needs.starts.size, Best<Way> {})
   for end_offset, end in reverse @needs.ends {
     after_end = match @next {
@@ -207,7 +207,8 @@ fn Slot.best_ways(self, crowds: [Crowd], onward: [Row<Way>]) -> Row<Way> {
     }
 
     for start_offset, start in @needs.starts {
-      (duration, crowd) = (end.frame - start.frame, crowds[start_offset])
+      crowd = crowds[start_offset] else continue
+      duration = end.frame - start.frame
       if duration > crowd.max_duration { continue }
       own = @needs.cost(start, end) else continue
       rest = after_end[@first_next_start(start.frame)] else continue
