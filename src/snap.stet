@@ -74,17 +74,30 @@ fn Room.stretch(self, edit spans: List<Span>, index: Size, longer: Span) {
   (was, span) = (@submitted[index], spans[index])
   fits = max(was.start - @shift, 0) <= longer.start
     and longer.end <= was.end + @shift
-    and spans[..index].all(earlier => @allows(earlier, longer, earlier, span))
-    and spans[index + 1..].all(later => @allows(longer, later, span, later))
+    and spans[..index].all(other => @allows(span, longer, other, :earlier))
+    and spans[index + 1..].all(other => @allows(span, longer, other, :later))
   if fits { spans[index] = longer }
 }
 
-// Whether two subtitles may be at `first` and `second`, in place of the times that they have.
-fn Room.allows(self, first: Span, second: Span, old_first: Span, old_second: Span) -> Bool {
-  gap = second.start - first.end
+// Whether another subtitle comes earlier or later in the file than the one that's being stretched.
+type Side = earlier | later
+
+fn gap_to(span: Span, other: Span, side: Side) -> Int {
+  if side is :earlier { span.start - other.end } else { other.start - span.end }
+}
+
+// Whether `other` leaves room for `span` to become `longer`.
+fn Room.allows(self, span: Span, longer: Span, other: Span, side: Side) -> Bool {
+  gap = gap_to(longer, other, side)
   if gap >= @min_gap { return true }
 
-  first.start <= second.start
-    and first.overlap(second) <= old_first.overlap(old_second)
-    and not narrows_gap(gap, old_second.start - old_first.end, @min_gap)
+  is_in_order = if side is :earlier {
+    other.start <= longer.start
+  } else {
+    longer.start <= other.start
+  }
+
+  is_in_order
+    and longer.overlap(other) <= span.overlap(other)
+    and not narrows_gap(gap, gap_to(span, other, side), @min_gap)
 }
