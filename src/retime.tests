@@ -1,6 +1,7 @@
 import random
 import ./repair { Problem, repair }
 import ./samples { english, shown, snapping }
+import ./scenes { Scene, shared_frames }
 import ./style { Style }
 
 // English allows a shift of 5 frames, and needs a gap of 2, a margin of 6 around a cut, and 2
@@ -112,8 +113,8 @@ test "a start that moves from one cut to another isn't off a cut" {
     == [shown(100, 198, "Hi."), shown(200, 300, "Yes.")]
 }
 
-// The rest of this file tries small, crowded scenes against a model, which is written from the
-// rules and tries every possible timing.
+// Drawn scenes, against a model that's written from the rules and tries every possible timing
+
 type Small = Int where 0 <= it <= 6
 type Tiny = Int where 0 <= it <= 3
 type Length = Int where 0 <= it <= 12
@@ -121,7 +122,8 @@ type CutFrame = Int where 0 <= it <= 24
 
 data Line { delay: Small, duration: Length, letters: Tiny }
 
-data Scene {
+// The numbers that a scene is drawn from. They're small, so that it's crowded and quick to try.
+data Draw {
   lines: List<Line>,
   cuts: List<CutFrame>,
   min_duration: Tiny,
@@ -130,17 +132,13 @@ data Scene {
   shift: Tiny,
 }
 
-fn Scene.subtitles(self) -> List<Subtitle> {
+fn Draw.scene(self) -> Scene {
   var start = 0, subtitles = List<Subtitle>()
   for line in @lines {
     start += line.delay
     subtitles.push(shown(start, start + 1 + line.duration, "x".repeat(line.letters)))
   }
 
-  subtitles
-}
-
-fn Scene.checker(self) -> Checker {
   style = Style {
     ..english,
     min_duration_frames: @min_duration,
@@ -149,26 +147,30 @@ fn Scene.checker(self) -> Checker {
     max_shift_frames: @shift,
   }
 
-  Checker(style, 24, @cuts.map(cut => Int(cut)))
+  Scene { subtitles, cuts: @cuts.map(cut => Int(cut)), style, frame_rate: 24 }
 }
 
-fn Scene.submitted(self) -> List<Span> { @subtitles().map(subtitle => subtitle.span()) }
+fn Scene.first(self, count: Int) -> Scene {
+  Scene { ..self, subtitles: @subtitles.first_items(count) }
+}
+
+// A drawn scene needs two frames for each letter.
+fn Scene.frames_to_read(self, index: Int) -> Int { 2 * @subtitles[index].text.size }
 
 // A crowded scene reaches this limit, as only a huge file reaches the real one.
 type SmallLimit = Int where 0 <= it <= 2_000
 
 // This is the search's own answer, which has to be safe without being held back.
 fn Scene.retimed(self, limit: Int) -> List<Span> {
-  spans = timing_search.best_times(@subtitles(), @checker(), limit)
-  expect nearest_safe_times(@subtitles(), spans, @shift, @min_gap) == spans
+  spans = timing_search.best_times(@subtitles, @checker(), limit)
+  expect nearest_safe_times(@subtitles, spans, @style.max_shift_frames, @style.min_gap_frames)
+    == spans
   spans
 }
 
 fn Scene.missing_frames(self, index: Int, span: Span) -> Int {
-  max(max(2 * @lines[index].letters, @min_duration) - (span.end - span.start), 0)
+  max(max(@frames_to_read(index), @style.min_duration_frames) - (span.end - span.start), 0)
 }
-
-fn shared_frames(a: Span, b: Span) -> Int { max(min(a.end, b.end) - max(a.start, b.start), 0) }
 
 // Whether each rule is broken, for each subtitle in turn.
 fn Scene.broken_rules(self, spans: [Span]) -> List<Bool> {
@@ -176,11 +178,11 @@ fn Scene.broken_rules(self, spans: [Span]) -> List<Bool> {
   for index, span in spans {
     straddled = @cuts.filter(cut => span.start < cut < span.end)
     broken.extend([
-      span.end - span.start < 2 * @lines[index].letters,
-      span.end - span.start < @min_duration,
-      spans.get(index + 1) is some(next) and next.start - span.end < @min_gap,
-      straddled.any(cut => cut - span.start < @margin),
-      straddled.any(cut => span.end - cut < @margin),
+      span.end - span.start < @frames_to_read(index),
+      span.end - span.start < @style.min_duration_frames,
+      spans.get(index + 1) is some(next) and next.start - span.end < @style.min_gap_frames,
+      straddled.any(cut => cut - span.start < @style.cut_margin_frames),
+      straddled.any(cut => span.end - cut < @style.cut_margin_frames),
     ])
   }
 
@@ -190,11 +192,11 @@ fn Scene.broken_rules(self, spans: [Span]) -> List<Bool> {
 // The least movement that makes the scene pass, if its first subtitles are at `placed`.
 fn Scene.least_movement(self, placed: [Span]) -> Int? {
   if @broken_rules(placed).has(true) { return none }
-  subtitles = @subtitles()
-  next = subtitles.get(placed.size) else return 0
+  next = @subtitles.get(placed.size) else return 0
+  shift = @style.max_shift_frames
   var totals = List<Int>()
-  for start in next.start - @shift..=next.start + @shift {
-    for end in next.end - @shift..=next.end + @shift {
+  for start in next.start - shift..=next.start + shift {
+    for end in next.end - shift..=next.end + shift {
       if 0 <= start < end and @least_movement(placed + [Span { start, end }]) is some(rest) {
         totals.push((start - next.start).abs() + (end - next.end).abs() + rest)
       }
@@ -204,15 +206,12 @@ fn Scene.least_movement(self, placed: [Span]) -> Int? {
   totals.min()
 }
 
-test "if any timing passes, the one that moves least is found" (
-  long_scene: Scene,
-  limit: SmallLimit,
-) {
-  scene = Scene { ..long_scene, lines: long_scene.lines.first_items(3) }
+test "if any timing passes, the one that moves least is found" (draw: Draw, limit: SmallLimit) {
+  scene = draw.scene().first(3)
   least = scene.least_movement([]) else return
   spans = scene.retimed(limit)
   var moved = 0
-  for index, subtitle in scene.subtitles() {
+  for index, subtitle in scene.subtitles {
     moved += (spans[index].start - subtitle.start).abs() + (spans[index].end - subtitle.end).abs()
   }
 
@@ -220,7 +219,8 @@ test "if any timing passes, the one that moves least is found" (
   expect moved == least
 }
 
-test "no rule of timing is broken that wasn't before" (scene: Scene, limit: SmallLimit) {
+test "no rule of timing is broken that wasn't before" (draw: Draw, limit: SmallLimit) {
+  scene = draw.scene()
   before = scene.broken_rules(scene.submitted())
   for rule, is_broken in scene.broken_rules(scene.retimed(limit)) {
     expect before[rule] or not is_broken
@@ -228,9 +228,10 @@ test "no rule of timing is broken that wasn't before" (scene: Scene, limit: Smal
 }
 
 test "no subtitle, and no gap between any two, loses time that it needs" (
-  scene: Scene,
+  draw: Draw,
   limit: SmallLimit,
 ) {
+  scene = draw.scene()
   (before, after) = (scene.submitted(), scene.retimed(limit))
   for index in 0..before.size {
     expect scene.missing_frames(index, after[index]) <= scene.missing_frames(index, before[index])
@@ -240,13 +241,14 @@ test "no subtitle, and no gap between any two, loses time that it needs" (
     for i in 0..j {
       gap = before[j].start - before[i].end
       if gap >= 0 {
-        expect after[j].start - after[i].end >= min(gap, scene.min_gap)
+        expect after[j].start - after[i].end >= min(gap, scene.style.min_gap_frames)
       }
     }
   }
 }
 
-test "no overlap is widened" (scene: Scene, limit: SmallLimit) {
+test "no overlap is widened" (draw: Draw, limit: SmallLimit) {
+  scene = draw.scene()
   (before, after) = (scene.submitted(), scene.retimed(limit))
   for j in 0..before.size {
     for i in 0..j {
@@ -282,7 +284,7 @@ fn Scene.score(self, before: [Span], spans: [Span]) -> Score? {
       if span.start < spans[i].start or shared > shared_frames(before[i], before[j]) { return none }
       overlaps += Int(shared > 0)
       (old_gap, gap) = (before[j].start - before[i].end, span.start - spans[i].end)
-      if 0 <= old_gap and gap < old_gap and gap < @min_gap { return none }
+      if 0 <= old_gap and gap < old_gap and gap < @style.min_gap_frames { return none }
     }
 
     faults -= Int(j > 0 and span.start < spans[j - 1].end)  // It's been counted as an overlap.
@@ -301,8 +303,9 @@ fn Scene.try_timings(self, before: [Span], placed: [Span], edit best: (Score, Li
     return
   }
 
-  for start in reverse next.start - @shift..=next.start + @shift {
-    for end in reverse next.end - @shift..=next.end + @shift {
+  shift = @style.max_shift_frames
+  for start in reverse next.start - shift..=next.start + shift {
+    for end in reverse next.end - shift..=next.end + shift {
       @try_timings(before, placed + [Span { start, end }], edit best)
     }
   }
@@ -311,12 +314,12 @@ fn Scene.try_timings(self, before: [Span], placed: [Span], edit best: (Score, Li
 fn Scene.expect_best_timing(self) {
   var best: (Score, List<Span>)? = none
   @try_timings(@submitted(), [], edit best)
-  expect retime(@subtitles(), @checker()) == best?.1
+  expect retime(@subtitles, @checker()) == best?.1
 }
 
-test "no other timing is better, even when a fault has to stay" (scene: Scene) {
+test "no other timing is better, even when a fault has to stay" (draw: Draw) {
   // The model can try more subtitles if each has fewer frames to choose from.
-  Scene { ..scene, lines: scene.lines.first_items(6 - scene.shift) }.expect_best_timing()
+  draw.scene().first(6 - draw.shift).expect_best_timing()
 }
 
 // Drawn scenes lean toward ties and limits. These are spread evenly, and are always crowded.
@@ -329,14 +332,14 @@ test "no other timing is better in a pile of subtitles" (seed: u64) {
     letters: rng.below(4),
   })
 
-  Scene {
+  Draw {
     lines,
     cuts: List.filled_by(rng.below(4), _ => CutFrame(rng.below(20))),
     min_duration: rng.below(4),
     min_gap: rng.below(each(4, 13)),
     margin: rng.below(4),
     shift,
-  }.expect_best_timing()
+  }.scene().expect_best_timing()
 }
 
 test "no other timing is better when many subtitles start on cuts" (seed: u64) {
@@ -349,15 +352,11 @@ test "no other timing is better when many subtitles start on cuts" (seed: u64) {
     if rng.below(3) > 0 { cuts.push(start) }
   }
 
-  Scene {
-    lines,
-    cuts,
-    min_duration: 0,
-    min_gap: rng.below(4),
-    margin: rng.below(4),
-    shift,
-  }.expect_best_timing()
+  Draw { lines, cuts, min_duration: 0, min_gap: rng.below(4), margin: rng.below(4), shift }.scene()
+    .expect_best_timing()
 }
+
+// The search's limit
 
 test "past the limit, a sign keeps its end, and a line still moves out from under it" {
   subtitles = [shown(0, 100, "A sign"), shown(10, 30, "Hi"), shown(97, 107, needs_20)]
@@ -386,23 +385,24 @@ test "slight overlaps are mended just as well when the film has a sign" {
   for index, span in without { expect with_sign[index] == span }
 }
 
-test "overlaps that are removed use up none of the limit" (long_scene: Scene) {
-  var scene = Scene { ..long_scene, lines: long_scene.lines.first_items(6) }
+test "overlaps that are removed use up none of the limit" (draw: Draw) {
+  var scene = draw.scene().first(6)
 
   // A line that may last less than the least gap does use some, to keep its two neighbors apart.
-  for index in 1..scene.lines.size - 1 {
-    line = scene.lines[index]
-    needed = max(max(2 * line.letters, scene.min_duration), 1)
-    scene.min_gap = min(scene.min_gap, min(needed, 1 + line.duration))
+  for index in 1..scene.subtitles.size - 1 {
+    span = scene.subtitles[index].span()
+    needed = max(max(scene.frames_to_read(index), scene.style.min_duration_frames), 1)
+    shortest = min(needed, span.end - span.start)
+    scene.style.min_gap_frames = min(scene.style.min_gap_frames, shortest)
   }
 
-  (lines, checker) = (scene.subtitles(), scene.checker())
+  (lines, checker) = (scene.subtitles, scene.checker())
   alone = retime(lines, checker)
   if any i in 1..alone.size { alone[i - 1].end > alone[i].start } { return }
 
   // The limit is just enough for the two lines under this sign.
   subtitles = lines + [shown(100, 200, "A sign"), shown(110, 130, "Hi"), shown(199, 205, needs_20)]
-  choices = 2 * scene.shift + 1
+  choices = 2 * draw.shift + 1
   limit = 2 * choices * (choices - 1)
   expect timing_search.best_times(subtitles, checker, limit) == retime(subtitles, checker)
 }

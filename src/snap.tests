@@ -1,6 +1,7 @@
 import random
-import ./repair { Problem, repair, Repair, Report }
+import ./repair { Problem, Repair, Report }
 import ./samples { broadcast, english, shown, snapping }
+import ./scenes { Scene, shared_frames }
 import ./style { Style }
 
 const too_long = "We walked all the way back to the old station."
@@ -8,11 +9,11 @@ const needs_36 = "Much too fast to be read"
 
 // The style `snapping` allows a shift of 12 frames and a snap of 3, and needs a gap of 2.
 fn report_on(subtitles: [Subtitle], cuts: [Int], style: Style = snapping) -> Report {
-  repair(subtitles, Checker(style, 25, cuts))
+  Scene { subtitles, cuts, style }.report()
 }
 
 fn snapped(subtitles: [Subtitle], cuts: [Int], style: Style = snapping) -> List<(Int, Int)> {
-  report_on(subtitles, cuts, style).subtitles.map(each => (each.start, each.end))
+  Scene { subtitles, cuts, style }.repaired_times()
 }
 
 test "a start and an end that just miss cuts are put on them, which fixes no fault" {
@@ -132,10 +133,7 @@ test "a snap doesn't narrow a gap that the repair opened, after a sign or only i
   expect snapped([shown(0, 36, needs_36), shown(25, 100, "Yes.")], [37]) == [(0, 36), (37, 100)]
 }
 
-// The rest of this file draws small, crowded scenes with many cuts, and compares their repairs with
-// those that they get without snaps.
-data Scene { subtitles: List<Subtitle>, cuts: List<Int>, style: Style }
-
+// A small, crowded scene with many cuts.
 fn draw_scene(edit rng: random.Rng) -> Scene {
   var start = 0, subtitles = List<Subtitle>()
   spread = 2 + rng.below(16)
@@ -156,16 +154,8 @@ fn draw_scene(edit rng: random.Rng) -> Scene {
   Scene { subtitles, cuts: List.filled_by(rng.below(12), _ => rng.below(start + 16)), style }
 }
 
-fn Scene.report(self) -> Report { report_on(@subtitles, @cuts, @style) }
-
 fn Scene.unsnapped(self) -> Report {
-  report_on(@subtitles, @cuts, Style { ..@style, snap_frames: 0 })
-}
-
-fn shared_frames(a: Subtitle, b: Subtitle) -> Int {
-  var count = 0
-  for frame in a.start..a.end { count += Int(b.start <= frame < b.end) }
-  count
+  Scene { ..self, style: Style { ..@style, snap_frames: 0 } }.report()
 }
 
 // Whether the whole file keeps the rules in NOTES.md that must always hold.
@@ -184,7 +174,8 @@ fn Scene.keeps_rules(self, after: [Subtitle]) -> Bool {
 fn Scene.is_more_crowded(self, before: [Subtitle], after: [Subtitle]) -> Bool {
   for j, moved in after {
     for i in 0..j {
-      if shared_frames(after[i], moved) > shared_frames(before[i], before[j]) { return true }
+      shared = shared_frames(after[i].span(), moved.span())
+      if shared > shared_frames(before[i].span(), before[j].span()) { return true }
       (old_gap, gap) = (before[j].start - before[i].end, moved.start - after[i].end)
       if 0 <= old_gap and gap < old_gap and gap < @style.min_gap_frames { return true }
     }
@@ -195,7 +186,7 @@ fn Scene.is_more_crowded(self, before: [Subtitle], after: [Subtitle]) -> Bool {
 
 // Whether `after` is more crowded than `before`, or has any fault that it doesn't.
 fn Scene.is_worse(self, before: [Subtitle], after: [Subtitle]) -> Bool {
-  checker = Checker(@style, 25, @cuts)
+  checker = @checker()
   @is_more_crowded(before, after) or any j in 0..after.size {
     checker.faults(after, j).any(fault => not checker.faults(before, j).has(fault))
   }
