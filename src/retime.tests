@@ -1,6 +1,6 @@
 import random
-import ./repair { Problem, repair }
-import ./samples { english, shown, snapping }
+import ./repair { Problem }
+import ./samples { broadcast, english, shown, snapping, wordy }
 import ./scenes { Scene, shared_frames }
 import ./style { Style }
 
@@ -54,6 +54,7 @@ test "a subtitle doesn't grow into a long one that isn't its neighbor" {
   expect retimed(subtitles) == [(0, 95), (10, 30), (97, 115)]
 }
 
+// Here `wordy` needs 34 frames.
 fn retimed_briskly(subtitles: [Subtitle]) -> List<(Int, Int)> {
   style = Style {
     ..english,
@@ -65,19 +66,17 @@ fn retimed_briskly(subtitles: [Subtitle]) -> List<(Int, Int)> {
   retime(subtitles, Checker(style, 24, [])).map(span => (span.start, span.end))
 }
 
-const needs_34 = "Much too fast to be read"
-
 test "an overlap with a sign that isn't a neighbor is removed" {
-  subtitles = [shown(0, 100, "A sign"), shown(10, 50, "Hi"), shown(95, 103, needs_34)]
+  subtitles = [shown(0, 100, "A sign"), shown(10, 50, "Hi"), shown(95, 103, wordy)]
   expect retimed_briskly(subtitles) == [(0, 88), (10, 50), (88, 115)]
 }
 
 test "a subtitle inside a sign isn't stretched, since that would widen their overlap" {
-  expect retimed_briskly([shown(0, 200, "A sign"), shown(50, 58, needs_34)]) == [(0, 200), (50, 58)]
+  expect retimed_briskly([shown(0, 200, "A sign"), shown(50, 58, wordy)]) == [(0, 200), (50, 58)]
 }
 
 test "one that covers its neighbor is stretched, since that leaves their overlap as it is" {
-  expect retimed_briskly([shown(0, 30, needs_34), shown(0, 20, "Hi")]) == [(0, 34), (0, 20)]
+  expect retimed_briskly([shown(0, 30, wordy), shown(0, 20, "Hi")]) == [(0, 34), (0, 20)]
 }
 
 test "two that start together move together to open a gap" {
@@ -93,24 +92,33 @@ test "a subtitle that's short of time gives none up, even to cure its neighbor" 
 }
 
 test "a short line is squeezed to a flash, unless the style has a least duration" {
-  subtitles = [shown(0, 25, "{needs_34}!"), shown(27, 55, "No."), shown(57, 70, needs_34)]
-  squeezed = repair(subtitles, Checker(snapping, 25, []))
-  expect squeezed.subtitles.map(each => (each.start, each.end)) == [(0, 37), (39, 44), (46, 82)]
-  expect squeezed.outcome is :repaired
+  subtitles = [shown(0, 25, "{wordy}!"), shown(27, 55, "No."), shown(57, 70, wordy)]
+  squeezed = Scene { subtitles, style: snapping }
+  expect squeezed.repaired_times() == [(0, 37), (39, 44), (46, 82)]
+  expect squeezed.report().outcome is :repaired
 
-  held = repair(subtitles, Checker(Style { ..snapping, min_duration_frames: 20 }, 25, []))
-  expect held.subtitles.map(each => (each.start, each.end)) == [(0, 37), (39, 59), (61, 82)]
-  expect held.problems == [Problem { index: 2, faults: [:too_fast] }]
-  expect held.passages_to_shorten[0].subtitles[0].excess_characters == 10
+  held = Scene { subtitles, style: Style { ..snapping, min_duration_frames: 20 } }
+  expect held.repaired_times() == [(0, 37), (39, 59), (61, 82)]
+  expect held.report().problems == [Problem { index: 2, faults: [:too_fast] }]
+  expect held.report().passages_to_shorten[0].subtitles[0].excess_characters == 10
+}
+
+test "a start that's on a cut stays there, if the end before it can give way as well" {
+  subtitles = [shown(100, 200, "Hi."), shown(200, 300, "Yes.")]
+  scene = Scene { subtitles, cuts: [200], style: each(snapping, broadcast) }
+  expect scene.repaired_times() == [(100, 198), (200, 300)]
+  expect scene.report().outcome is :repaired
+  expect Scene { ..scene, cuts: [] }.repaired_times() == [(100, 200), (202, 300)]
+
+  no_frame_to_spare = Scene { ..scene, subtitles: [shown(164, 200, wordy), subtitles[1]] }
+  expect no_frame_to_spare.repaired_times() == [(164, 200), (202, 300)]
 }
 
 test "a start that moves from one cut to another isn't off a cut" {
   style = Style { ..snapping, cut_margin_frames: 0 }
   subtitles = [shown(100, 200, "Hi."), shown(200, 300, "Yes.")]
-  expect repair(subtitles, Checker(style, 25, [200, 202])).subtitles
-    == [shown(100, 200, "Hi."), shown(202, 300, "Yes.")]
-  expect repair(subtitles, Checker(style, 25, [200])).subtitles
-    == [shown(100, 198, "Hi."), shown(200, 300, "Yes.")]
+  expect Scene { subtitles, cuts: [200, 202], style }.repaired_times() == [(100, 200), (202, 300)]
+  expect Scene { subtitles, cuts: [200], style }.repaired_times() == [(100, 198), (200, 300)]
 }
 
 // Drawn scenes, against a model that's written from the rules and tries every possible timing

@@ -24,6 +24,9 @@ pub const broadcast = Style {
 
 pub const snapping = Style { ..broadcast, snap_frames: 3 }
 
+// At 17 characters a second, this needs 34 frames at 24 a second, and 36 at 25.
+pub const wordy = "Much too fast to be read"
+
 pub fn shown(start: Int, end: Int, text: Str) -> Subtitle { Subtitle { start, end, text } }
 
 pub fn pick<T: Copy>(edit rng: random.Rng, choices: [T]) -> T { choices[rng.below(choices.size)] }

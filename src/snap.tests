@@ -1,13 +1,13 @@
 import random
 import ./repair { Problem, Repair, Report }
-import ./samples { broadcast, english, shown, snapping }
+import ./samples { broadcast, english, shown, snapping, wordy }
 import ./scenes { Scene, shared_frames }
 import ./style { Style }
 
 const too_long = "We walked all the way back to the old station."
-const needs_36 = "Much too fast to be read"
 
-// The style `snapping` allows a shift of 12 frames and a snap of 3, and needs a gap of 2.
+// The style `snapping` allows a shift of 12 frames and a snap of 3, and needs a gap of 2. There
+// are 25 frames a second, so `wordy` needs 36.
 fn report_on(subtitles: [Subtitle], cuts: [Int], style: Style = snapping) -> Report {
   Scene { subtitles, cuts, style }.report()
 }
@@ -48,7 +48,7 @@ test "like a rebroken subtitle, a snapped one lists a gap that the next one mend
 }
 
 test "it's the new times that are snapped" {
-  subtitles = [shown(100, 130, needs_36)]
+  subtitles = [shown(100, 130, wordy)]
   expect snapped(subtitles, [138], broadcast) == [(100, 136)]
   expect snapped(subtitles, [138]) == [(100, 138)]
   expect report_on(subtitles, [138]).repairs[0].fixed == [:too_fast]
@@ -66,8 +66,8 @@ test "a file that passes isn't snapped" {
 }
 
 test "a snap stays within the distance of the submitted time" {
-  expect snapped([shown(100, 126, needs_36)], [138]) == [(100, 138)]
-  expect snapped([shown(100, 125, needs_36)], [138]) == [(100, 136)]
+  expect snapped([shown(100, 126, wordy)], [138]) == [(100, 138)]
+  expect snapped([shown(100, 125, wordy)], [138]) == [(100, 136)]
 
   (max_shift_frames, times) = each((0, (102, 200)), (2, (100, 200)), (3, (100, 203)))
   expect snapped([shown(102, 200, too_long)], [100, 203], Style { ..snapping, max_shift_frames })
@@ -79,16 +79,6 @@ test "a snap that would narrow a gap or make an overlap is left out, and the oth
   subtitles = [shown(102, 200, too_long), shown(start, 300, "Yes.")]
   expect snapped(subtitles, [100, 203], Style { ..snapping, cut_margin_frames: 0 })
     == [(100, 200), (new_start, 300)]
-}
-
-test "a start that's on a cut stays there, if the end before it can give way as well" {
-  style = each(snapping, broadcast)
-  subtitles = [shown(100, 200, "Hi."), shown(200, 300, "Yes.")]
-  expect snapped(subtitles, [200], style) == [(100, 198), (200, 300)]
-  expect report_on(subtitles, [200], style).outcome is :repaired
-  expect snapped(subtitles, [], style) == [(100, 200), (202, 300)]
-  expect snapped([shown(164, 200, needs_36), subtitles[1]], [200], style)
-    == [(164, 200), (202, 300)]
 }
 
 test "of two snaps to one cut the start wins, unless no gap is needed" {
@@ -110,7 +100,7 @@ test "a sign is snapped, but not a line under it, since that would widen their o
 }
 
 test "a snap doesn't bring back a small gap or an overlap that was mended" {
-  (first, start) = each((shown(164, 200, needs_36), 200), (shown(100, 200, "Hi."), 201))
+  (first, start) = each((shown(164, 200, wordy), 200), (shown(100, 200, "Hi."), 201))
   subtitles = [first, shown(start, 300, "Yes.")]
   expect snapped(subtitles, [200]) == [(first.start, 200), (202, 300)]
   expect report_on(subtitles, [200]).outcome is :repaired
@@ -118,7 +108,7 @@ test "a snap doesn't bring back a small gap or an overlap that was mended" {
   style = Style { ..snapping, min_gap_frames: 0, cut_margin_frames: 0 }
   expect snapped([shown(100, 202, "Hi."), shown(200, 300, "Yes.")], [200], style)
     == [(100, 200), (200, 300)]
-  expect snapped([shown(166, 202, needs_36), shown(200, 300, "Yes.")], [200], style)
+  expect snapped([shown(166, 202, wordy), shown(200, 300, "Yes.")], [200], style)
     == [(166, 202), (202, 300)]
 }
 
@@ -130,7 +120,7 @@ test "a snap doesn't widen an overlap that the repair reduced" {
 test "a snap doesn't narrow a gap that the repair opened, after a sign or only in part" {
   expect snapped([shown(0, 200, "A sign"), shown(150, 200, "Hi."), shown(200, 300, "Yes.")], [202])
     == [(0, 200), (150, 200), (202, 300)]
-  expect snapped([shown(0, 36, needs_36), shown(25, 100, "Yes.")], [37]) == [(0, 36), (37, 100)]
+  expect snapped([shown(0, 36, wordy), shown(25, 100, "Yes.")], [37]) == [(0, 36), (37, 100)]
 }
 
 // A small, crowded scene with many cuts.
