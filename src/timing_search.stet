@@ -9,7 +9,7 @@
 import ./crowding { Crowd, Crowding, Role }
 import ./faults { Checker }
 import ./subtitles { Span, Subtitle }
-import ./timing_costs { Cost, gap_cost, Needs }
+import ./timing_costs { Cost, Edge, gap_cost, Needs }
 
 // Most files can be timed by looking at neighbors alone, which is quickest. A suspect is a subtitle
 // that may get in the way of one beyond its neighbor, as a sign does, so the search looks further
@@ -107,6 +107,10 @@ fn Job.search(self, is_suspect: [Bool]) -> List<Span> {
 
 data Plans { first_start: u8, rows: List<List<Row<Step>>> }  // The rows are by subtitle.
 
+// A start that earlier subtitles don't forbid. The next subtitle's can be no earlier than
+// `first_next`.
+data Start { offset: Int, edge: Edge, crowd: Crowd, first_next: Int }
+
 fn make_plans(subtitles: [Subtitle], checker: Checker, crowded: Crowding) -> Plans {
   var fixed_ends = List<Int>()  // of those before the neighbor of the one that's being planned
   for index, subtitle in subtitles {
@@ -128,13 +132,15 @@ fn make_plans(subtitles: [Subtitle], checker: Checker, crowded: Crowding) -> Pla
     var rows = List<Row<Way>>()
     for row in 0..crowded.row_count(index) {
       crowded.read_row(index, row, edit end_offsets)
-      crowds = slot.needs.starts.map(start => {
-        fixed = try Crowd.of_fixed(fixed_ends, subtitle.span(), start.frame, slot.min_gap)
-        crowded.add_followed(fixed, subtitles, index, start.frame, end_offsets)
-      })
+      var starts = List<Start>()
+      for offset, edge in slot.needs.starts {
+        fixed = Crowd.of_fixed(fixed_ends, subtitle.span(), edge.frame, slot.min_gap) else continue
+        crowd = crowded.add_followed(fixed, subtitles, index, edge.frame, end_offsets) else continue
+        starts.push(Start { offset, edge, crowd, first_next: slot.first_next_start(edge.frame) })
+      }
 
       next_row = if slot.next is none { 0 } else { crowded.row(index + 1, end_offsets) }
-      rows.push(slot.best_ways(crowds, onward[next_row..]))
+      rows.push(slot.best_ways(starts, onward[next_row..]))
     }
 
     planned.push(rows.map(row => steps_of(row)))
@@ -196,7 +202,7 @@ fn Slot.new(subtitles: [Subtitle], index: Size, checker: Checker, role: Role) ->
 
 // The best ways to go on from each start. `onward` begins with the next subtitle's row, or if this
 // one is followed, with a row for each of its ends.
-fn Slot.best_ways(self, crowds: [Crowd?], onward: [Row<Way>]) -> Row<Way> {
+fn Slot.best_ways(self, starts: [Start], onward: [Row<Way>]) -> Row<Way> {
   var ways = List.filled(@needs.starts.size, Best<Way> {})
   for end_offset, end in reverse @needs.ends {
     after_end = match @next {
@@ -206,18 +212,17 @@ fn Slot.best_ways(self, crowds: [Crowd?], onward: [Row<Way>]) -> Row<Way> {
       none => [Way {}]
     }
 
-    for start_offset, start in @needs.starts {
-      crowd = crowds[start_offset] else continue
-      duration = end.frame - start.frame
-      if duration > crowd.max_duration { continue }
-      own = @needs.cost(start, end) else continue
-      rest = after_end[@first_next_start(start.frame)] else continue
+    for start in starts {
+      duration = end.frame - start.edge.frame
+      if duration > start.crowd.max_duration { continue }
+      own = @needs.cost(start.edge, end) else continue
+      rest = after_end[start.first_next] else continue
       way = Way {
         step: Step { ..rest.step, end: u8(end_offset) },
-        cost: own.plus(rest.cost).plus(Cost { overlaps: crowd.overlaps }),
+        cost: own.plus(rest.cost).plus(Cost { overlaps: start.crowd.overlaps }),
       }
 
-      edit best = ways[start_offset]
+      edit best = ways[start.offset]
       keep_cheaper(edit best.free, way)
       if duration <= @held_duration { keep_cheaper(edit best.held, way) }
     }
