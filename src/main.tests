@@ -9,7 +9,7 @@ import server/scenarios {
 import server/two_worlds
 import ./faults { Checker }
 import ./repair { repair }
-import ./samples { broadcast, english, shown }
+import ./samples { broadcast, english, shown, snapping }
 import ./style { Style }
 import ./subtitles { FrameRate, Span, Subtitle }
 
@@ -26,13 +26,60 @@ fn log_in(name: Str) -> TestClient {
     .with_login(anonymous().post("/login", "name={name}&password={name}+password", :form))
 }
 
-const english_json = json.encode(english)
+fn set_style(client: TestClient, language: Str, style: Style) -> Reply {
+  client.put("/languages/{language}", json.encode(style))
+}
+
+// Signs up a translator, and gives English this style.
+fn translator(name: Str, style: Style = english) -> TestClient {
+  _ = set_style(log_in("boss"), "en", style)
+  sign_up(name)
+}
+
+data SentFile is json.Json {
+  title: Text = "Film",
+  language: Text = "en",
+  frame_rate: FrameRate = 25,
+  cuts: List<Int> = [],
+  subtitles: List<Subtitle>? = none,
+  srt: Text? = none,
+  vtt: Text? = none,
+  max_shift_frames: Int? = none,
+}
+
+fn submit(client: TestClient, file: SentFile) -> Reply { client.post("/files", json.encode(file)) }
+
+// These take the reply to a submission.
+fn file_path(reply: Reply) -> Text { "/files/{reply.text_at("id")}" }
+fn download_path(reply: Reply) -> Text { "{file_path(reply)}/download" }
+
+// For a body that its type can't hold. Sets one field to any JSON, or with none, leaves it out.
+fn with_raw_field<T: json.Json>(body: T, name: Str, value: Str?) -> Text {
+  var fields = json.decode<Map<Text, json.RawJson>>(json.encode(body))
+  match value {
+    some(raw) => fields[name] = json.decode<json.RawJson>(raw)
+    none => _ = fields.swap_remove(name)
+  }
+
+  json.encode(fields)
+}
+
+// In English, the film's opening can be repaired, and its closing stays too fast.
+const opening = shown(0, 60, "We walked to the old station")
+const closing = shown(200, 208, "Ten a side")
+
+const film = SentFile {
+  language: "EN",
+  frame_rate: 23.976,
+  cuts: [2],
+  subtitles: [opening, closing],
+}
 
 test "an admin stores a style, and a translator can't" with scenarios {
   with_server(() => {
-    expect log_in("boss").put("/languages/en", english_json).int_at("max_line_length") == 20
-    expect sign_up("ann").put("/languages/en", english_json).status() == 403
-    expect anonymous().put("/languages/en", english_json).status() == 401
+    expect set_style(log_in("boss"), "en", english).int_at("max_line_length") == 20
+    expect set_style(sign_up("ann"), "en", english).status() == 403
+    expect set_style(anonymous(), "en", english).status() == 401
   })
 }
 
@@ -44,15 +91,15 @@ test "a lead keeps their own language's style, until they're dismissed" with sce
     expect admin.put("/leads/pt-BR/lea", "").status() == 204
     expect admin.get("/leads").text_at("leads.0.name") == "lea"
 
-    expect lea.put("/languages/PT-br", english_json).status() == 200
-    expect lea.put("/languages/fr", english_json).status() == 403
+    expect set_style(lea, "PT-br", english).status() == 200
+    expect set_style(lea, "fr", english).status() == 403
     expect ann.get("/languages").json_at("languages") == `["pt-br"]`
-    expect ann.get("/languages/pt-BR").body == english_json
+    expect ann.get("/languages/pt-BR").body == json.encode(english)
     expect ann.get("/languages/fr").status() == 404
 
     expect admin.delete("/leads/pt-BR/lea").status() == 204
     expect admin.delete("/leads/pt-BR/lea").status() == 404
-    expect lea.put("/languages/pt-BR", english_json).status() == 403
+    expect set_style(lea, "pt-BR", english).status() == 403
   })
 }
 
@@ -62,56 +109,44 @@ test "someone who takes the name of a lead who has left isn't a lead" with scena
     expect admin.put("/leads/en/lea", "").status() == 204
     expect lea.delete("/me").status() == 204
     expect admin.get("/leads").int_at("leads.size") == 0
-    expect sign_up("lea").put("/languages/en", english_json).status() == 403
+    expect set_style(sign_up("lea"), "en", english).status() == 403
   })
 }
 
 test "a style that makes no sense is refused, and the reply names the field" with scenarios {
-  (good, bad, field) = each(
-    (`second":12`, `second":0`, "max_characters_per_second"),
-    (`gap_frames":2`, `gap_frames":-1`, "min_gap_frames"),
-    (`shift_frames":5`, `shift_frames":1.5`, "max_shift_frames"),
-    (`"the"`, `"of the"`, "no_break_after[1]"),
+  (field, value, named) = each(
+    ("max_characters_per_second", "0", "max_characters_per_second"),
+    ("min_gap_frames", "-1", "min_gap_frames"),
+    ("max_shift_frames", "1.5", "max_shift_frames"),
+    ("no_break_after", `["a","of the"]`, "no_break_after[1]"),
   )
 
   with_server(() => {
-    reply = log_in("boss").put("/languages/en", english_json.replace(good, bad))
-    expect reply.status() == 400 and reply.text_at("field") == field
+    reply = log_in("boss").put("/languages/en", with_raw_field(english, field, value))
+    expect reply.status() == 400 and reply.text_at("field") == named
   })
 }
 
 test "snap_frames is 0 unless it's given, and a bad one leaves the style as it was" with scenarios {
   with_server(() => {
     admin = log_in("boss")
-    left_out = english_json.replace(`"snap_frames":0,`, "")
+    left_out = with_raw_field(english, "snap_frames", none)
     expect not left_out.contains("snap_frames")
     expect admin.put("/languages/en", left_out).int_at("snap_frames") == 0
 
-    widest = json.encode(Style { ..english, snap_frames: 12 })
-    expect admin.put("/languages/en", widest).int_at("snap_frames") == 12
+    widest = Style { ..english, snap_frames: 12 }
+    expect set_style(admin, "en", widest).int_at("snap_frames") == 12
     for bad in ["13", "-1", "1.5", "null", `"3"`] {
-      reply = admin.put("/languages/en", widest.replace(`snap_frames":12`, `snap_frames":` + bad))
+      reply = admin.put("/languages/en", with_raw_field(widest, "snap_frames", bad))
       expect reply.status() == 400 and reply.text_at("field") == "snap_frames"
-      expect admin.get("/languages/en").body == widest
+      expect admin.get("/languages/en").body == json.encode(widest)
     }
   })
 }
 
-const film = """
-  \{"title":"Film","language":"EN","frame_rate":23.976,"cuts":[2],"subtitles":[
-    \{"start":0,"end":60,"text":"We walked to the old station"},
-    \{"start":200,"end":208,"text":"Ten a side"}]}
-  """
-
-// Signs up a translator, and sees that English has a style.
-fn translator(name: Str) -> TestClient {
-  _ = log_in("boss").put("/languages/en", english_json)
-  sign_up(name)
-}
-
 test "a translator gets the repairs and the passages to shorten" with scenarios {
   with_server(() => {
-    reply = translator("ann").post("/files", film)
+    reply = submit(translator("ann"), film)
     expect reply.status() == 201 and reply.text_at("report.outcome") == "needs_a_person"
     expect reply.json_at("report.subtitles.0")
       == `{"start":2,"end":60,"text":"We walked\nto the old station"}`
@@ -124,7 +159,7 @@ test "a translator gets the repairs and the passages to shorten" with scenarios 
 
 test "a translator can ask for a smaller distance" with scenarios {
   with_server(() => {
-    reply = translator("ann").post("/files", film.replace(`"cuts"`, `"max_shift_frames":1,"cuts"`))
+    reply = submit(translator("ann"), SentFile { ..film, max_shift_frames: 1 })
     expect reply.int_at("style.max_shift_frames") == 1
     expect reply.json_at("report.subtitles.1") == `{"start":199,"end":209,"text":"Ten a side"}`
   })
@@ -170,15 +205,6 @@ fn DrawnFile.subtitles(self) -> List<Subtitle> {
   subtitles
 }
 
-data SentFile is json.Json {
-  title: Text = "Film",
-  language: Text,
-  frame_rate: FrameRate,
-  cuts: List<Int>,
-  subtitles: List<Subtitle>,
-  max_shift_frames: Int?,
-}
-
 fn DrawnFile.sent(self) -> SentFile {
   SentFile {
     language: @language.tag,
@@ -196,21 +222,21 @@ test "the report that's sent and stored is the repair of what was submitted" (fi
   with_server(() => {
     (admin, ann) = (log_in("boss"), sign_up("ann"))
     for language in Language.all {
-      expect admin.put("/languages/{language.tag}", json.encode(language.style())).status() == 200
+      expect set_style(admin, language.tag, language.style()).status() == 200
     }
 
     for file in files {
       sent = file.sent()
-      reply = ann.post("/files", json.encode(sent))
+      reply = submit(ann, sent)
       distance = file.distance else file.language.shift
       expect reply.status() == if distance <= file.language.shift { 201 } else { 400 }
       if reply.status() == 400 { continue }
 
       style = Style { ..file.language.style(), max_shift_frames: distance }
-      report = repair(sent.subtitles, Checker(style, sent.frame_rate, sent.cuts))
+      report = repair(file.subtitles(), Checker(style, sent.frame_rate, sent.cuts))
       expect reply.json_at("style") == json.encode(style)
       expect reply.json_at("report") == json.encode(report)
-      expect ann.get("/files/{reply.text_at("id")}").body == reply.body
+      expect ann.get(file_path(reply)).body == reply.body
       expect ann.get("/files").text_at("files.0.outcome") == report.outcome.name
     }
   })
@@ -218,8 +244,12 @@ test "the report that's sent and stored is the repair of what was submitted" (fi
 
 test "a subtitle isn't stretched past the last frame that a file can have" with scenarios {
   with_server(() => {
-    late = film.replace(`"start":200,"end":208`, `"start":999999992,"end":1000000000`)
-    expect translator("ann").post("/files", late).int_at("report.subtitles.1.end") == 1_000_000_000
+    late = SentFile {
+      ..film,
+      subtitles: [opening, shown(999_999_992, 1_000_000_000, closing.text)],
+    }
+
+    expect submit(translator("ann"), late).int_at("report.subtitles.1.end") == 1_000_000_000
   })
 }
 
@@ -234,11 +264,11 @@ test "a repaired file can be submitted again, from either end of the range" (fil
   }
 
   with_server(() => {
-    _ = log_in("boss").put("/languages/{sent.language}", json.encode(file.language.style()))
+    _ = set_style(log_in("boss"), sent.language, file.language.style())
     ann = sign_up("ann")
-    first = ann.post("/files", json.encode(sent))
+    first = submit(ann, sent)
     subtitles = json.decode<List<Subtitle>>(first.json_at("report.subtitles"))
-    second = ann.post("/files", json.encode(SentFile { ..sent, subtitles }))
+    second = submit(ann, SentFile { ..sent, subtitles })
     expect second.status() == 201
     expect (second.text_at("report.outcome") == "passed")
       == (first.text_at("report.outcome") != "needs_a_person")
@@ -246,36 +276,31 @@ test "a repaired file can be submitted again, from either end of the range" (fil
 }
 
 test "a file that makes no sense is refused, and the reply says why" with scenarios {
-  (good, bad, reason) = each(
-    (`"end":60`, `"end":60.5`, "subtitles[0].end"),
-    (`"start":0`, `"start":-1`, "subtitles[0].start"),
-    (`"end":208`, `"end":200`, "must end after it starts"),
-    (`"start":0,"end":60`, `"start":300,"end":360`, "out_of_order"),
-    (`23.976`, `0`, "frame_rate"),
-    (`"EN"`, `"fr"`, "has no style yet"),
-    (`"EN"`, `"en-GB"`, "has no style yet"),
-    (`"cuts"`, `"max_shift_frames":6,"cuts"`, "more than the language's style allows"),
+  (field, value, reason) = each(
+    ("subtitles", `[{"start":0,"end":60.5,"text":"Hi"}]`, "subtitles[0].end"),
+    ("subtitles", `[{"start":-1,"end":60,"text":"Hi"}]`, "subtitles[0].start"),
+    (
+      "subtitles",
+      `[{"start":0,"end":60,"text":"Hi"},{"start":200,"end":200,"text":"Ho"}]`,
+      "must end after it starts",
+    ),
+    (
+      "subtitles",
+      `[{"start":300,"end":360,"text":"Hi"},{"start":200,"end":208,"text":"Ho"}]`,
+      "out_of_order",
+    ),
+    ("frame_rate", "0", "frame_rate"),
+    ("language", `"fr"`, "has no style yet"),
+    ("language", `"en-GB"`, "has no style yet"),
+    ("max_shift_frames", "6", "more than the language's style allows"),
   )
 
   with_server(() => {
     ann = translator("ann")
-    reply = ann.post("/files", film.replace(good, bad))
+    reply = ann.post("/files", with_raw_field(film, field, value))
     expect reply.status() == 400 and reply.contains(reason)
     expect ann.get("/files").int_at("files.size") == 0
   })
-}
-
-// Signs up a translator, and gives English two lines of 42 characters.
-fn broadcaster(name: Str) -> TestClient {
-  _ = log_in("boss").put("/languages/en", json.encode(broadcast))
-  sign_up(name)
-}
-
-fn file_json(field: Str, text: Str, frame_rate: Str = "25") -> Text {
-  """
-    \{"title":"Film","language":"en","frame_rate":{frame_rate},"cuts":[],
-      "{field}":{json.quote(text)}}
-    """
 }
 
 const station_srt = "1\r\n00:00:01,010 --> 00:00:05,010\r\n"
@@ -284,43 +309,35 @@ const station_srt = "1\r\n00:00:01,010 --> 00:00:05,010\r\n"
 
 test "an SRT gets the report that its subtitles would" with scenarios {
   with_server(() => {
-    ann = broadcaster("ann")
+    ann = translator("ann", broadcast)
     subtitles = [
       shown(25, 125, "We walked all the way back to the old station."),
       shown(125, 175, "Yes."),
     ]
-    listed = SentFile {
-      language: "en",
-      frame_rate: 25,
-      cuts: [],
-      subtitles,
-      max_shift_frames: none,
-    }
 
-    reply = ann.post("/files", file_json("srt", station_srt))
+    reply = submit(ann, SentFile { srt: station_srt })
     expect reply.status() == 201 and reply.text_at("report.outcome") == "repaired"
-    expect reply.json_at("report") == ann.post("/files", json.encode(listed)).json_at("report")
+    expect reply.json_at("report") == submit(ann, SentFile { subtitles }).json_at("report")
   })
 }
 
 test "only a file that's sent as WebVTT is judged as WebVTT" with scenarios {
   with_server(() => {
-    ann = broadcaster("ann")
+    ann = translator("ann", broadcast)
     block = "00:01.000 --> 00:09.000\n<c.yellow>Tom &amp; Jerry walked back to the old bridge.</c>"
-    expect ann.post("/files", file_json("vtt", "WEBVTT\n\n{block}")).text_at("report.outcome")
-      == "passed"
-    expect ann.post("/files", file_json("srt", block)).text_at("report.subtitles.0.text")
+    expect submit(ann, SentFile { vtt: "WEBVTT\n\n{block}" }).text_at("report.outcome") == "passed"
+    expect submit(ann, SentFile { srt: block }).text_at("report.subtitles.0.text")
       == "<c.yellow>Tom &amp; Jerry walked\nback to the old bridge.</c>"
   })
 }
 
 test "a problem has its subtitle's start as the download writes it" with scenarios {
   with_server(() => {
-    ann = broadcaster("ann")
+    ann = translator("ann", broadcast)
     text = "00:01,000 --> 00:03,000\nHi.\n\n0:00:04.001 --> 00:09,000"
       + "\n{"m".repeat(43)}\n\n"
       + "1\n01:00:00,000 --> 01:00:00,500\nMuch too fast to be read in the time\n"
-    reply = ann.post("/files", file_json("srt", text, "23.976"))
+    reply = submit(ann, SentFile { srt: text, frame_rate: 23.976 })
     expect reply.json_at("report.problems.0")
       == `{"index":1,"faults":["line_too_long"],"time":"0:00:04.001"}`
     expect reply.json_at("report.problems.1")
@@ -329,26 +346,32 @@ test "a problem has its subtitle's start as the download writes it" with scenari
       == Span { start: 86_314, end: 86_326 }
     expect json.decode<Subtitle>(reply.json_at("report.subtitles.2")).span()
       == Span { start: 86_302, end: 86_338 }
-    expect ann.get("/files/{reply.text_at("id")}").body == reply.body
+    expect ann.get(file_path(reply)).body == reply.body
   })
 }
 
 test "a bad file is refused with its line, and nothing is stored" with scenarios {
   with_server(() => {
-    ann = broadcaster("ann")
-    for (field, text, line) in [
-      ("srt", "1\n00:00:01,000 --> 00:00:02,000\nHi.\n2\n00:00:03,000 --> 00:00:04,000\nYes.", 5),
-      ("srt", "1\n00:00:61,000 --> 00:01:02,000\nHi.", 2),
-      ("srt", "1\n00:00:01,000 --> 00:00:01,010\nHi.", 2),
+    ann = translator("ann", broadcast)
+    for (sent, line) in [
       (
-        "vtt",
-        "1\n00:00:01,000 --> 00:00:02,015\nHi.\n\n2\n00:00:01,900 --> 00:00:04,000\nYes.\n",
+        SentFile {
+          srt: "1\n00:00:01,000 --> 00:00:02,000\nHi.\n2\n00:00:03,000 --> 00:00:04,000\nYes.",
+        },
+        5,
+      ),
+      (SentFile { srt: "1\n00:00:61,000 --> 00:01:02,000\nHi." }, 2),
+      (SentFile { srt: "1\n00:00:01,000 --> 00:00:01,010\nHi." }, 2),
+      (
+        SentFile {
+          vtt: "1\n00:00:01,000 --> 00:00:02,015\nHi.\n\n2\n00:00:01,900 --> 00:00:04,000\nYes.\n",
+        },
         1,
       ),
-      ("srt", "Hello\n", 1),
-      ("srt", "\n".repeat(12_344) + "Hello", 12_345),
+      (SentFile { srt: "Hello\n" }, 1),
+      (SentFile { srt: "\n".repeat(12_344) + "Hello" }, 12_345),
     ] {
-      reply = ann.post("/files", file_json(field, text))
+      reply = submit(ann, sent)
       expect reply.status() == 400 and reply.text_at("error") == "bad_file"
       expect reply.text_at("message").starts_with("line {line}: ")
     }
@@ -359,47 +382,41 @@ test "a bad file is refused with its line, and nothing is stored" with scenarios
 
 test "a request needs exactly one of subtitles, srt and vtt" with scenarios {
   with_server(() => {
-    ann = broadcaster("ann")
-    for fields in [
-      "",
-      `,"srt":null`,
-      `,"srt":"","subtitles":[]`,
-      `,"vtt":"WEBVTT","subtitles":[]`,
-      `,"srt":"","vtt":"WEBVTT"`,
+    ann = translator("ann", broadcast)
+    for reply in [
+      submit(ann, SentFile {}),
+      ann.post("/files", with_raw_field(SentFile {}, "srt", "null")),
+      submit(ann, SentFile { srt: "", subtitles: [] }),
+      submit(ann, SentFile { vtt: "WEBVTT", subtitles: [] }),
+      submit(ann, SentFile { srt: "", vtt: "WEBVTT" }),
     ] {
-      reply = ann.post(
-        "/files",
-        `{"title":"Film","language":"en","frame_rate":25,"cuts":[]` + fields + "}",
-      )
       expect reply.status() == 400 and reply.text_at("error") == "bad_request"
     }
   })
 }
 
-fn download_path(reply: Reply) -> Text { "/files/{reply.text_at("id")}/download" }
-
 test "a file that has lost letters is refused, and passes with its real ones" with scenarios {
   srt = "1\n00:00:04,000 --> 00:00:08,000\nDéjà vu, garçon.\n"
   garbled = "D\u{fffd}j\u{fffd} vu, gar\u{fffd}on."
   with_server(() => {
-    ann = broadcaster("ann")
-    whole = ann.post("/files", file_json("srt", srt))
+    ann = translator("ann", broadcast)
+    whole = submit(ann, SentFile { srt })
     expect whole.text_at("report.outcome") == "passed"
     expect ann.get(download_path(whole)).body == srt
 
     listed = ann.get("/files").body
-    for (field, text) in [
-      ("srt", srt.replace("Déjà vu, garçon.", garbled)),
-      ("vtt", "WEBVTT\n\nNOTE {garbled}\n\n{srt}"),
+    for sent in [
+      SentFile { srt: srt.replace("Déjà vu, garçon.", garbled) },
+      SentFile { vtt: "WEBVTT\n\nNOTE {garbled}\n\n{srt}" },
     ] {
-      reply = ann.post("/files", file_json(field, text))
+      reply = submit(ann, sent)
       expect reply.status() == 400 and reply.text_at("error") == "bad_file"
       message = reply.text_at("message")
       expect message.starts_with("line 3: ") and message.contains("UTF-8")
       expect ann.get("/files").body == listed
     }
 
-    as_list = ann.post("/files", film.replace("Ten a side", garbled))
+    as_list = submit(ann, SentFile { ..film, subtitles: [opening, shown(200, 208, garbled)] })
     expect as_list.text_at("report.subtitles.1.text") == garbled
   })
 }
@@ -410,14 +427,14 @@ test "a download is the repaired file, whatever the outcome" with scenarios {
       + "9\r\n0:00:04.000 --> 0:00:05.000\r\nBye."
   rushed = "WEBVTT\n\n00:01.000 --> 00:01.040\nBeaucoup trop pressé pour être lu\n"
   with_server(() => {
-    ann = broadcaster("ann")
-    first = ann.post("/files", file_json("srt", passing))
+    ann = translator("ann", broadcast)
+    first = submit(ann, SentFile { srt: passing })
     expect first.text_at("report.outcome") == "passed"
     srt = ann.get(download_path(first))
     expect srt.status() == 200 and srt.body == passing
     expect srt.header("content-type") == "application/x-subrip; charset=utf-8"
 
-    second = ann.post("/files", file_json("vtt", rushed))
+    second = submit(ann, SentFile { vtt: rushed })
     expect second.text_at("report.outcome") == "needs_a_person"
     vtt = ann.get(download_path(second))
     expect vtt.body == rushed.replace("00:01.000 --> 00:01.040", "00:00:00.520 --> 00:00:01.520")
@@ -428,14 +445,13 @@ test "a download is the repaired file, whatever the outcome" with scenarios {
 test "a download and a problem's time go by the snapped times" with scenarios {
   srt = "1\n00:00:04,085 --> 00:00:08,010\n"
     + "- Are you coming with us to the station tonight?\n- No.\n"
-  body = file_json("srt", srt).replace(`"cuts":[]`, `"cuts":[100]`)
+  sent = SentFile { srt, cuts: [100] }
   with_server(() => {
-    ann = broadcaster("ann")
-    earlier = ann.post("/files", body)
-    snapping = json.encode(Style { ..broadcast, snap_frames: 3 })
-    expect log_in("boss").put("/languages/en", snapping).status() == 200
+    ann = translator("ann", broadcast)
+    earlier = submit(ann, sent)
+    expect set_style(log_in("boss"), "en", snapping).status() == 200
 
-    reply = ann.post("/files", body)
+    reply = submit(ann, sent)
     expect reply.int_at("style.snap_frames") == 3
     expect json.decode<Subtitle>(reply.json_at("report.subtitles.0")).span()
       == Span { start: 100, end: 200 }
@@ -444,12 +460,12 @@ test "a download and a problem's time go by the snapped times" with scenarios {
     expect ann.get(download_path(reply)).body == srt.replace("04,085", "04,000")
 
     // A translator's own distance limits a snap too.
-    held = ann.post("/files", body.replace(`"cuts"`, `"max_shift_frames":1,"cuts"`))
+    held = submit(ann, SentFile { ..sent, max_shift_frames: 1 })
     expect ann.get(download_path(held)).body == srt
 
     // A file from before the style had snaps is as it was.
     expect earlier.int_at("style.snap_frames") == 0
-    expect ann.get("/files/{earlier.text_at("id")}").body == earlier.body
+    expect ann.get(file_path(earlier)).body == earlier.body
     expect ann.get(download_path(earlier)).body == srt
   })
 }
@@ -457,16 +473,16 @@ test "a download and a problem's time go by the snapped times" with scenarios {
 test "a download passes when it's sent again, and outlasts a change of style and a crash"
     with scenarios {
   with_server(() => {
-    ann = broadcaster("ann")
-    first = ann.post("/files", file_json("srt", station_srt))
+    ann = translator("ann", broadcast)
+    first = submit(ann, SentFile { srt: station_srt })
     repaired = station_srt.replace("way ", "way\r\n").replace("05,010 -->", "05,080 -->")
     expect ann.get(download_path(first)).body == repaired
 
-    second = ann.post("/files", file_json("srt", repaired))
+    second = submit(ann, SentFile { srt: repaired })
     expect second.text_at("report.outcome") == "passed"
     expect second.json_at("report.subtitles") == first.json_at("report.subtitles")
 
-    expect log_in("boss").put("/languages/en", english_json).status() == 200
+    expect set_style(log_in("boss"), "en", english).status() == 200
     kill()
     start([])
     expect ann.get(download_path(first)).body == repaired
@@ -475,14 +491,14 @@ test "a download passes when it's sent again, and outlasts a change of style and
 
 test "a download is its translator's alone, and is erased with the file" with scenarios {
   with_server(() => {
-    ann = broadcaster("ann")
-    reply = ann.post("/files", file_json("vtt", "WEBVTT\n\nNOTE Ann's secret"))
+    ann = translator("ann", broadcast)
+    reply = submit(ann, SentFile { vtt: "WEBVTT\n\nNOTE Ann's secret" })
     path = download_path(reply)
     expect sign_up("bo").get(path).status() == 404 and log_in("boss").get(path).status() == 404
     expect anonymous().get(path).status() == 401
     expect count_files_containing("Ann's secret") > 0
 
-    expect ann.delete("/files/{reply.text_at("id")}").status() == 204
+    expect ann.delete(file_path(reply)).status() == 204
     expect ann.get(path).status() == 404
     wait(day)
     expect count_files_containing("Ann's secret") == 0
@@ -491,11 +507,11 @@ test "a download is its translator's alone, and is erased with the file" with sc
 
 test "a download that races with its deletion is whole, or isn't found" with scenarios {
   with_server(() => {
-    ann = broadcaster("ann")
-    file = ann.post("/files", file_json("srt", station_srt))
+    ann = translator("ann", broadcast)
+    file = submit(ann, SentFile { srt: station_srt })
     whole = ann.get(download_path(file)).body
     replies = simulate(only: [], () => tasks.map_index(3, i => {
-      if i == 0 { ann.delete("/files/{file.text_at("id")}") } else { ann.get(download_path(file)) }
+      if i == 0 { ann.delete(file_path(file)) } else { ann.get(download_path(file)) }
     }))
 
     expect replies[0].status() == 204
@@ -507,29 +523,32 @@ test "a file that was sent as a list has no download, and only its translator is
     with scenarios {
   with_server(() => {
     ann = translator("ann")
-    path = download_path(ann.post("/files", film))
+    path = download_path(submit(ann, film))
     refusal = ann.get(path)
     expect refusal.status() == 409 and refusal.text_at("error") == "no_source"
     expect sign_up("bo").get(path).status() == 404 and log_in("boss").get(path).status() == 404
   })
 }
 
+// Under this style, unlike English's own, the film can be wholly repaired.
+const lenient = Style { ..english, max_characters_per_second: 30 }
+
 test "a report stays the same after a crash and a change of style" with scenarios {
   with_server(() => {
     ann = translator("ann")
-    reply = ann.post("/files", film)
-    expect log_in("boss").put("/languages/en", english_json.replace("12", "30")).status() == 200
+    reply = submit(ann, film)
+    expect set_style(log_in("boss"), "en", lenient).status() == 200
     kill()
     start([])
-    expect ann.get("/files/{reply.text_at("id")}").body == reply.body
-    expect ann.post("/files", film).text_at("report.outcome") == "repaired"
+    expect ann.get(file_path(reply)).body == reply.body
+    expect submit(ann, film).text_at("report.outcome") == "repaired"
   })
 }
 
 test "files are listed newest first, a page at a time" with scenarios {
   with_server(() => {
     ann = translator("ann")
-    for title in ["One", "Two"] { _ = ann.post("/files", film.replace("Film", title)) }
+    for title in ["One", "Two"] { _ = submit(ann, SentFile { ..film, title }) }
     page = ann.get("/files?limit=1")
     expect page.text_at("files.0.title") == "Two"
     expect ann.get("/files?from={page.text_at("next")}").text_at("files.0.title") == "One"
@@ -541,11 +560,9 @@ test "a file that's submitted while the style changes shows the style that was u
   with_server(() => {
     (ann, admin) = (translator("ann"), log_in("boss"))
     replies = simulate(only: [], () => tasks.map_index(3, i => {
-      if i == 0 {
-        return admin.put("/languages/en", english_json.replace("12", "30"))
-      }
+      if i == 0 { return set_style(admin, "en", lenient) }
 
-      ann.post("/files", film)
+      submit(ann, film)
     }))
 
     for reply in replies[1..] {
@@ -558,7 +575,7 @@ test "a file that's submitted while the style changes shows the style that was u
 test "when two requests delete the same file, only one succeeds" with scenarios {
   with_server(() => {
     ann = translator("ann")
-    id = ann.post("/files", film).text_at("id")
+    id = submit(ann, film).text_at("id")
     statuses = simulate(only: [], () => tasks.map_index(2, _ => ann.delete("/files/{id}").status()))
     expect statuses.has(204) and statuses.has(404)
     expect ann.get("/files/{id}").status() == 404
@@ -566,7 +583,7 @@ test "when two requests delete the same file, only one succeeds" with scenarios 
 }
 
 fn submit_once(client: TestClient, i: Int) -> Reply {
-  client.with_header("idempotency-key", "key-{i}").post("/files", film)
+  submit(client.with_header("idempotency-key", "key-{i}"), film)
 }
 
 test "whatever fails, an acknowledged file is kept and a retry doesn't save it twice"
@@ -575,9 +592,7 @@ test "whatever fails, an acknowledged file is kept and a retry doesn't save it t
     ann = translator("ann")
     replies = simulate(() => tasks.map_index(2, i => submit_once(ann, i)))
     for reply in replies {
-      if reply.end is :status(201) {
-        expect ann.get("/files/{reply.text_at("id")}").body == reply.body
-      }
+      if reply.end is :status(201) { expect ann.get(file_path(reply)).body == reply.body }
     }
 
     retries = tasks.map_index(2, i => submit_once(ann, i))
@@ -589,11 +604,11 @@ test "whatever fails, an acknowledged file is kept and a retry doesn't save it t
 test "a retry of a saved file isn't refused when the style's distance has shrunk" with scenarios {
   with_server(() => {
     ann = translator("ann").with_header("idempotency-key", "key")
-    body = film.replace(`"cuts"`, `"max_shift_frames":5,"cuts"`)
-    first = ann.post("/files", body)
-    narrower = json.encode(Style { ..english, max_shift_frames: 2 })
-    expect log_in("boss").put("/languages/en", narrower).status() == 200
-    expect ann.post("/files", body).body == first.body
+    sent = SentFile { ..film, max_shift_frames: 5 }
+    first = submit(ann, sent)
+    narrower = Style { ..english, max_shift_frames: 2 }
+    expect set_style(log_in("boss"), "en", narrower).status() == 200
+    expect submit(ann, sent).body == first.body
   })
 }
 
@@ -601,12 +616,12 @@ test "a retry gets the first reply, whatever the style has become" (file: DrawnF
     with scenarios {
   with_server(() => {
     (admin, ann) = (log_in("boss"), sign_up("ann").with_header("idempotency-key", "key"))
-    (path, body) = ("/languages/{file.language.tag}", json.encode(file.sent()))
-    expect admin.put(path, json.encode(Style { ..english, max_shift_frames: 8 })).status() == 200
-    first = ann.post("/files", body)
-    expect admin.put(path, json.encode(later)).status() == 200
+    sent = file.sent()
+    expect set_style(admin, sent.language, Style { ..english, max_shift_frames: 8 }).status() == 200
+    first = submit(ann, sent)
+    expect set_style(admin, sent.language, later).status() == 200
 
-    retry = ann.post("/files", body)
+    retry = submit(ann, sent)
     expect retry.status() == 201 and retry.body == first.body
     expect ann.get("/files").int_at("files.size") == 1
   })
@@ -616,11 +631,11 @@ test "a retry of a deleted file gets the first reply, and saves nothing" with sc
   with_server(() => {
     ann = translator("ann")
     first = submit_once(ann, 0)
-    expect ann.delete("/files/{first.text_at("id")}").status() == 204
+    expect ann.delete(file_path(first)).status() == 204
 
     retry = submit_once(ann, 0)
     expect retry.status() == 201 and retry.body == first.body
-    expect ann.get("/files/{retry.text_at("id")}").status() == 404
+    expect ann.get(file_path(retry)).status() == 404
     expect ann.get("/files").int_at("files.size") == 0
   })
 }
@@ -631,7 +646,7 @@ test "nobody else can tell that Ann has a file" with scenarios {
     _ = worlds.secretly(
       owner: ann,
       outsiders: [bo, log_in("boss"), anonymous()],
-      () => ann.post("/files", film),
+      () => submit(ann, film),
     )
   })
 }
@@ -640,13 +655,14 @@ test "nobody else can tell that Ann has a file" with scenarios {
 fn set_up_customer(name: Str) -> Customer {
   (owner, spare, admin) = (sign_up(name), log_in(name), log_in("boss"))
   _ = admin.put("/leads/en/{name}", "")
-  _ = owner.put("/languages/en", english_json)
-  _ = owner.post("/files", film.replace("Film", name).replace("station", name))
+  _ = set_style(owner, "en", english)
+  subtitles = [Subtitle { ..opening, text: "We walked to the old {name}" }, closing]
+  _ = submit(owner, SentFile { ..film, title: name, subtitles })
 
   // This is the film's last subtitle. The access test would take new frames or words for ids.
   srt = "{name}\n00:08,000 --> 00:08,320\nTen a side"
-  _ = owner.post("/files", file_json("srt", srt).replace("Film", name))
-  _ = owner.post("/files", file_json("vtt", "WEBVTT\n\n{srt}").replace("Film", name))
+  _ = submit(owner, SentFile { title: name, srt })
+  _ = submit(owner, SentFile { title: name, vtt: "WEBVTT\n\n{srt}" })
   Customer {
     people: [owner],
     staff: [admin],
@@ -677,10 +693,10 @@ test "closing an account deletes its files, and leaves its styles" with scenario
   with_server(() => {
     (admin, lea, ann) = (log_in("boss"), sign_up("lea"), sign_up("ann"))
     expect admin.put("/leads/en/lea", "").status() == 204
-    expect lea.put("/languages/en", english_json).status() == 200
-    kept = ann.post("/files", film.replace("Film", "Ann's secret"))
+    expect set_style(lea, "en", english).status() == 200
+    kept = submit(ann, SentFile { ..film, title: "Ann's secret" })
     for _ in 0..7 {
-      expect lea.post("/files", film.replace("Film", "Lea's secret")).status() == 201
+      expect submit(lea, SentFile { ..film, title: "Lea's secret" }).status() == 201
     }
 
     expect count_files_containing("Lea's secret") > 0
@@ -689,8 +705,8 @@ test "closing an account deletes its files, and leaves its styles" with scenario
     wait(day)
     expect count_files_containing("Lea's secret") == 0
     expect count_files_containing("Ann's secret") > 0
-    expect ann.get("/files/{kept.text_at("id")}").body == kept.body
-    expect ann.get("/languages/en").body == english_json
+    expect ann.get(file_path(kept)).body == kept.body
+    expect ann.get("/languages/en").body == json.encode(english)
   })
 }
 
@@ -706,6 +722,6 @@ test "once the last admin has left, only a restart with a new name adds another"
     expect anonymous().post("/login", "name=boss&password=boss+password", :form).status() == 401
     expect ann.get("/leads").status() == 403
     expect log_in("chief").get("/leads").status() == 200
-    expect ann.get("/languages/en").body == english_json
+    expect ann.get("/languages/en").body == json.encode(english)
   })
 }
