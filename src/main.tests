@@ -4,144 +4,22 @@ import tasks
 import server/access_test { Customer }
 import server/request_search
 import server/scenarios {
-  Reply, TestClient, anonymous, as_user, day, kill, start, count_files_containing, wait,
+  anonymous, count_files_containing, day, kill, Reply, start, TestClient, wait,
 }
 import server/two_worlds
+import ./clients {
+  closing, download_path, file_path, film, lenient, logged_in, opening, SentFile, put_style,
+  sign_up, station_srt, submit, translator, with_raw_field,
+}
+import ./drawn_files { DrawnFile, Language }
 import ./faults { Checker }
 import ./repair { repair }
 import ./samples { broadcast, english, shown, snapping }
 import ./style { Style }
-import ./subtitles { FrameRate, Span, Subtitle }
+import ./subtitles { Span, Subtitle }
 
-fn with_server(scenario: fn()) {
+pub fn with_server(scenario: fn()) {
   scenarios.run(main, settings: ["ADMIN_NAME=boss", "ADMIN_PASSWORD=boss password"], scenario)
-}
-
-fn sign_up(name: Str) -> TestClient {
-  as_user(name).with_login(anonymous().post("/join", "name={name}&password={name}+password", :form))
-}
-
-fn log_in(name: Str) -> TestClient {
-  as_user(name)
-    .with_login(anonymous().post("/login", "name={name}&password={name}+password", :form))
-}
-
-fn set_style(client: TestClient, language: Str, style: Style) -> Reply {
-  client.put("/languages/{language}", json.encode(style))
-}
-
-// Signs up a translator, and gives English this style.
-fn translator(name: Str, style: Style = english) -> TestClient {
-  _ = set_style(log_in("boss"), "en", style)
-  sign_up(name)
-}
-
-data SentFile is json.Json {
-  title: Text = "Film",
-  language: Text = "en",
-  frame_rate: FrameRate = 25,
-  cuts: List<Int> = [],
-  subtitles: List<Subtitle>? = none,
-  srt: Text? = none,
-  vtt: Text? = none,
-  max_shift_frames: Int? = none,
-}
-
-fn submit(client: TestClient, file: SentFile) -> Reply { client.post("/files", json.encode(file)) }
-
-// These take the reply to a submission.
-fn file_path(reply: Reply) -> Text { "/files/{reply.text_at("id")}" }
-fn download_path(reply: Reply) -> Text { "{file_path(reply)}/download" }
-
-// For a body that its type can't hold. Sets one field to any JSON, or with none, leaves it out.
-fn with_raw_field<T: json.Json>(body: T, name: Str, value: Str?) -> Text {
-  var fields = json.decode<Map<Text, json.RawJson>>(json.encode(body))
-  match value {
-    some(raw) => fields[name] = json.decode<json.RawJson>(raw)
-    none => _ = fields.swap_remove(name)
-  }
-
-  json.encode(fields)
-}
-
-// In English, the film's opening can be repaired, and its closing stays too fast.
-const opening = shown(0, 60, "We walked to the old station")
-const closing = shown(200, 208, "Ten a side")
-
-const film = SentFile {
-  language: "EN",
-  frame_rate: 23.976,
-  cuts: [2],
-  subtitles: [opening, closing],
-}
-
-test "an admin stores a style, and a translator can't" with scenarios {
-  with_server(() => {
-    expect set_style(log_in("boss"), "en", english).int_at("max_line_length") == 20
-    expect set_style(sign_up("ann"), "en", english).status() == 403
-    expect set_style(anonymous(), "en", english).status() == 401
-  })
-}
-
-test "a lead keeps their own language's style, until they're dismissed" with scenarios {
-  with_server(() => {
-    (admin, lea, ann) = (log_in("boss"), sign_up("lea"), sign_up("ann"))
-    expect lea.put("/leads/pt-BR/lea", "").status() == 403
-    expect admin.put("/leads/pt-BR/nobody", "").status() == 404
-    expect admin.put("/leads/pt-BR/lea", "").status() == 204
-    expect admin.get("/leads").text_at("leads.0.name") == "lea"
-
-    expect set_style(lea, "PT-br", english).status() == 200
-    expect set_style(lea, "fr", english).status() == 403
-    expect ann.get("/languages").json_at("languages") == `["pt-br"]`
-    expect ann.get("/languages/pt-BR").body == json.encode(english)
-    expect ann.get("/languages/fr").status() == 404
-
-    expect admin.delete("/leads/pt-BR/lea").status() == 204
-    expect admin.delete("/leads/pt-BR/lea").status() == 404
-    expect set_style(lea, "pt-BR", english).status() == 403
-  })
-}
-
-test "someone who takes the name of a lead who has left isn't a lead" with scenarios {
-  with_server(() => {
-    (admin, lea) = (log_in("boss"), sign_up("lea"))
-    expect admin.put("/leads/en/lea", "").status() == 204
-    expect lea.delete("/me").status() == 204
-    expect admin.get("/leads").int_at("leads.size") == 0
-    expect set_style(sign_up("lea"), "en", english).status() == 403
-  })
-}
-
-test "a style that makes no sense is refused, and the reply names the field" with scenarios {
-  (field, value, named) = each(
-    ("max_characters_per_second", "0", "max_characters_per_second"),
-    ("min_gap_frames", "-1", "min_gap_frames"),
-    ("max_shift_frames", "1.5", "max_shift_frames"),
-    ("no_break_after", `["a","of the"]`, "no_break_after[1]"),
-  )
-
-  with_server(() => {
-    reply = log_in("boss").put("/languages/en", with_raw_field(english, field, value))
-    expect reply.status() == 400 and reply.text_at("field") == named
-  })
-}
-
-test "snap_frames is 0 unless it's given, and a bad one leaves the style as it was" with scenarios {
-  with_server(() => {
-    admin = log_in("boss")
-    left_out = with_raw_field(english, "snap_frames", none)
-    expect not left_out.contains("snap_frames")
-    expect admin.put("/languages/en", left_out).int_at("snap_frames") == 0
-
-    widest = Style { ..english, snap_frames: 12 }
-    expect set_style(admin, "en", widest).int_at("snap_frames") == 12
-    for bad in ["13", "-1", "1.5", "null", `"3"`] {
-      reply = admin.put("/languages/en", with_raw_field(widest, "snap_frames", bad))
-      expect reply.status() == 400 and reply.text_at("field") == "snap_frames"
-      expect admin.get("/languages/en").body == json.encode(widest)
-    }
-  })
 }
 
 test "a translator gets the repairs and the passages to shorten" with scenarios {
@@ -165,64 +43,14 @@ test "a translator can ask for a smaller distance" with scenarios {
   })
 }
 
-// Each language has a different style, and one tag is the start of another.
-table Language | tag: Str | speed: Int | line_length: Int | shift: Int | snap: Int {
-  english      | "EN"     | 12         | 20               | 5          | 0
-  portuguese   | "pt"     | 20         | 14               | 2          | 12
-  brazilian    | "pt-BR"  | 8          | 30               | 7          | 4
-}
-
-fn Language.style(self) -> Style {
-  Style {
-    ..english,
-    max_characters_per_second: @speed,
-    max_line_length: @line_length,
-    max_shift_frames: @shift,
-    snap_frames: @snap,
-  }
-}
-
-type Frames = Int where 0 <= it <= 60
-type Distance = Int where 0 <= it <= 8
-type DrawnLines = List<(Frames, Frames, Distance)> where it.size <= 6
-
-data DrawnFile {
-  language: Language,
-  frame_rate: FrameRate,
-  cuts: List<Frames>,
-  lines: DrawnLines,  // Each has a delay, a duration and a count of words.
-  distance: Distance?,
-}
-
-fn DrawnFile.subtitles(self) -> List<Subtitle> {
-  words = "We walked to the old station at noon".words().list()
-  var start = 0, subtitles = List<Subtitle>()
-  for (delay, duration, word_count) in @lines {
-    start += delay
-    subtitles.push(shown(start, start + 1 + duration, words[..word_count].join(" ")))
-  }
-
-  subtitles
-}
-
-fn DrawnFile.sent(self) -> SentFile {
-  SentFile {
-    language: @language.tag,
-    frame_rate: @frame_rate,
-    cuts: @cuts.map(cut => Int(cut)),
-    subtitles: @subtitles(),
-    max_shift_frames: @distance,
-  }
-}
-
 type DrawnFiles = List<DrawnFile> where 1 <= it.size <= 8
 
 test "the report that's sent and stored is the repair of what was submitted" (files: DrawnFiles)
     with scenarios {
   with_server(() => {
-    (admin, ann) = (log_in("boss"), sign_up("ann"))
+    (admin, ann) = (logged_in("boss"), sign_up("ann"))
     for language in Language.all {
-      expect set_style(admin, language.tag, language.style()).status() == 200
+      expect put_style(admin, language.tag, language.style()).status() == 200
     }
 
     for file in files {
@@ -264,7 +92,7 @@ test "a repaired file can be submitted again, from either end of the range" (fil
   }
 
   with_server(() => {
-    _ = set_style(log_in("boss"), sent.language, file.language.style())
+    _ = put_style(logged_in("boss"), sent.language, file.language.style())
     ann = sign_up("ann")
     first = submit(ann, sent)
     subtitles = json.decode<List<Subtitle>>(first.json_at("report.subtitles"))
@@ -302,10 +130,6 @@ test "a file that makes no sense is refused, and the reply says why" with scenar
     expect ann.get("/files").int_at("files.size") == 0
   })
 }
-
-const station_srt = "1\r\n00:00:01,010 --> 00:00:05,010\r\n"
-  + "We walked all the way back to the old station.\r\n\r\n"
-  + "2\r\n00:00:05,010 --> 00:00:07,010\r\nYes.\r\n"
 
 test "an SRT gets the report that its subtitles would" with scenarios {
   with_server(() => {
@@ -449,7 +273,7 @@ test "a download and a problem's time go by the snapped times" with scenarios {
   with_server(() => {
     ann = translator("ann", broadcast)
     earlier = submit(ann, sent)
-    expect set_style(log_in("boss"), "en", snapping).status() == 200
+    expect put_style(logged_in("boss"), "en", snapping).status() == 200
 
     reply = submit(ann, sent)
     expect reply.int_at("style.snap_frames") == 3
@@ -482,7 +306,7 @@ test "a download passes when it's sent again, and outlasts a change of style and
     expect second.text_at("report.outcome") == "passed"
     expect second.json_at("report.subtitles") == first.json_at("report.subtitles")
 
-    expect set_style(log_in("boss"), "en", english).status() == 200
+    expect put_style(logged_in("boss"), "en", english).status() == 200
     kill()
     start([])
     expect ann.get(download_path(first)).body == repaired
@@ -494,7 +318,7 @@ test "a download is its translator's alone, and is erased with the file" with sc
     ann = translator("ann", broadcast)
     reply = submit(ann, SentFile { vtt: "WEBVTT\n\nNOTE Ann's secret" })
     path = download_path(reply)
-    expect sign_up("bo").get(path).status() == 404 and log_in("boss").get(path).status() == 404
+    expect sign_up("bo").get(path).status() == 404 and logged_in("boss").get(path).status() == 404
     expect anonymous().get(path).status() == 401
     expect count_files_containing("Ann's secret") > 0
 
@@ -526,18 +350,15 @@ test "a file that was sent as a list has no download, and only its translator is
     path = download_path(submit(ann, film))
     refusal = ann.get(path)
     expect refusal.status() == 409 and refusal.text_at("error") == "no_source"
-    expect sign_up("bo").get(path).status() == 404 and log_in("boss").get(path).status() == 404
+    expect sign_up("bo").get(path).status() == 404 and logged_in("boss").get(path).status() == 404
   })
 }
-
-// Under this style, unlike English's own, the film can be wholly repaired.
-const lenient = Style { ..english, max_characters_per_second: 30 }
 
 test "a report stays the same after a crash and a change of style" with scenarios {
   with_server(() => {
     ann = translator("ann")
     reply = submit(ann, film)
-    expect set_style(log_in("boss"), "en", lenient).status() == 200
+    expect put_style(logged_in("boss"), "en", lenient).status() == 200
     kill()
     start([])
     expect ann.get(file_path(reply)).body == reply.body
@@ -558,9 +379,9 @@ test "files are listed newest first, a page at a time" with scenarios {
 test "a file that's submitted while the style changes shows the style that was used"
     with scenarios {
   with_server(() => {
-    (ann, admin) = (translator("ann"), log_in("boss"))
+    (ann, admin) = (translator("ann"), logged_in("boss"))
     replies = simulate(only: [], () => tasks.map_index(3, i => {
-      if i == 0 { return set_style(admin, "en", lenient) }
+      if i == 0 { return put_style(admin, "en", lenient) }
 
       submit(ann, film)
     }))
@@ -607,7 +428,7 @@ test "a retry of a saved file isn't refused when the style's distance has shrunk
     sent = SentFile { ..film, max_shift_frames: 5 }
     first = submit(ann, sent)
     narrower = Style { ..english, max_shift_frames: 2 }
-    expect set_style(log_in("boss"), "en", narrower).status() == 200
+    expect put_style(logged_in("boss"), "en", narrower).status() == 200
     expect submit(ann, sent).body == first.body
   })
 }
@@ -615,11 +436,11 @@ test "a retry of a saved file isn't refused when the style's distance has shrunk
 test "a retry gets the first reply, whatever the style has become" (file: DrawnFile, later: Style)
     with scenarios {
   with_server(() => {
-    (admin, ann) = (log_in("boss"), sign_up("ann").with_header("idempotency-key", "key"))
+    (admin, ann) = (logged_in("boss"), sign_up("ann").with_header("idempotency-key", "key"))
     sent = file.sent()
-    expect set_style(admin, sent.language, Style { ..english, max_shift_frames: 8 }).status() == 200
+    expect put_style(admin, sent.language, Style { ..english, max_shift_frames: 8 }).status() == 200
     first = submit(ann, sent)
-    expect set_style(admin, sent.language, later).status() == 200
+    expect put_style(admin, sent.language, later).status() == 200
 
     retry = submit(ann, sent)
     expect retry.status() == 201 and retry.body == first.body
@@ -645,7 +466,7 @@ test "nobody else can tell that Ann has a file" with scenarios {
     (ann, bo) = (translator("ann"), translator("bo"))
     _ = worlds.secretly(
       owner: ann,
-      outsiders: [bo, log_in("boss"), anonymous()],
+      outsiders: [bo, logged_in("boss"), anonymous()],
       () => submit(ann, film),
     )
   })
@@ -653,9 +474,9 @@ test "nobody else can tell that Ann has a file" with scenarios {
 
 // A customer is one translator, who also leads English.
 fn set_up_customer(name: Str) -> Customer {
-  (owner, spare, admin) = (sign_up(name), log_in(name), log_in("boss"))
+  (owner, spare, admin) = (sign_up(name), logged_in(name), logged_in("boss"))
   _ = admin.put("/leads/en/{name}", "")
-  _ = set_style(owner, "en", english)
+  _ = put_style(owner, "en", english)
   subtitles = [Subtitle { ..opening, text: "We walked to the old {name}" }, closing]
   _ = submit(owner, SentFile { ..film, title: name, subtitles })
 
@@ -678,50 +499,4 @@ test "each route keeps translators apart" with scenarios {
 
 test "no sequence of requests breaks a rule" (seed: request_search.Seed) with scenarios {
   request_search.run(with_server, seed, set_up_customer)
-}
-
-test "an old session needs the password to delete the account" with scenarios {
-  with_server(() => {
-    ann = sign_up("ann")
-    wait(day)
-    expect ann.delete("/me").status() == 403
-    expect ann.call("DELETE", "/me", `{"password":"ann password"}`).status() == 204
-  })
-}
-
-test "closing an account deletes its files, and leaves its styles" with scenarios {
-  with_server(() => {
-    (admin, lea, ann) = (log_in("boss"), sign_up("lea"), sign_up("ann"))
-    expect admin.put("/leads/en/lea", "").status() == 204
-    expect set_style(lea, "en", english).status() == 200
-    kept = submit(ann, SentFile { ..film, title: "Ann's secret" })
-    for _ in 0..7 {
-      expect submit(lea, SentFile { ..film, title: "Lea's secret" }).status() == 201
-    }
-
-    expect count_files_containing("Lea's secret") > 0
-
-    expect lea.delete("/me").status() == 204
-    wait(day)
-    expect count_files_containing("Lea's secret") == 0
-    expect count_files_containing("Ann's secret") > 0
-    expect ann.get(file_path(kept)).body == kept.body
-    expect ann.get("/languages/en").body == json.encode(english)
-  })
-}
-
-test "once the last admin has left, only a restart with a new name adds another" with scenarios {
-  with_server(() => {
-    ann = translator("ann")
-    expect log_in("boss").delete("/me").status() == 204
-    for name in ["boss", "ann", "chief"] {
-      kill()
-      start(["ADMIN_NAME={name}", "ADMIN_PASSWORD={name} password"])
-    }
-
-    expect anonymous().post("/login", "name=boss&password=boss+password", :form).status() == 401
-    expect ann.get("/leads").status() == 403
-    expect log_in("chief").get("/leads").status() == 200
-    expect ann.get("/languages/en").body == json.encode(english)
-  })
 }
