@@ -104,11 +104,12 @@ fn start() -> exec.Child {
   server
 }
 
-fn main() {
+// Logs in as the admin, and stores the style.
+fn connect() -> web.Client {
   url = settings.url("URL") else panic("URL isn't set")
 
   // This waits as long as the route may take, since a build that isn't optimized is slow.
-  var api = web.Client { site: web.site(url), timeout: 60s }, server = start()
+  var api = web.Client { site: web.site(url), timeout: 60s }
   token = api.post_json<Session>("/login", json.encode(admin)).token
   api.auth = web.bearer_from_secret(copy token, url)
   _ = api.request("/languages/en", web.Request {
@@ -116,42 +117,79 @@ fn main() {
     body: :json(json.encode(Style {})),
   })
 
-  submission = largest_submission()
-  file = api.post_json<File>("/files", json.encode(submission))
-  if file.report.outcome != "repaired" { panic("the file wasn't repaired") }
+  api
+}
 
-  repaired = Submission { ..submission, subtitles: file.report.subtitles }
-  second_report = api.post_json<File>("/files", json.encode(repaired)).report
-  if second_report != (Report { outcome: "passed", subtitles: repaired.subtitles }) {
+fn submit<T: Json>(api: web.Client, submission: T) -> File {
+  api.post_json<File>("/files", json.encode(submission))
+}
+
+fn check_largest_is_repaired(api: web.Client, largest: Submission) -> File {
+  file = submit(api, largest)
+  if file.report.outcome != "repaired" { panic("the file wasn't repaired") }
+  file
+}
+
+fn check_repair_passes(api: web.Client, largest: Submission, report: Report) {
+  repaired = Submission { ..largest, subtitles: report.subtitles }
+  if submit(api, repaired).report != (Report { outcome: "passed", subtitles: repaired.subtitles }) {
     panic("the repaired file didn't come back unchanged")
   }
+}
 
+fn check_crowd_is_left_alone(api: web.Client) {
   crowded = most_crowded_submission()
-  crowded_report = api.post_json<File>("/files", json.encode(crowded)).report
-  if crowded_report != (Report { outcome: "needs_a_person", subtitles: crowded.subtitles }) {
+  report = submit(api, crowded).report
+  if report != (Report { outcome: "needs_a_person", subtitles: crowded.subtitles }) {
     panic("overlaps that can't be removed weren't left alone and reported")
   }
+}
 
+fn check_near_misses_are_snapped(api: web.Client) {
   near_misses = most_snapped_submission()
-  snapped = api.post_json<File>("/files", json.encode(near_misses)).report.subtitles
+  snapped = submit(api, near_misses).report.subtitles
   if snapped.flat_map(each => [each.start, each.end]) != near_misses.cuts {
     panic("times that just missed cuts weren't put on them")
   }
+}
 
-  webvtt = FileSubmission { cuts: submission.cuts, vtt: as_webvtt(submission.subtitles) }
-  webvtt_file = api.post_json<File>("/files", json.encode(webvtt))
-  if webvtt_file.report != file.report { panic("the same subtitles got another report as WebVTT") }
+fn check_webvtt_gets_same_report(api: web.Client, largest: Submission, report: Report) -> File {
+  file = submit(api, FileSubmission { cuts: largest.cuts, vtt: as_webvtt(largest.subtitles) })
+  if file.report != report { panic("the same subtitles got another report as WebVTT") }
+  file
+}
 
-  // The report and the download are really on the disk.
-  _ = exec.stop(server, :kill, 0s)
-  server = start()
+fn check_report_is_kept(api: web.Client, file: File) {
   if api.get_json<File>("/files/{file.id}") != file { panic("the report is lost") }
-  download = api.request("/files/{webvtt_file.id}/download", web.Request {}).body
-  if download != as_webvtt(file.report.subtitles).bytes { panic("the download isn't the repair") }
+}
 
+fn check_download_is_the_repair(api: web.Client, file: File) {
+  download = api.request("/files/{file.id}/download", web.Request {}).body
+  if download != as_webvtt(file.report.subtitles).bytes { panic("the download isn't the repair") }
+}
+
+fn check_stops_cleanly(take server: exec.Child) {
   // On Windows, :term is a kill.
   stopped = exec.stop(server, :term, 10s)
   if stopped is not :exited(0) and Process.system() is not :windows {
     panic("the server didn't stop cleanly")
   }
+}
+
+fn main() {
+  var server = start()
+  api = connect()
+  largest = largest_submission()
+  file = check_largest_is_repaired(api, largest)
+  check_repair_passes(api, largest, file.report)
+  check_crowd_is_left_alone(api)
+  check_near_misses_are_snapped(api)
+  webvtt_file = check_webvtt_gets_same_report(api, largest, file.report)
+
+  // The report and the download are really on the disk.
+  _ = exec.stop(server, :kill, 0s)
+  server = start()
+  check_report_is_kept(api, file)
+  check_download_is_the_repair(api, webvtt_file)
+  check_stops_cleanly(server)
 }
