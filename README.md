@@ -1,34 +1,127 @@
 # Subtitle Style Repair
 
-An HTTP service that checks subtitles against each language's reading and timing rules. It proposes new line breaks and small timing shifts that keep every word, and lists the passages that a person must shorten. It takes SRT and WebVTT files, and gives them back repaired.
+This HTTP service checks subtitles against each language's rules for reading speed, line length and timing. A translator sends it an SRT or WebVTT file. It repairs what it can with new line breaks and small shifts in time, and never changes a word. It then lists what's left for a person, and gives the file back repaired.
 
-## Running it
+**Run it only on a trusted network.** Anyone who can reach it may join as a translator, store over 10 GB, and submit enough large files at once to use up its memory.
 
-    stet build
-    ADMIN_NAME=boss ADMIN_PASSWORD='a long password' tmp/main
+## Repairing an SRT file
 
-It listens on 127.0.0.1:8080 and keeps its data in data/. Set `HOST`, `PORT` or `DATA` to change those.
+You need `stet`, `curl` 7.82 or later, `jq`, and a shell such as bash.
 
-The service is meant for a trusted network. Anyone who can reach it may join as a translator, store over 10 GB, and submit enough large files at once to use up its memory.
+**1. Start the service** from the top of the checkout.
 
-The last admin can close their own account. To get an admin back, restart the service on the same data with `ADMIN_PASSWORD` and a new `ADMIN_NAME`. It has to be a name that no member has, and that has never been given as `ADMIN_NAME`, since each works only once.
+```sh
+stet build
+ADMIN_NAME=boss ADMIN_PASSWORD='a long password' tmp/main
+```
 
-Here the admin makes Lea the lead for English, and she stores its style:
+It listens on 127.0.0.1:8080 and keeps its data in data/. Set `HOST`, `PORT` or `DATA` to change those. It runs until you press Ctrl-C, so take the other steps in a second terminal. They write three small files in its folder.
+
+**2. Store a style,** which is a language's rules. Here the admin stores one for English.
 
 ```sh
 api=127.0.0.1:8080
 boss=$(curl -s $api/login --json '{"name": "boss", "password": "a long password"}' | jq -r .token)
-lea=$(curl -s $api/join --json '{"name": "lea", "password": "another long one"}' | jq -r .token)
-curl -s -X PUT $api/leads/en/lea --oauth2-bearer $boss
-curl -s -X PUT $api/languages/en --oauth2-bearer $lea --json '{
-  "max_characters_per_second": 17, "max_line_length": 32, "min_gap_frames": 2,
-  "cut_margin_frames": 12, "max_shift_frames": 6, "no_break_after": ["a", "the", "to"]}'
+curl -s -X PUT $api/languages/en --oauth2-bearer $boss --json '{
+  "max_characters_per_second": 17, "max_line_length": 32, "min_duration_frames": 20,
+  "min_gap_frames": 2, "cut_margin_frames": 12, "max_shift_frames": 6,
+  "no_break_after": ["a", "the", "to"]}' | jq .
 ```
 
-Then a translator submits a file:
+The reply is the stored style. Do set `min_duration_frames`, which is the least time that a subtitle stays up. It's 0 if you leave it out, and then a short line such as "No." can be squeezed to a flash, to give its neighbors more time.
+
+**3. Join as a translator, and send a file.** `cuts` lists the frames where the picture cuts, and may be empty.
 
 ```sh
-ann=$(curl -s $api/join --json '{"name": "ann", "password": "a third long one"}' | jq -r .token)
+cat > reel1.srt <<'EOF'
+1
+00:00:04,000 --> 00:00:07,000
+We walked all the way to the
+old station.
+
+2
+00:00:07,000 --> 00:00:08,000
+And the very last train had gone.
+EOF
+
+ann=$(curl -s $api/join --json '{"name": "ann", "password": "another long one"}' | jq -r .token)
+jq -n --rawfile srt reel1.srt \
+  '{title: "Reel 1", language: "en", frame_rate: 25, cuts: [], srt: $srt}' |
+  curl -s $api/files --oauth2-bearer $ann --json @- > reply.json
+```
+
+**4. See what's left for a person.**
+
+```sh
+jq -c '.message // (.report | .outcome, .problems[], .passages_to_shorten[].subtitles[])' reply.json
+```
+
+```text
+"needs_a_person"
+{"index":1,"faults":["too_fast"],"time":"00:00:06,840"}
+{"index":1,"text":"And the very last\ntrain had gone.","excess_characters":10}
+```
+
+The second subtitle, whose index is 1, is still too fast to read. Someone has to shorten it by at least ten characters. If the file had been refused, you would see the reason here instead.
+
+**5. Download the repaired file.**
+
+```sh
+curl -sf $api/files/$(jq -r .id reply.json)/download --oauth2-bearer $ann -o reel1.repaired.srt
+cat reel1.repaired.srt
+```
+
+```text
+1
+00:00:04,000 --> 00:00:06,760
+We walked all the way
+to the old station.
+
+2
+00:00:06,840 --> 00:00:08,240
+And the very last
+train had gone.
+```
+
+No line ends with "the" any more, and every line fits. The first subtitle ends earlier, which leaves a gap and lets the second stay up as long as the style allows.
+
+### Sending your own file
+
+Give your film's `frame_rate`. For WebVTT, write `vtt` in place of `srt`.
+
+Save the file as UTF-8 first. If it's in another encoding, `jq` puts U+FFFD in place of each letter that it can't read, and the service refuses the file. This converts one from Windows-1252. Name the encoding that yours really has, such as `WINDOWS-1251` or `UTF-16`, since a wrong one gives wrong letters that the service can't notice.
+
+```sh
+iconv -f WINDOWS-1252 -t UTF-8 original.srt > reel1.srt
+```
+
+## What you can rely on
+
+These are proved, whatever the file and the style:
+
+- A repair keeps every word, in order. It moves no time further than the style allows, and never makes or widens an overlap.
+- A file that passes is stored for download byte for byte as it was sent.
+- The report lists every subtitle that was changed, and every fault that's left. That relies on code that finds tags, counts characters and recognizes the words that shouldn't end a line, which is only tested.
+- Only you can fetch or delete your files, and only a language's leads or an admin can change its style. That trusts the library's sign-in and store.
+
+These are only tested:
+
+- The new times and line breaks are the best that the rules allow, except in a very crowded file.
+- When a subtitle's lines are broken anew, each speaker starts a line, and a song's notes stay with their words. Some ways of marking a speaker [aren't recognized](#speakers), so look over any dialogue that was changed.
+- Requests and files are read correctly, and replies are sent as they were made.
+- Stored reports survive crashes and disk faults.
+
+Every download is also read back before it's saved, to check that it has just the report's subtitles. [The last section](#whats-proved-and-whats-tested) gives all of this in full. To run the checks, use `stet prove --thorough` and `stet test --thorough --scripts`.
+
+## Other jobs
+
+These go on from the example above.
+
+### Sending a list in frames
+
+In place of a file, you can send subtitles that are timed in frames. The report then has the repaired list, and there's no download.
+
+```sh
 curl -s $api/files --oauth2-bearer $ann --json '{
   "title": "Reel 1", "language": "en", "frame_rate": 23.976, "cuts": [102],
   "subtitles": [
@@ -38,23 +131,20 @@ curl -s $api/files --oauth2-bearer $ann --json '{
 
 The first subtitle now starts on the cut and breaks after "way". The second moves along to leave a gap, and stays up as long as it may, but still has to lose nine characters.
 
-An SRT file goes from disk to the service and back like this. For WebVTT, write `vtt` in place of `srt`.
+### Appointing a lead
+
+A lead can store their own language's style. Here Lea joins, and the admin makes her a lead for English.
 
 ```sh
-jq -n --rawfile srt reel1.srt \
-  '{title: "Reel 1", language: "en", frame_rate: 25, cuts: [], srt: $srt}' |
-  curl -s $api/files --oauth2-bearer $ann --json @- > reply.json
-jq '.report.problems // .message' reply.json
-curl -sf $api/files/$(jq -r .id reply.json)/download --oauth2-bearer $ann -o reel1.repaired.srt
+lea=$(curl -s $api/join --json '{"name": "lea", "password": "a third long one"}' | jq -r .token)
+curl -s -X PUT $api/leads/en/lea --oauth2-bearer $boss
 ```
 
-Save the file as UTF-8 first. If it's in another encoding, `jq` puts U+FFFD in place of each letter that it can't read, and the service refuses the file. This converts one from Windows-1252. Name the encoding that yours really has, such as `WINDOWS-1251` or `UTF-16`, since a wrong one gives wrong letters that the service can't notice.
+### Getting an admin back
 
-```sh
-iconv -f WINDOWS-1252 -t UTF-8 original.srt > reel1.srt
-```
+The last admin can close their own account. To get an admin back, restart the service on the same data with `ADMIN_PASSWORD` and a new `ADMIN_NAME`. It has to be a name that no member has, and that has never been given as `ADMIN_NAME`, since each works only once.
 
-## Routes
+## Requests and replies
 
 | Route | Who | What it does |
 |-|-|-|
@@ -75,36 +165,30 @@ iconv -f WINDOWS-1252 -t UTF-8 original.srt > reel1.srt
 | Field | Meaning | Fault |
 |-|-|-|
 | `max_characters_per_second` | Reading speed, 1 to 100 | `too_fast` |
-| `min_duration_frames` | The least time on screen. At 0, the default, a short line can be squeezed to a flash | `too_brief` |
+| `min_duration_frames` | The least time on screen, 0 by default | `too_brief` |
 | `max_line_length` | Characters in a line, up to 200 | `line_too_long` |
 | `max_lines` | Up to 4, and 2 by default | `too_many_lines` |
 | `no_break_after` | Up to 2,000 words that shouldn't end a line | `bad_line_ending` |
-| `min_gap_frames` | Blank frames before the next subtitle | `gap_too_small`, `overlaps_next` |
+| `min_gap_frames` | The least gap, in blank frames, before the next subtitle | `gap_too_small`, `overlaps_next` |
 | `cut_margin_frames` | Frames needed on each side of a cut that a subtitle runs across. Starting or ending on the cut is fine | `starts_just_before_cut`, `ends_just_after_cut` |
-| `max_shift_frames` | How far a start or an end may move, up to 60 | |
+| `max_shift_frames` | The allowed distance that a start or an end may move, up to 60 | |
 | `snap_frames` | A time that misses a cut by this many frames or fewer is put on it. Up to 12, and 0 by default | |
-
-### Snapping to a cut
-
-Once a repair's times have been chosen, a start that's 1 to `snap_frames` frames after a cut goes back to it, and an end that's that close before a cut goes on to it. The nearest cut is taken, a time that's on a cut stays, and nothing else moves. So with `snap_frames` at 3 and cuts at 100 and 203, a subtitle at 102–200 becomes 100–203.
-
-Just missing a cut isn't a fault, so it's never in `problems` or `fixed`, and a file that passes isn't snapped. In any other file, every subtitle may be. A snapped one is listed in `repairs`, and the rest of the report and the download go by its snapped times.
-
-A snap is left out if it would:
-
-- Take a time further than the allowed distance from where it was submitted.
-- Put subtitles out of order.
-- Make any two subtitles, neighbors or not, share more frames, or narrow their gap to less than the least gap. That's judged against the repair's chosen times as well as the submitted ones.
-
-All starts are snapped before any end, each in the file's order. So if an end and the next start both just miss one cut, and there's room for only one, the start gets the cut.
-
-Whatever `snap_frames` is, a repair leaves a start on its cut if that's just as good in every other way. With a cut at 200 and a least gap of 2, subtitles at 100–200 and 200–300 become 100–198 and 200–300. If the first has no frame to spare, the second still moves to 202, since that moves least.
 
 ### A file
 
 A file has exactly one of `subtitles`, `srt` and `vtt`. Subtitles are listed in the order that they start. Each is shown from frame `start` up to, but not including, frame `end`. A cut is the first frame of the new shot. A file may have its own `max_shift_frames`, up to the style's, and 0 leaves every time alone.
 
 A file can have 10,000 subtitles of up to 2,000 bytes, and 4 MiB in all. A member can keep 1,000 files. A feature film takes well under a second, and the largest file with the largest distance takes a few seconds and 200 to 250 MB.
+
+### A report
+
+| Field | Meaning |
+|-|-|
+| `outcome` | `passed` (nothing was wrong), `repaired` (nothing is now) or `needs_a_person` |
+| `subtitles` | The whole file with the repairs made, ready to submit again |
+| `repairs` | Each changed subtitle's `index` (from 0), `before`, `after` and the faults that were `fixed` |
+| `problems` | The `index` and `faults` of each subtitle that still breaks a rule. For SRT and WebVTT, also its `time`, which is its start as the download writes it |
+| `passages_to_shorten` | Runs of subtitles that are still too fast or don't fit. Each has to lose at least its `excess_characters` |
 
 ### SRT and WebVTT
 
@@ -123,6 +207,26 @@ A time becomes the nearest frame, a half going up, at `frame_rate` exactly as gi
 The download is the repaired file, whatever the outcome, as UTF-8 `application/x-subrip` or `text/vtt`. A file that was sent as `subtitles` gets 409 `no_source`.
 
 Only moved times and rebroken texts are rewritten, and all else stays byte for byte. A rebroken text's breaks copy its time line's line ending. A moved time keeps its comma or full stop, and gets hours of at least two digits. It's the millisecond nearest its frame, a half going up. But a moved start is never before an unmoved end on the same frame, nor a moved end after an unmoved start on the same frame.
+
+## How times and lines are repaired
+
+NOTES.md has the finer rules and their limits.
+
+### Snapping to a cut
+
+Once a repair's times have been chosen, a start that's 1 to `snap_frames` frames after a cut goes back to it, and an end that's that close before a cut goes on to it. The nearest cut is taken, a time that's on a cut stays, and nothing else moves. So with `snap_frames` at 3 and cuts at 100 and 203, a subtitle at 102–200 becomes 100–203.
+
+Just missing a cut isn't a fault, so it's never in `problems` or `fixed`, and a file that passes isn't snapped. In any other file, every subtitle may be. A snapped one is listed in `repairs`, and the rest of the report and the download go by its snapped times.
+
+A snap is left out if it would:
+
+- Take a time further than the allowed distance from where it was submitted.
+- Put subtitles out of order.
+- Make any two subtitles, neighbors or not, share more frames, or narrow their gap to less than the least gap. That's judged against the repair's chosen times as well as the submitted ones.
+
+All starts are snapped before any end, each in the file's order. So if an end and the next start both just miss one cut, and there's room for only one, the start gets the cut.
+
+Whatever `snap_frames` is, a repair leaves a start on its cut if that's just as good in every other way. With a cut at 200 and a least gap of 2, subtitles at 100–200 and 200–300 become 100–198 and 200–300. If the first has no frame to spare, the second still moves to 202, since that moves least.
 
 ### Tags
 
@@ -168,16 +272,6 @@ If the lines then don't fit, the text is left as it was. None of this makes a pa
 - A note doesn't end a sentence, so the dash in `♪ Oh ♪ - Stop!` isn't taken for a speaker's.
 - If a WebVTT voice could only start a line by parting a note from a word, as in `♪ Oh ♪ <v Bob>Stop!`, the text is left as it was. One just after a line's opening note, as in `♪ <v Bob>Oh ♪`, stays there.
 
-### A report
-
-| Field | Meaning |
-|-|-|
-| `outcome` | `passed` (nothing was wrong), `repaired` (nothing is now) or `needs_a_person` |
-| `subtitles` | The whole file with the repairs made, ready to submit again |
-| `repairs` | Each changed subtitle's `index` (from 0), `before`, `after` and the faults that were `fixed` |
-| `problems` | The `index` and `faults` of each subtitle that still breaks a rule. For SRT and WebVTT, also its `time`, which is its start as the download writes it |
-| `passages_to_shorten` | Runs of subtitles that are still too fast or don't fit. Each has to lose at least its `excess_characters` |
-
 ## What's proved, and what's tested
 
 ### The repair
@@ -208,7 +302,7 @@ A repair that changed nothing could meet all of these, so these are tested:
 - **A note keeps the words beside it,** and a line that it starts, in drawn texts with speakers, voices, tags and marks.
 - **Invisible characters in a word make no difference,** and listed words are found in any case, with marks and spaces around them. NOTES.md gives the limits of both.
 - **Tags around words change nothing.** Drawn files get the same times, faults, excess and line breaks with them as without, apart from voices. In WebVTT they get the same with escapes as with the characters.
-- Which faults a repair says that it `fixed`, where each passage starts and ends, and how many characters its subtitles have to lose.
+- **The report's other details are right.** Those are the faults that a repair says it `fixed`, where each passage starts and ends, and how many characters its subtitles have to lose.
 
 ### SRT and WebVTT files
 
@@ -224,7 +318,7 @@ The repair's other promises about times hold in frames, and not to the milliseco
 Every download is checked by reading it again, and is saved only if it has exactly the report's subtitles and the intended milliseconds. The proof about overlaps relies on that check. Both rely on the code that reads a file, which is only tested, as are these:
 
 - **A download has just the repairs.** Drawn files, with all kinds of line endings, names, notes and ways to write a time, are compared byte for byte with a slow model's download.
-- Which files are refused, and at which line, and each problem's `time`.
+- **A bad file is refused at the right line,** a good one isn't refused, and each problem has the right `time`.
 
 ### The service
 
@@ -238,11 +332,11 @@ These are proved, trusting the library's sign-in and store.
 
 Those proofs begin once a request has been read, and end at the functions that make the replies. The rest is only tested:
 
-- Reading a request, and that each route sends what those functions make. Drawn files in several languages go through the whole server.
-- That a good request does get its report saved, and that its translator can then fetch it.
-- That the other routes, such as the list of files, tell nobody about anyone else's. How long a reply takes isn't compared.
-- That a repaired file can be submitted again, and that a retry gets its first reply even if the style has changed.
-- That closing an account deletes its files and appointments, and that a restart can add a new admin.
-- That reports survive crashes, disk faults and requests that race, and that the largest file, as a list and as WebVTT, and a very crowded one go through the built server.
+- A request is read correctly, and each route sends what those functions make. Drawn files in several languages go through the whole server.
+- A good request does get its report saved, and its translator can then fetch it.
+- The other routes, such as the list of files, tell nobody about anyone else's. How long a reply takes isn't compared.
+- A repaired file can be submitted again, and a retry gets its first reply even if the style has changed.
+- Closing an account deletes its files and appointments, and a restart can add a new admin.
+- Reports survive crashes, disk faults and requests that race. The largest file, as a list and as WebVTT, and a very crowded one go through the built server.
 
 The limit of 1,000 files is checked on every change.
